@@ -1,0 +1,47 @@
+// A conversation with one customer, which moves on a turn at a time.
+import ./clues { Clue }
+import ./facts { Facts, Patience, max_patience }
+import ./moves { Move, Turn }
+import ./reactions { react, unmet_need }
+import ./transcript { Ending, Line, Reaction, ending_of, known_clues, patience_change }
+
+pub type Conversation { pub readonly facts: Facts, pub readonly lines: List<Line> }
+
+pub fn Conversation.new(facts: Facts) -> Conversation { Conversation { facts, lines: [] } }
+
+// The same turns always bring the same replies, since nothing here can reach a clock, a random
+// number or anything else outside its arguments.
+pub fn replay(facts: Facts, turns: [Turn]) -> Conversation uses nothing {
+  claim result.facts == facts
+
+  var conversation = Conversation(facts)
+  for turn in turns { conversation.take_turn(turn) }
+
+  conversation
+}
+
+// She reacts to each move in order, and hears no more of them once she has left.
+pub fn Conversation.take_turn(edit self, moves: [Move]) {
+  claim @facts == old @facts
+
+  turn = @turns_taken() + 1
+  for move in moves { @add(turn, move, react(@facts, @lines, move)) }
+
+  @add(turn, none, :waiting_for(unmet_need(@facts, @lines)))
+}
+
+fn Conversation.add(edit self, turn: Int, move: Move?, reaction: Reaction) {
+  if @is_over() { return }
+
+  patience = (@patience() + patience_change(reaction)).clamp(0, max_patience)
+  @lines.push(Line { turn, move, reaction, patience })
+  if patience == 0 and not @is_over() {
+    @lines.push(Line { turn, move: none, reaction: :left(:walked_out), patience })
+  }
+}
+
+pub fn Conversation.turns_taken(self) -> Int { @lines.last()?.turn else 0 }
+pub fn Conversation.patience(self) -> Patience { @lines.last()?.patience else @facts.patience }
+pub fn Conversation.known(self) -> List<Clue> { known_clues(@lines) }
+pub fn Conversation.ending(self) -> Ending? { ending_of(@lines) }
+pub fn Conversation.is_over(self) -> Bool { @ending() is not none }

@@ -1,0 +1,37 @@
+// The choices that the trainee builds a turn from.
+import ./clues { Clue }
+import ./policy { Condition, Payment }
+
+// Every customer says that she has no receipt as she arrives, so that question can teach nothing.
+pub table Question | clue: Clue? {
+  what_happened    | :cause
+  when_bought      | :age
+  how_paid         | :payment
+  receipt          | none
+  why_hurry        | :hurry
+  what_needed      | :goal
+}
+
+pub type Courtesy = apologize | thank | acknowledge_hurry
+
+// A sale is in just one of the store's records, according to how the kettle was paid for.
+pub table Record | lists: Payment {
+  cards          | :card
+  members        | :cash
+  serials        | :gift
+}
+
+pub type Check = bench | shelf
+pub type Jab = accuse | calm_down | blame_receipt
+pub type Manner = kindly | flatly
+
+pub type Move =
+  | ask(Question)
+  | acknowledge(Courtesy)
+  | search(Record)
+  | check(Check)
+  | explain(Condition)
+  | snap(Jab)
+  | refuse(Manner)
+
+pub type Turn = List<Move>
