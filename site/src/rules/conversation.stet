@@ -1,11 +1,25 @@
 // A conversation with one customer, which moves on a turn at a time.
 import ./clues { Clue }
-import ./facts { Facts, Patience, max_patience }
+import ./facts { Facts, Patience, max_patience, satisfies }
 import ./moves { Move, Turn }
+import ./promises { is_overdue }
 import ./reactions { react, unmet_need }
 import ./transcript { Ending, Line, Reaction, ending_of, known_clues, patience_change }
 
 pub type Conversation { pub readonly facts: Facts, pub readonly lines: List<Line> }
+  claim every line in @lines { is_sound(@facts, line.reaction) }
+  // Nothing is said after she has left.
+  claim every at in 0..@lines.size - 1 { @lines[at].reaction is not :left(_) }
+
+// She agrees only to what would satisfy her, and is given only what the policy allows.
+spec fn is_sound(facts: Facts, reaction: Reaction) -> Bool {
+  match reaction {
+    :promised(:remedy(remedy)) => satisfies(remedy, facts.goal)
+    :left(:served(remedy)) => satisfies(remedy, facts.goal) and facts.purchase.allows(remedy)
+    :left(:blocked(remedy)) => not facts.purchase.allows(remedy)
+    else => true
+  }
+}
 
 pub fn Conversation.new(facts: Facts) -> Conversation { Conversation { facts, lines: [] } }
 
@@ -23,14 +37,18 @@ pub fn replay(facts: Facts, turns: [Turn]) -> Conversation uses nothing {
 // She reacts to each move in order, and hears no more of them once she has left.
 pub fn Conversation.take_turn(edit self, moves: [Move]) {
   claim @facts == old @facts
+  claim @lines.starts_with(old @lines)
 
   turn = @turns_taken() + 1
   for move in moves { @add(turn, move, react(@facts, @lines, move)) }
 
+  if is_overdue(@lines, turn) { @add(turn, none, :overdue) }
   @add(turn, none, :waiting_for(unmet_need(@facts, @lines)))
 }
 
 fn Conversation.add(edit self, turn: Int, move: Move?, reaction: Reaction) {
+  proved require is_sound(@facts, reaction)
+
   if @is_over() { return }
 
   patience = (@patience() + patience_change(reaction)).clamp(0, max_patience)

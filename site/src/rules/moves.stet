@@ -1,6 +1,6 @@
 // The choices that the trainee builds a turn from.
 import ./clues { Clue }
-import ./policy { Condition, Payment }
+import ./policy { Condition, Payment, Remedy }
 
 // Every customer says that she has no receipt as she arrives, so that question can teach nothing.
 pub table Question | clue: Clue? {
@@ -24,6 +24,10 @@ pub table Record | lists: Payment {
 pub type Check = bench | shelf
 pub type Jab = accuse | calm_down | blame_receipt
 pub type Manner = kindly | flatly
+pub type Assurance = be_quick | find_sale | put_right
+
+// Something that can be promised.
+pub type Pledge = remedy(Remedy) | assurance(Assurance)
 
 pub type Move =
   | ask(Question)
@@ -31,7 +35,11 @@ pub type Move =
   | search(Record)
   | check(Check)
   | explain(Condition)
+  | offer(Remedy)
+  | assure(Assurance)
+  | withdraw(Pledge)
   | snap(Jab)
+  | ring_up
   | refuse(Manner)
 
 pub type Turn = List<Move>

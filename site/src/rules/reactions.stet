@@ -1,8 +1,9 @@
 // How a customer takes a move, given her facts and all that has been said so far.
 import ./clues { finding }
-import ./facts { Facts }
-import ./moves { Courtesy, Move, Question, Record }
-import ./policy { Condition, Purchase, depends_on }
+import ./facts { Facts, satisfies }
+import ./moves { Assurance, Courtesy, Move, Question, Record }
+import ./policy { Condition, Purchase, Remedy, depends_on }
+import ./promises { agreed_remedy, is_open }
 import ./transcript { Line, Need, Reaction, has_reaction, known_clues }
 
 pub fn react(facts: Facts, lines: [Line], move: Move) -> Reaction {
@@ -13,13 +14,18 @@ pub fn react(facts: Facts, lines: [Line], move: Move) -> Reaction {
     :search(record) => search(facts.purchase, record)
     :check(check) => :checked(check)
     :explain(condition) => hear_rule(facts.purchase, lines, condition)
+    :offer(remedy) => hear_offer(facts, lines, remedy)
+    :assure(assurance) => hear_assurance(lines, assurance)
+    :withdraw(pledge) => if is_open(lines, pledge) { :let_down(pledge) } else { :puzzled }
     :snap(jab) => :offended(jab)
+    :ring_up => ring_up(facts.purchase, lines)
     :refuse(manner) => :left(:refused(manner))
   }
 }
 
 // The most pressing of her unmet needs.
 pub fn unmet_need(facts: Facts, lines: [Line]) -> Need {
+  if agreed_remedy(lines) is not none { return :till }
   if not has_reaction(lines, :soothed(:apologize)) { return :apology }
   if not has_reaction(lines, :soothed(:acknowledge_hurry)) { return :hurry_noticed }
   if is_owed_reason(facts, lines) { :reason } else { :answer }
@@ -60,4 +66,22 @@ fn hear_rule(purchase: Purchase, lines: [Line], condition: Condition) -> Reactio
   if has_reaction(lines, :understood(condition)) { return :heard_before }
   is_met = finding(purchase, known_clues(lines), condition) else return :unfounded(condition)
   if is_met { :irrelevant(condition) } else { :understood(condition) }
+}
+
+fn hear_offer(facts: Facts, lines: [Line], remedy: Remedy) -> Reaction {
+  if is_open(lines, :remedy(remedy)) { return :heard_before }
+  if not satisfies(remedy, facts.goal) { return :declined(remedy) }
+  if remedy != facts.asks_for and is_owed_reason(facts, lines) { return :held_out }
+  :promised(:remedy(remedy))
+}
+
+fn hear_assurance(lines: [Line], assurance: Assurance) -> Reaction {
+  if is_open(lines, :assurance(assurance)) { return :heard_before }
+  if assurance == :find_sale and has_reaction(lines, :sale_found) { return :puzzled }
+  :promised(:assurance(assurance))
+}
+
+fn ring_up(purchase: Purchase, lines: [Line]) -> Reaction {
+  remedy = agreed_remedy(lines) else return :puzzled
+  :left(if purchase.allows(remedy) { :served(remedy) } else { :blocked(remedy) })
 }

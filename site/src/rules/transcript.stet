@@ -2,8 +2,8 @@
 // left and how it ended are each read from it, so they can't disagree with it.
 import ./clues { Clue }
 import ./facts { Patience }
-import ./moves { Check, Courtesy, Jab, Manner, Move, Question, Record }
-import ./policy { Condition }
+import ./moves { Assurance, Check, Courtesy, Jab, Manner, Move, Pledge, Question, Record }
+import ./policy { Condition, Remedy }
 
 // What she is still waiting for at the end of a turn, and the patience that the wait costs her.
 pub table Need  | cost: Int {
@@ -11,9 +11,11 @@ pub table Need  | cost: Int {
   hurry_noticed | 1
   reason        | 1
   answer        | 1
+  till          | 0
 }
 
-pub type Ending = refused(Manner) | walked_out
+// A remedy is blocked when it is rung up and the till, which knows the policy, turns it down.
+pub type Ending = served(Remedy) | blocked(Remedy) | refused(Manner) | walked_out
 
 pub type Reaction =
   | answered(Question)
@@ -29,6 +31,12 @@ pub type Reaction =
   | understood(Condition)
   | unfounded(Condition)
   | irrelevant(Condition)
+  | promised(Pledge)
+  | declined(Remedy)
+  | held_out
+  | let_down(Pledge)
+  | overdue
+  | puzzled
   | heard_before
   | offended(Jab)
   | waiting_for(Need)
@@ -38,15 +46,20 @@ pub type Reaction =
 pub data Line { turn: Int, move: Move?, reaction: Reaction, patience: Patience }
 
 pub table patience_change(reaction: Reaction) -> Int {
-  :soothed(:thank)                                  => 1
-  :soothed(_)                                       => 2
-  :answered(_) or :understood(_) or :left(_)        => 0
-  :sale_found or :never_sold or :checked(_)         => -1
-  :deflected(_) or :presumed or :heard_before       => -1
-  :unfounded(_) or :irrelevant(_)                   => -1
+  :soothed(:thank)                            => 1
+  :soothed(_)                                 => 2
+  :answered(_) or :understood(_) or :left(_)  => 0
+  :sale_found or :never_sold or :checked(_)   => -1
+  :deflected(_) or :presumed or :heard_before => -1
+  :unfounded(_) or :irrelevant(_)             => -1
   :repeated(_) or :wrong_record(_) or :looked_again => -2
-  :offended(_)                                      => -3
-  :waiting_for(need)                                => -need.cost
+  :offended(_)                                => -3
+  :promised(:assurance(_))                    => 2
+  :promised(:remedy(_))                       => 0
+  :held_out or :puzzled                       => -1
+  :declined(_) or :let_down(_)                => -2
+  :overdue                                    => -3
+  :waiting_for(need)                          => -need.cost
 }
 
 pub fn Reaction.reveals(self, clue: Clue) -> Bool {
