@@ -1,0 +1,159 @@
+// How a finished conversation is marked, out of 100.
+import ./clues { Verdict, verdict }
+import ./conversation { Conversation }
+import ./policy { Condition }
+import ./promises { ledger }
+import ./transcript { has_reaction, known_clues }
+
+pub const full_marks = 100
+pub const pass_mark = 50
+
+pub table Skill | label: Str      | available: Int {
+  outcome       | "Outcome"       | 40
+  cost          | "Cost"          | 15
+  understanding | "Understanding" | 15
+  courtesy      | "Courtesy"      | 15
+  promises      | "Promises"      | 15
+}
+
+pub fn total_marks(talk: Conversation) -> Int {
+  claim 0 <= result <= 100
+  claim if talk.facts.purchase.allows_nothing() and is_courteous_refusal(talk) { result == 100 }
+
+  // No amount of charm passes a trainee who sends away someone who could have been helped.
+  claim if not talk.facts.purchase.allows_nothing() and talk.ending() is not some(:served(_)) {
+    result < pass_mark
+  }
+
+  claim if has_broken_promise(talk) or has_overspent(talk) { result < 100 }
+
+  Skill.all.sum(skill => marks_for(talk, skill))
+}
+
+// She was told the real reason and refused kindly. Nobody was rude to her, made her repeat herself,
+// offered her what she couldn't have or broke a promise.
+spec fn is_courteous_refusal(talk: Conversation) -> Bool {
+  talk.ending() == :refused(:kindly)
+    and (any line in talk.lines {
+      line.reaction is :understood(:on_record | :defective | :within_year)
+    })
+    and (every line in talk.lines { line.reaction is not :offended(_) | :repeated(_) })
+    and (every line in talk.lines { line.move is not some(:offer(_)) })
+    and not has_broken_promise(talk)
+}
+
+spec fn has_broken_promise(talk: Conversation) -> Bool {
+  any promise in ledger(talk.lines) { promise.status == :broken }
+}
+
+spec fn has_overspent(talk: Conversation) -> Bool {
+  talk.ending() is some(:served(given))
+    and talk.facts.best_remedy() is some(best)
+    and talk.facts.purchase.cost(given) > talk.facts.purchase.cost(best)
+}
+
+pub fn marks_for(talk: Conversation, skill: Skill) -> Int {
+  claim 0 <= result <= skill.available
+  claim if talk.facts.purchase.allows_nothing() and is_courteous_refusal(talk) {
+    result == skill.available
+  }
+
+  claim if skill == :promises and has_broken_promise(talk) { result == 0 }
+  claim if skill == :cost and has_overspent(talk) { result < skill.available }
+
+  match skill {
+    :outcome => if is_right_outcome(talk) { 40 } else { 0 }
+    :cost => cost_marks(talk)
+    else => max(0, skill.available - Slip.all.sum(slip => marks_lost(talk, slip, skill)))
+  }
+}
+
+pub fn is_right_outcome(talk: Conversation) -> Bool {
+  match talk.ending() {
+    some(:served(_)) => true
+    some(:refused(_)) => talk.facts.purchase.allows_nothing()
+    else => false
+  }
+}
+
+// A remedy that costs twice as much as the best one earns half the marks.
+fn cost_marks(talk: Conversation) -> Int {
+  claim 0 <= result <= 15
+  claim if has_overspent(talk) { result < 15 }
+
+  if not is_right_outcome(talk) { return 0 }
+  if talk.ending() is some(:served(given)) and talk.facts.best_remedy() is some(best) {
+    (spent, least) = (talk.facts.purchase.cost(given), talk.facts.purchase.cost(best))
+    if spent > least { return 15 * least / spent }
+  }
+
+  15
+}
+
+// Each slip takes its penalty from one skill's marks, every time that it's made.
+pub table Slip   | skill: Skill   | penalty: Size | label: Str {
+  hurry_missed   | :understanding | 15            | "Never learned why she was hurrying"
+  hurry_ignored  | :understanding | 5             | "Never acknowledged her hurry"
+  no_reason      | :understanding | 15            | "Never gave her the real reason"
+  no_apology     | :courtesy      | 5             | "Never said sorry"
+  repeat         | :courtesy      | 5             | "Made her repeat herself"
+  rudeness       | :courtesy      | 10            | "Was rude to her"
+  rash_offer     | :promises      | 10            | "Offered what policy hadn't cleared"
+  broken_promise | :promises      | 15            | "Broke a promise"
+}
+
+fn marks_lost(talk: Conversation, slip: Slip, skill: Skill) -> Int {
+  if slip.skill == skill { slip.penalty * times_made(talk, slip) } else { 0 }
+}
+
+pub fn times_made(talk: Conversation, slip: Slip) -> Size {
+  claim if talk.facts.purchase.allows_nothing() and is_courteous_refusal(talk) { result == 0 }
+  claim if slip == :broken_promise and has_broken_promise(talk) { result > 0 }
+
+  lines = talk.lines
+
+  // Her hurry shows which remedy suits her. When there is none, the reason is what she needs.
+  can_help = not talk.facts.purchase.allows_nothing()
+  has_confided = has_reaction(lines, :answered(:why_hurry))
+  match slip {
+    :hurry_missed => once_if(can_help and not has_confided)
+    :hurry_ignored =>
+      once_if(can_help and has_confided and not has_reaction(lines, :soothed(:acknowledge_hurry)))
+    :no_reason => once_if(not can_help and not gave_real_reason(talk))
+    :no_apology => once_if(not said_sorry(talk))
+    :repeat => lines.count(line => line.reaction is :repeated(_))
+    :rudeness => lines.count(line => line.reaction is :offended(_) | :left(:refused(:flatly)))
+    :rash_offer => count_rash_offers(talk)
+    :broken_promise => ledger(lines).count(promise => promise.status == :broken)
+  }
+}
+
+fn once_if(has_happened: Bool) -> Size {
+  if has_happened { 1 } else { 0 }
+}
+
+fn gave_real_reason(talk: Conversation) -> Bool {
+  Condition.all.any(it => it.is_essential() and has_reaction(talk.lines, :understood(it)))
+}
+
+// A kind refusal has an apology in it.
+fn said_sorry(talk: Conversation) -> Bool {
+  has_reaction(talk.lines, :soothed(:apologize)) or talk.ending() == :refused(:kindly)
+}
+
+fn count_rash_offers(talk: Conversation) -> Size {
+  claim if (every line in talk.lines { line.move is not some(:offer(_)) }) { result == 0 }
+
+  var count = 0
+  for at in 0..talk.lines.size {
+    if offer_verdict(talk, at) is some(:forbidden(_) | :unchecked) { count += 1 }
+  }
+
+  count
+}
+
+// If this line is an offer, what the trainee could have known about it when it was made.
+pub fn offer_verdict(talk: Conversation, at: Size) -> Verdict? {
+  some(:offer(remedy)) = talk.lines[at].move else return none
+  verdict(talk.facts.purchase, known_clues(talk.lines[..at]), remedy)
+}
