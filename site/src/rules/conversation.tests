@@ -65,3 +65,13 @@ test "she walks out in the middle of a turn, and hears nothing more" {
   expect reactions(:beatrix, [[:snap(:accuse), :snap(:calm_down), sorry], [sorry]])
     == [:offended(:accuse), :offended(:calm_down), :left(:walked_out)]
 }
+
+test "going back to an earlier turn brings the same replies" (
+  customer: Customer,
+  turns: List<Turn>,
+) {
+  whole = talk(customer, turns)
+  for count in 0..=turns.size {
+    expect whole.lines.starts_with(talk(customer, turns[..count]).lines)
+  }
+}

@@ -53,12 +53,8 @@ pub fn status_after(pledge: Pledge, later: [Line]) -> Status {
     any line in later { line.reaction == :left(:served(remedy)) }
   }
 
-  for line in later {
-    status = settlement(pledge, line.reaction)
-    if status != :open { return status }
-  }
-
-  :open
+  at = later.find_where(line => settlement(pledge, line.reaction) != :open) else return :open
+  settlement(pledge, later[at].reaction)
 }
 
 fn settlement(pledge: Pledge, reaction: Reaction) -> Status {
@@ -102,4 +98,12 @@ pub fn agreed_remedy(lines: [Line]) -> Remedy? {
 pub fn is_overdue(lines: [Line], turn: Int) -> Bool {
   open_promises(lines)
     .any(it => it.pledge == :assurance(:be_quick) and turn - it.turn >= quick_turns)
+}
+
+// Nothing that's said later can mend a broken promise, or spoil a kept one.
+pub proof fn settled_for_good(pledge: Pledge, later: [Line], count: Size) {
+  require count <= later.size
+  claim if status_after(pledge, later[..count]) != :open {
+    status_after(pledge, later) == status_after(pledge, later[..count])
+  }
 }
