@@ -132,7 +132,7 @@ fn once_if(has_happened: Bool) -> Size {
   if has_happened { 1 } else { 0 }
 }
 
-fn gave_real_reason(talk: Conversation) -> Bool {
+pub fn gave_real_reason(talk: Conversation) -> Bool {
   Condition.all.any(it => it.is_essential() and has_reaction(talk.lines, :understood(it)))
 }
 
