@@ -1,0 +1,46 @@
+// The first screen, where the trainee picks a customer.
+import ../rules/customers { Customer }
+import ../words/replies { mood }
+import ../words/scripts { script }
+import ./portrait { Portrait }
+
+pub view Queue() {
+  <main>
+    <header class="welcome">
+      <div>
+        <p class="caption">"Returns Desk Rehearsal"</p>
+        <h1>"Nine broken kettles." <br/> <em>"Not one receipt."</em></h1>
+      </div>
+      <ol class="steps bare">
+        <li>
+          <b>"Find out what's going on. "</b>
+          "Each customer has a reason for hurrying that she hasn't mentioned."
+        </li>
+        <li>
+          <b>"Promise only what policy allows. "</b>
+          "Look for the cheapest remedy that suits her. Sometimes there's only a kind no."
+        </li>
+        <li>
+          <b>"Read your debrief. "</b>
+          "The same turns always bring the same replies, so go back and try another way."
+        </li>
+      </ol>
+    </header>
+    <ul class="queue bare" aria-label="Customers">
+      for customer in Customer.all { <Ticket customer={customer}/> }
+    </ul>
+  </main>
+}
+
+view Ticket(customer: Customer) {
+  story = script(customer)
+
+  <li class="ticket panel">
+    <Portrait customer={customer} mood={mood(customer.facts().patience)}/>
+    <span class="place">"No. {Int(customer) + 1}"</span>
+    <div class="about">
+      <h2>{story.name}</h2>
+      <p class="muted">{story.first_impression}</p>
+    </div>
+  </li>
+}
