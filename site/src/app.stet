@@ -1,4 +1,7 @@
 import calls { CallError }
+import ./rules/customers { Customer }
+import ./views/desk { Desk }
+import ./words/scripts { script }
 import ./views/queue { Queue }
 
 view Layout(children: view()) {
@@ -12,6 +15,11 @@ view Layout(children: view()) {
 view Home() at "/" in Layout {
   <title>"Returns Desk Rehearsal"</title>
   <Queue/>
+}
+
+view DeskScreen(customer: Customer) at "/desk/{customer}" in Layout {
+  <title>"{script(customer).name} at the returns desk"</title>
+  <Desk customer={customer}/>
 }
 
 view NotFound(error: CallError) at else in Layout {

@@ -63,3 +63,11 @@ pub fn Conversation.patience(self) -> Patience { @lines.last()?.patience else @f
 pub fn Conversation.known(self) -> List<Clue> { known_clues(@lines) }
 pub fn Conversation.ending(self) -> Ending? { ending_of(@lines) }
 pub fn Conversation.is_over(self) -> Bool { @ending() is not none }
+
+pub fn Conversation.patience_before(self, at: Size) -> Patience {
+  if at == 0 { @facts.patience } else { @lines[at - 1].patience }
+}
+
+pub fn Conversation.starts_turn(self, at: Size) -> Bool {
+  at == 0 or @lines[at - 1].turn != @lines[at].turn
+}

@@ -43,4 +43,6 @@ h1 em { color: var(--primary-text) }
 }
 .about { display: flex; flex-wrap: wrap; align-items: center; justify-content: space-between; padding: 0.8rem 1rem }
 .about h2 { margin: 0; font-size: 1.45rem }
+.about a { color: inherit; font-family: var(--font-heading); text-decoration: none }
+.about a::after { content: ""; position: absolute; inset: 0 }
 .about p { flex-basis: 100%; margin: 0 }

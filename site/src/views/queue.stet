@@ -39,7 +39,7 @@ view Ticket(customer: Customer) {
     <Portrait customer={customer} mood={mood(customer.facts().patience)}/>
     <span class="place">"No. {Int(customer) + 1}"</span>
     <div class="about">
-      <h2>{story.name}</h2>
+      <h2><a href="/desk/{customer.name}">{story.name}</a></h2>
       <p class="muted">{story.first_impression}</p>
     </div>
   </li>

@@ -1,0 +1,39 @@
+.composer { padding: 0.25rem 1rem 0.75rem; border-top: 1px solid var(--rule); outline: none }
+.composer :global([role="tabpanel"]) { margin: 0; padding: 0 }
+.advice { margin: 0.5rem 0; font-size: 0.8rem }
+
+/* There's always room for three rows, so that the tabs stay put as the trainee goes through them. */
+.choices {
+  display: grid;
+  grid-template-columns: repeat(auto-fill, minmax(max(9rem, 30%), 1fr));
+  gap: 0.35rem;
+  align-content: start;
+  min-height: 7.45rem;
+}
+.choice {
+  justify-content: start;
+  height: auto;
+  min-height: 2.25rem;
+  padding: 0.1rem 0.6rem;
+  font-size: 0.82rem;
+  line-height: 1.1;
+  text-align: start;
+  white-space: normal;
+}
+.choice[aria-pressed="true"] { border-color: #1d5c57; background: #1d5c57; color: #fff }
+
+.tray {
+  display: flex;
+  align-items: center;
+  gap: 0.6rem;
+  min-height: 3.25rem;
+  margin-top: 0.6rem;
+  padding: 0.4rem 0.5rem;
+  border-radius: 10px;
+  background: var(--floor);
+  font-size: 0.8rem;
+}
+.draft { flex: 1; min-width: 0 }
+.draft :global(ul) { gap: 0.3rem }
+.draft :global(li) { gap: 0; padding: 0; background: var(--paper) }
+.count { white-space: nowrap }

@@ -1,0 +1,114 @@
+// Where the trainee builds a turn from up to three moves.
+import icons { Icon }
+import extra/sortable { Sortable }
+import widgets/tabs
+import ../rules/conversation { Conversation }
+import ../rules/draft { finish_last, moves_per_turn, toggled }
+import ../rules/moves { Assurance, Check, Courtesy, Move, Question, Record, Turn }
+import ../rules/policy { Condition, Remedy }
+import ../rules/promises { open_promises }
+import ../words/trainee { move_label }
+
+table Group   | label: Str    | advice: Str {
+  ask         | "Ask"         | "Questions are free, unless she has to repeat herself or isn't ready to say."
+  acknowledge | "Acknowledge" | "She won't open up until she feels heard. Each kindness works once."
+  look_up     | "Look up"     | "She has to wait while you look. Sales are filed by how they were paid for."
+  explain     | "Explain"     | "If she can't have what she asked for, tell her which rule is in the way."
+  offer       | "Offer"       | "An offer becomes a promise when she accepts it, so check the policy first."
+  finish      | "Finish"      | "Ring up what she has accepted. Before you refuse, explain the real reason."
+}
+
+fn choices(group: Group, talk: Conversation) -> List<Move> {
+  match group {
+    :ask => Question.all.map(it => Move.ask(it)) + [:snap(:accuse)]
+    :acknowledge => Courtesy.all.map(it => Move.acknowledge(it)) + [:snap(:calm_down)]
+    :look_up => Record.all.map(it => Move.search(it)) + Check.all.map(it => Move.check(it))
+    :explain => Condition.all.map(it => Move.explain(it)) + [:snap(:blame_receipt)]
+    :offer => Remedy.all.map(it => Move.offer(it))
+      + Assurance.all.map(it => Move.assure(it))
+      + open_promises(talk.lines).map(it => Move.withdraw(it.pledge))
+    :finish => [:ring_up, :refuse(:kindly), :refuse(:flatly)]
+  }
+}
+
+pub view Composer(talk: Conversation, on.say: Turn) {
+  var group = Group.ask
+  var chosen: Turn = []
+
+  fn say_turn() {
+    on.say(@chosen)
+    @chosen = []
+
+    // The button that had the focus is about to be disabled.
+    Window.focus("composer")
+  }
+
+  <section id="composer" class="composer" tabindex="-1" aria-label="Build your turn">
+    <tabs.Tabs
+      id="moves"
+      aria-label="Kinds of move"
+      items={Group.all}
+      selected={@group}
+      on.select={@group = value}
+    >
+      view label(item) { {item.label} }
+    </tabs.Tabs>
+    <tabs.Panel id="moves">
+      <p class="advice muted">{@group.advice}</p>
+      <div class="choices">
+        for move in choices(@group, talk) key move_label(move) {
+          <Choice move={move} chosen={edit @chosen}/>
+        }
+      </div>
+    </tabs.Panel>
+    <div class="tray">
+      <Draft chosen={edit @chosen}/>
+      <span class="count muted">"{@chosen.size} of {moves_per_turn}"</span>
+      <button class="primary" disabled={@chosen.is_empty()} on.click={say_turn()}>"Say it"</button>
+    </div>
+  </section>
+}
+
+view Choice(move: Move, edit chosen: Turn) {
+  <button
+    class="choice"
+    aria-pressed={@chosen.has(move)}
+    disabled={toggled(@chosen, move) == @chosen}
+    on.click={@chosen = toggled(@chosen, move)}
+  >
+    {move_label(move)}
+  </button>
+}
+
+view Draft(edit chosen: Turn) {
+  <div class="draft">
+    if @chosen.is_empty() {
+      <span class="muted">
+        "Pick up to {moves_per_turn} moves. Fewer turns cost her less patience."
+      </span>
+    } else {
+      <Sortable
+        items={@chosen}
+        id={move => move_label(move)}
+        name={move => move_label(move)}
+        label="Your turn"
+        flow={:across}
+        on.move={
+          value.apply(edit @chosen, move => move_label(move))
+          @chosen = finish_last(@chosen)
+        }
+      >
+        view row(move) {
+          <span class="drafted">{move_label(move)}</span>
+          <button
+            class="ghost icon small"
+            aria-label="Remove {move_label(move)}"
+            on.click={@chosen.retain(other => other != move)}
+          >
+            <Icon name={icons.x}/>
+          </button>
+        }
+      </Sortable>
+    }
+  </div>
+}

@@ -1,0 +1,36 @@
+.desk { display: grid; grid-template-columns: minmax(0, 1fr); gap: 0.75rem; max-width: 90rem; padding: 0.75rem }
+
+.who { display: grid; grid-template-columns: min(42%, 14rem) 1fr; align-items: center; padding: 0; overflow: hidden }
+.nameplate { display: flex; flex-wrap: wrap; gap: 0 0.5rem; align-items: baseline; justify-content: space-between; padding: 0.6rem 1rem }
+.nameplate h1 { margin: 0; font-size: 1.5rem }
+.nameplate p { margin: 0; font-size: 0.8rem }
+
+.patience { display: flex; flex: 100%; flex-wrap: wrap; justify-content: space-between; font-size: 0.8rem }
+.warm { --level: #3d9468 }
+.guarded { --level: #99a23d }
+.impatient { --level: #df9428 }
+.fuming { --level: #d1432f }
+.pips { display: flex; flex: 100%; gap: 3px; margin-block: 0.35rem }
+.pip { flex: 1; height: 0.55rem; border-radius: 2px; background: var(--rule); transition: background 0.5s }
+.pip.lit { background: var(--level) }
+
+.talk { display: flex; flex-direction: column; min-height: 0; padding: 0 }
+.chat { display: grid; gap: 0.35rem; align-content: start; max-height: 42dvh; padding: 1rem; overflow-y: auto }
+.divider { margin-top: 0.5rem; text-align: center }
+
+@media (prefers-reduced-motion: no-preference) {
+  .line { animation: appear 0.4s }
+}
+@keyframes appear {
+  from { opacity: 0 }
+}
+
+@media (min-width: 68rem) {
+  .desk {
+    grid-template: "who talk policy" auto "notes talk policy" minmax(0, 1fr) / 17.5rem minmax(0, 1fr) 20rem;
+    height: max(100dvh - 3rem, 36rem);
+  }
+  .who { grid-area: who; display: block }
+  .talk { grid-area: talk }
+  .chat { flex: 1; max-height: none }
+}

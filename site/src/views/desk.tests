@@ -1,0 +1,45 @@
+import test_tabs { css, open_tab }
+import ./steps { pick, take_turn }
+
+with test_tabs
+
+test "she replies to each move, and her face and patience follow" {
+  tab = open_tab("/")
+  tab.click("Marion")
+  expect tab.count(css(".pip.lit")) == 9 and tab.count(css(".portrait.guarded")) == 1
+  take_turn(tab, ["Acknowledge/Say sorry", "Ask/When was it bought?"])
+  expect tab.texts(css(".line p")) == [
+    "You: I'm sorry. A broken kettle is a real nuisance.",
+    "Marion: It is. Thank you for saying so.",
+    "You: When was it bought?",
+    "Marion: On my birthday, so that's 47 days ago.",
+    "Marion checks the clock above your head.",
+  ]
+  expect tab.texts(css(".change")) == ["+2 patience", "−1 patience"]
+  expect tab.texts(css(".reading")) == ["Patience 10 of 12"]
+  expect tab.count(css(".pip.lit")) == 10 and tab.count(css(".portrait.warm")) == 1
+}
+
+test "a turn holds one to three moves" {
+  tab = open_tab("/desk/marion")
+  expect tab.is_disabled("Say it")
+  pick(tab, ["Finish/Ring it up", "Ask/What happened?", "Ask/Got the receipt?"])
+  expect tab.is_disabled("Pressed for time?") and tab.is_visible("3 of 3")
+  tab.click("Remove Got the receipt?")
+  tab.click("Pressed for time?")
+  expect tab.texts(css(".drafted")) == ["What happened?", "Pressed for time?", "Ring it up"]
+}
+
+test "a double click says a turn once" {
+  tab = open_tab("/desk/marion")
+  pick(tab, ["Ask/What happened?"])
+  tab.double_click("Say it")
+  expect tab.texts(css(".divider")) == ["Turn 1"]
+}
+
+test "nothing more can be said once she has walked out" {
+  tab = open_tab("/desk/beatrix")
+  take_turn(tab, ["Acknowledge/Ask her to calm down"])
+  expect tab.texts(css(".customer")).last() == "Beatrix: Forget it. I haven't got time for this."
+  expect not tab.is_visible("Say it")
+}
