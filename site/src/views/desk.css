@@ -18,6 +18,8 @@
 .chat { display: grid; gap: 0.35rem; align-content: start; max-height: 42dvh; padding: 1rem; overflow-y: auto }
 .divider { margin-top: 0.5rem; text-align: center }
 
+.sidebar { display: grid; gap: 0.75rem; align-content: start }
+
 @media (prefers-reduced-motion: no-preference) {
   .line { animation: appear 0.4s }
 }
@@ -32,5 +34,8 @@
   }
   .who { grid-area: who; display: block }
   .talk { grid-area: talk }
+  .notes { grid-area: notes }
+  .policy { grid-area: policy }
+  .sidebar { overflow-y: auto }
   .chat { flex: 1; max-height: none }
 }

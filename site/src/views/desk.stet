@@ -7,6 +7,7 @@ import ../words/replies { mood }
 import ../words/scripts { Script, script }
 import ./composer { Composer }
 import ./dialogue { Opening, Spoken }
+import ./panels { Learned, Policy, Promises }
 import ./portrait { Portrait }
 
 pub view Desk(customer: Customer) {
@@ -28,6 +29,11 @@ pub view Desk(customer: Customer) {
         <Composer talk={@talk} on.say={rehearsals.take_turn(customer, value)}/>
       }
     </div>
+    <div class="notes sidebar">
+      <Learned talk={@talk} story={@story}/>
+      <Promises talk={@talk}/>
+    </div>
+    <div class="policy sidebar"><Policy talk={@talk}/></div>
   </main>
 }
 

@@ -11,6 +11,7 @@ p { margin: 0 }
 
 .response { display: flex; align-items: center; gap: 0.5rem }
 .aside { color: var(--muted-foreground); font: italic 1rem var(--font-heading) }
+.ruling { justify-self: end }
 .change { font-size: 0.72rem; white-space: nowrap }
 
 .screen {
