@@ -1,0 +1,141 @@
+// The trainer's notes in the margin of a finished transcript.
+import ../rules/conversation { Conversation }
+import ../rules/facts { Facts }
+import ../rules/marks { gave_real_reason, offer_verdict }
+import ../rules/moves { Manner, Question }
+import ../rules/policy { Remedy }
+import ../rules/promises { Promise, ledger, quick_turns }
+import ../rules/transcript { Ending, Line }
+import ./handbook { why_not }
+
+pub type Tone = success | warning | danger
+pub data Note { tone: Tone, title: Text, detail: Text }
+
+fn praise(title: Str, detail: Str) -> Note { Note { tone: :success, title, detail } }
+fn tip(title: Str, detail: Str) -> Note { Note { tone: :warning, title, detail } }
+fn fault(title: Str, detail: Str) -> Note { Note { tone: :danger, title, detail } }
+
+pub fn notes_on(talk: Conversation, at: Size) -> List<Note> {
+  promise = ledger(talk.lines).first_where(it => it.at == at)
+  var notes = List<Note>()
+  if offer_note(talk, at) is some(note) { notes.push(note) }
+  if reaction_note(talk, at) is some(note) { notes.push(note) }
+  if promise is some(made) { notes.push(promise_note(talk, made)) }
+  notes
+}
+
+pub fn best_remedy_sentence(facts: Facts) -> Text {
+  purchase = facts.purchase
+  if facts.best_remedy() is some(best) {
+    return "The cheapest permitted remedy that would satisfy her was {best.phrase}, at ${purchase.cost(best)}."
+  }
+
+  // A repair has only the conditions that every remedy has.
+  reason = purchase.obstacle(:repair) else return "No permitted remedy would satisfy her."
+  "Policy allowed no remedy, because {why_not(reason, purchase)}."
+}
+
+fn offer_note(talk: Conversation, at: Size) -> Note? {
+  some(:offer(remedy)) = talk.lines[at].move else return none
+  if talk.facts.purchase.obstacle(remedy) is some(reason) {
+    return fault(
+      "Offer against policy",
+      "It isn't allowed, because {why_not(reason, talk.facts.purchase)}.",
+    )
+  }
+
+  if offer_verdict(talk, at) == :allowed { return none }
+  fault("Unchecked offer", "Policy allows it, but you didn't know that yet.")
+}
+
+fn promise_note(talk: Conversation, promise: Promise) -> Note {
+  match promise.status {
+    :open => tip("Promise open", "She is still counting on it.")
+    :kept => praise("Promise kept", "You did what you said you would.")
+    :withdrawn => tip("Promise withdrawn", "You took it back or replaced it before she left.")
+    :broken => fault("Promise broken", why_broken(talk, promise))
+  }
+}
+
+fn why_broken(talk: Conversation, promise: Promise) -> Text {
+  purchase = talk.facts.purchase
+  match promise.pledge {
+    :remedy(remedy) if not purchase.allows(remedy) => "It couldn't be kept: policy forbids it."
+    :remedy(_) => "You could have kept it, but she left without it."
+    :assurance(:find_sale) if not purchase.is_on_record =>
+      "It couldn't be kept: there was no sale to find."
+    :assurance(:find_sale) =>
+      "It was among the {purchase.payment.name} sales, where you never looked."
+    :assurance(:put_right) if purchase.allows_nothing() =>
+      "It couldn't be kept: policy allows no remedy."
+    :assurance(:put_right) => "She left with nothing."
+    :assurance(:be_quick) => "You had to see her off by turn {promise.turn + quick_turns}."
+  }
+}
+
+fn reaction_note(talk: Conversation, at: Size) -> Note? {
+  match talk.lines[at].reaction {
+    :repeated(question) => fault("Repeated question", first_answered(talk.lines, question))
+    :offended(_) => fault("Rude", "This blames her, and teaches you nothing.")
+    :answered(:why_hurry) => praise("Found her hurry", "She would never have volunteered this.")
+    :understood(_) => praise("Gave a reason", "This rule really does stand in her way.")
+    :deflected(:why_hurry) => tip("Too soon", "She won't confide in you until you've said sorry.")
+    :deflected(_) | :presumed => tip("Too soon", "Find out why she's in a hurry first.")
+    :wrong_record(_) => tip("Wrong record", "This kettle wasn't paid for that way.")
+    :looked_again => tip("Looked twice", "You had already tried this.")
+    :unfounded(_) => tip("Unchecked rule", "Get the facts before you quote the rule.")
+    :irrelevant(_) => tip("Wrong rule", "This one wasn't in her way.")
+    :declined(_) =>
+      tip("Not what she needed", "What she needed: {talk.facts.goal.label.lower_ascii()}.")
+    :held_out =>
+      tip("She wanted a reason", "First explain why she can't have {talk.facts.asks_for.phrase}.")
+    :puzzled if talk.lines[at].move == :ring_up =>
+      tip("Nothing to ring up", "She has to accept an offer first.")
+    :left(ending) => ending_note(talk, ending)
+    else => none
+  }
+}
+
+fn first_answered(lines: [Line], question: Question) -> Text {
+  line = lines.first_where(it => it.reaction == :answered(question))
+    else return "She told you as she arrived."
+  "She answered this in turn {line.turn}."
+}
+
+pub fn ending_note(talk: Conversation, ending: Ending) -> Note {
+  match ending {
+    :served(remedy) => served_note(talk.facts, remedy)
+    :refused(manner) => refusal_note(talk, manner)
+    :blocked(remedy) =>
+      fault("The till said no", "You promised {remedy.phrase}, and she left with nothing.")
+    :walked_out => fault("She walked out", "Her patience ran out before you had finished.")
+  }
+}
+
+fn served_note(facts: Facts, remedy: Remedy) -> Note {
+  best = facts.best_remedy() else panic("she is only served a remedy that is allowed and suits her")
+  cost = facts.purchase.cost(remedy)
+  excess = cost - facts.purchase.cost(best)
+  outcome = "You gave her {remedy.phrase}, which cost the store ${cost}"
+  if excess == 0 { return praise("Just the right remedy", "{outcome}.") }
+  tip("Satisfied, at a price", "{outcome}. That's ${excess} more than it had to.")
+}
+
+fn refusal_note(talk: Conversation, manner: Manner) -> Note {
+  if not talk.facts.purchase.allows_nothing() {
+    return fault("Wrongly refused", "You sent her away, though policy let you help.")
+  }
+
+  if manner == :flatly {
+    return fault("Right, but rude", "You had to refuse, but not like that.")
+  }
+
+  if not gave_real_reason(talk) {
+    return tip(
+      "Kind, but unexplained",
+      "You never told her the rule that left you nothing to offer.",
+    )
+  }
+
+  praise("A kind no", "You told her why, and you let her down gently.")
+}

@@ -1,0 +1,55 @@
+import ../rules/conversation { replay }
+import ../rules/customers { Customer }
+import ../rules/marks { times_made }
+import ../rules/moves { Turn }
+
+fn all_notes(talk: Conversation) -> List<Note> {
+  var notes = List<Note>()
+  for at in 0..talk.lines.size { notes += notes_on(talk, at) }
+
+  notes
+}
+
+fn margin(customer: Customer, turns: [Turn]) -> List<Text> {
+  all_notes(replay(customer.facts(), turns)).map(note => "{note.title}. {note.detail}")
+}
+
+test "asking again after she dodged a question isn't a repeat, but asking a third time is" {
+  expect margin(:marion, [
+    [:ask(:why_hurry)],
+    [:acknowledge(:apologize), :ask(:why_hurry)],
+    [:ask(:why_hurry)],
+  ])
+    == [
+      "Too soon. She won't confide in you until you've said sorry.",
+      "Found her hurry. She would never have volunteered this.",
+      "Repeated question. She answered this in turn 2.",
+    ]
+}
+
+test "a promise that couldn't be kept is told apart from one that merely wasn't" {
+  turn: Turn = [:assure(:find_sale), :assure(:put_right), :refuse(:kindly)]
+  expect margin(:jo, [turn]) == [
+    "Promise broken. It couldn't be kept: there was no sale to find.",
+    "Promise broken. It couldn't be kept: policy allows no remedy.",
+    "Kind, but unexplained. You never told her the rule that left you nothing to offer.",
+  ]
+  expect margin(:ines, [turn]) == [
+    "Promise broken. It was among the gift sales, where you never looked.",
+    "Promise broken. She left with nothing.",
+    "Wrongly refused. You sent her away, though policy let you help.",
+  ]
+}
+
+test "each repeat, rash offer and broken promise that costs marks has a note" (
+  customer: Customer,
+  turns: List<Turn>,
+) {
+  talk = replay(customer.facts(), turns + [[:ring_up, :refuse(:kindly)]])
+  titles = all_notes(talk).map(note => note.title)
+  expect titles.count(it => it == "Repeated question") == times_made(talk, :repeat)
+  expect titles.count(it => it == "Promise broken") == times_made(talk, :broken_promise)
+  expect titles.count(it => it is "Offer against policy" | "Unchecked offer")
+    == times_made(talk, :rash_offer)
+  expect not titles.has("Promise open")
+}
