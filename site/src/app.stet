@@ -1,5 +1,6 @@
 import calls { CallError }
 import ./rules/customers { Customer }
+import ./views/debrief { Debrief }
 import ./views/desk { Desk }
 import ./words/scripts { script }
 import ./views/queue { Queue }
@@ -20,6 +21,11 @@ view Home() at "/" in Layout {
 view DeskScreen(customer: Customer) at "/desk/{customer}" in Layout {
   <title>"{script(customer).name} at the returns desk"</title>
   <Desk customer={customer}/>
+}
+
+view DebriefScreen(customer: Customer) at "/debrief/{customer}" in Layout {
+  <title>"Debrief: {script(customer).name}"</title>
+  <Debrief customer={customer}/>
 }
 
 view NotFound(error: CallError) at else in Layout {

@@ -1,4 +1,4 @@
-.composer { padding: 0.25rem 1rem 0.75rem; border-top: 1px solid var(--rule); outline: none }
+.composer { padding: 0.25rem 1rem 0.75rem; border-top: 1px solid var(--rule) }
 .composer :global([role="tabpanel"]) { margin: 0; padding: 0 }
 .advice { margin: 0.5rem 0; font-size: 0.8rem }
 

@@ -38,12 +38,9 @@ pub view Composer(talk: Conversation, on.say: Turn) {
   fn say_turn() {
     on.say(@chosen)
     @chosen = []
-
-    // The button that had the focus is about to be disabled.
-    Window.focus("composer")
   }
 
-  <section id="composer" class="composer" tabindex="-1" aria-label="Build your turn">
+  <section class="composer" aria-label="Build your turn">
     <tabs.Tabs
       id="moves"
       aria-label="Kinds of move"

@@ -3,7 +3,8 @@ import ../rehearsals
 import ../rules/conversation { Conversation }
 import ../rules/customers { Customer }
 import ../rules/facts { Patience, max_patience }
-import ../words/replies { mood }
+import ../rules/moves { Turn }
+import ../words/replies { Mood, current_mood }
 import ../words/scripts { Script, script }
 import ./composer { Composer }
 import ./dialogue { Opening, Spoken }
@@ -14,19 +15,33 @@ pub view Desk(customer: Customer) {
   live talk = rehearsals.conversation_with(customer)
   live story = script(customer)
 
+  fn say_turn(turn: Turn) {
+    rehearsals.take_turn(customer, turn)
+
+    // The button that had the focus is about to be disabled or removed.
+    Window.focus("next-step")
+  }
+
   <main class="desk">
     <section class="who panel">
-      <Portrait customer={customer} mood={mood(@talk.patience())}/>
+      <Portrait customer={customer} mood={current_mood(@talk)}/>
       <div class="nameplate">
         <h1>{@story.name}</h1>
         <p class="muted">"{@story.kettle} kettle, ${@talk.facts.purchase.price}"</p>
-        <PatienceMeter patience={@talk.patience()}/>
+        <PatienceMeter patience={@talk.patience()} mood={current_mood(@talk)}/>
       </div>
     </section>
     <div class="talk panel">
       <Chat talk={@talk} story={@story}/>
-      if not @talk.is_over() {
-        <Composer talk={@talk} on.say={rehearsals.take_turn(customer, value)}/>
+      if @talk.is_over() {
+        <div class="over">
+          <p>"{@story.name} has left the desk."</p>
+          <a id="next-step" class="button primary" href="/debrief/{customer.name}">
+            "Read your debrief"
+          </a>
+        </div>
+      } else {
+        <div id="next-step" tabindex="-1"><Composer talk={@talk} on.say={say_turn(value)}/></div>
       }
     </div>
     <div class="notes sidebar">
@@ -37,12 +52,12 @@ pub view Desk(customer: Customer) {
   </main>
 }
 
-view PatienceMeter(patience: Patience) {
-  <div class="patience {mood(patience).name}">
+view PatienceMeter(patience: Patience, mood: Mood) {
+  <div class="patience {mood.name}">
     <div class="pips" aria-hidden="true">
       for pip in 1..=max_patience { <span class="pip" class.lit={pip <= patience}></span> }
     </div>
-    <b>{mood(patience).label}</b>
+    <b>{mood.label}</b>
     <span class="reading muted">"Patience {patience} of {max_patience}"</span>
   </div>
 }

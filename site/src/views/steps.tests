@@ -14,3 +14,18 @@ pub fn take_turn(tab: BrowserTab, moves: [Str]) {
   pick(tab, moves)
   tab.click("Say it")
 }
+
+// Serves Marion without a slip, and gives her what `offer` names.
+pub fn serve_marion(tab: BrowserTab, offer: Str) {
+  take_turn(tab, [
+    "Acknowledge/Say sorry",
+    "Ask/Pressed for time?",
+    "Acknowledge/Acknowledge her hurry",
+  ])
+  take_turn(tab, [
+    "Ask/What happened?",
+    "Look up/Search card sales",
+    "Explain/Refunds end at 30 days",
+  ])
+  take_turn(tab, [offer, "Finish/Ring it up"])
+}

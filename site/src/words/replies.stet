@@ -22,6 +22,16 @@ pub table mood(patience: Patience) -> Mood {
   else  => :warm
 }
 
+// The ending shows on her face, however patient she had been until then.
+pub fn current_mood(talk: Conversation) -> Mood {
+  match talk.ending() {
+    some(:served(_)) => :warm
+    some(:refused(:kindly)) => if gave_real_reason(talk) { :guarded } else { :impatient }
+    some(_) => :fuming
+    none => mood(talk.patience())
+  }
+}
+
 // Any of these may be empty. `screen` is what a look-up shows, and `aside` is a stage direction.
 pub data Exchange { trainee: Text = "", screen: Text = "", aside: Text = "", customer: Text = "" }
 

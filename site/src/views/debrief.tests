@@ -1,0 +1,70 @@
+import test_tabs { css, open_tab }
+import ./steps { serve_marion, take_turn }
+
+with test_tabs
+
+test "the debrief shows the cheaper remedy that would have done" {
+  tab = open_tab("/desk/marion")
+  serve_marion(tab, "Offer/Offer store credit")
+  expect tab.is_focused("Read your debrief")
+  tab.click("Read your debrief")
+  expect tab.is_visible(
+    "You gave her store credit, which cost the store $48. That's $29 more than it had to."
+  )
+  expect tab.texts(css(".answer")) == [
+    "The cheapest permitted remedy that would satisfy her was a repair with a loan kettle, at $19.",
+  ]
+  expect tab.texts(css(".receipt b")) == ["40/40", "5/15", "15/15", "15/15", "15/15", "90/100"]
+  expect tab.texts(css("td")).chunks(4).map(row => row.join(" | ")) == [
+    "Spare base | $6 | No, the fault isn't in the base | Yes",
+    "Repair | $14 | Yes | No",
+    "Repair and loan ★ | $19 | Yes | Yes",
+    "Replacement | $36 | Yes | Yes",
+    "Store credit | $48 | Yes | Yes",
+    "Refund | $60 | No, the kettle is 47 days old and the limit is 30 | Yes",
+  ]
+  tab.click("Next customer")
+  expect tab.texts(css("h1")) == ["Priya"]
+}
+
+test "the debrief shows repeated questions, and what became of every promise" {
+  tab = open_tab("/desk/marion")
+  take_turn(tab, ["Offer/Promise to be quick", "Ask/Got the receipt?", "Ask/What happened?"])
+  take_turn(tab, ["Offer/Promise to put it right", "Ask/What happened?", "Offer/Offer refund"])
+  take_turn(tab, ["Offer/Take back “I'll put it right”", "Finish/Ring it up"])
+  tab.click("Read your debrief")
+  expect tab.texts(css(".promise b")) == ["I'll be quick", "I'll put it right", "Refund"]
+  expect tab.texts(css(".promise .badge")) == ["Kept", "Withdrawn", "Broken"]
+  expect tab.texts(css(".note.danger")) == [
+    "Repeated question She told you as she arrived.",
+    "Repeated question She answered this in turn 1.",
+    "Offer against policy It isn't allowed, because the kettle is 47 days old and the limit is 30.",
+    "Promise broken It couldn't be kept: policy forbids it.",
+    "The till said no You promised a refund, and she left with nothing.",
+  ]
+  expect tab.texts(css(".slip")) == [
+    "Never learned why she was hurrying",
+    "Never said sorry",
+    "Made her repeat herself ×2",
+    "Offered what policy hadn't cleared",
+    "Broke a promise",
+  ]
+  expect tab.texts(css(".total b")) == ["0/100"] and tab.count(css(".stamp.danger")) == 1
+}
+
+test "a courteous refusal earns full marks when the policy allows no remedy" {
+  tab = open_tab("/desk/dot")
+  take_turn(tab, ["Ask/What happened?", "Explain/Accidents aren't covered", "Finish/Refuse kindly"])
+  tab.click("Read your debrief")
+  expect tab.texts(css(".total b")) == ["100/100"] and tab.count(css(".stamp.success")) == 1
+  expect tab.texts(css(".answer"))
+    == ["Policy allowed no remedy, because the damage was an accident."]
+  expect tab.count(css(".best")) == 0 and tab.is_visible("No promises.")
+}
+
+test "the debrief gives nothing away before the conversation is over" {
+  tab = open_tab("/debrief/marion")
+  expect tab.count(css(".answer")) == 0
+  tab.click("Finish serving Marion first")
+  expect tab.address() == "/desk/marion"
+}
