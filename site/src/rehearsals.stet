@@ -1,12 +1,18 @@
-// The page's state. Only the trainee's turns are kept, and each conversation is replayed from them.
+// The page's state, which the browser keeps between visits and shares among its tabs.
+import storage
 import ./rules/conversation { Conversation, replay }
 import ./rules/customers { Customer }
 import ./rules/moves { Turn }
+import ./rules/progress { Progress }
 
-var turns = Map<Customer, List<Turn>>()
+live saved = storage.slot("rehearsals", Map<Customer, Progress>())
+
+pub fn progress_with(customer: Customer) -> Progress { @saved.value.get(customer) else Progress {} }
 
 pub fn conversation_with(customer: Customer) -> Conversation {
-  replay(customer.facts(), @turns.get(customer) else [])
+  replay(customer.facts(), progress_with(customer).turns)
 }
 
-pub fn take_turn(customer: Customer, turn: Turn) { @turns.get_or_insert(customer, []).push(turn) }
+pub fn add_turn(customer: Customer, turn: Turn) {
+  @saved.change(all => all.get_or_insert(customer, Progress {}).take_turn(customer.facts(), turn))
+}

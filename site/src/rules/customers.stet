@@ -1,8 +1,10 @@
 // The customers in the queue, easiest first. Their words are in ../words/scripts.stet.
+import json { Json }
 import ./facts { Facts }
 import ./policy { Purchase }
 
 pub type Customer = marion | priya | dot | ines | agnes | tamsin | jo | wen | beatrix
+Customer is Json
 
 pub fn Customer.facts(self) -> Facts {
   purchase = purchase_of(self)

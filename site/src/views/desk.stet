@@ -16,7 +16,7 @@ pub view Desk(customer: Customer) {
   live story = script(customer)
 
   fn say_turn(turn: Turn) {
-    rehearsals.take_turn(customer, turn)
+    rehearsals.add_turn(customer, turn)
 
     // The button that had the focus is about to be disabled or removed.
     Window.focus("next-step")

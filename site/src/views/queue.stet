@@ -1,6 +1,8 @@
 // The first screen, where the trainee picks a customer.
+import ../rehearsals
 import ../rules/customers { Customer }
-import ../words/replies { mood }
+import ../rules/marks { full_marks }
+import ../words/replies { current_mood }
 import ../words/scripts { script }
 import ./portrait { Portrait }
 
@@ -34,12 +36,20 @@ pub view Queue() {
 
 view Ticket(customer: Customer) {
   story = script(customer)
+  talk = rehearsals.conversation_with(customer)
 
   <li class="ticket panel">
-    <Portrait customer={customer} mood={mood(customer.facts().patience)}/>
+    <Portrait customer={customer} mood={current_mood(talk)}/>
     <span class="place">"No. {Int(customer) + 1}"</span>
     <div class="about">
       <h2><a href="/desk/{customer.name}">{story.name}</a></h2>
+      if talk.turns_taken() > 0 and not talk.is_over() {
+        <span class="badge warning">"Still waiting"</span>
+      } else if rehearsals.progress_with(customer).best_marks is some(best) {
+        <span class="badge" class.success={best == full_marks}>"Best: {best}/{full_marks}"</span>
+      } else if Int(customer) == 0 {
+        <span class="badge primary">"Start here"</span>
+      }
       <p class="muted">{story.first_impression}</p>
     </div>
   </li>

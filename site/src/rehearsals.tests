@@ -1,0 +1,54 @@
+import test_tabs { css, open_tab, wait }
+import ./views/steps { pick, serve_marion, take_turn }
+
+with test_tabs
+
+test "a reload brings back the same conversation, word for word" {
+  tab = open_tab("/desk/agnes")
+  take_turn(tab, ["Offer/Promise to find the sale", "Ask/How was it paid for?"])
+  before = tab.texts(css(".chat p, .promise, .clues dd, .reading"))
+  tab.reload()
+  expect tab.count(css(".line")) == 3
+  expect tab.texts(css(".chat p, .promise, .clues dd, .reading")) == before
+}
+
+test "the queue shows who has been served, and who is still waiting" {
+  tab = open_tab("/")
+  expect tab.texts(css(".badge")) == ["Start here"]
+  tab.click("Marion")
+  serve_marion(tab, "Offer/Offer store credit")
+  tab.visit("/desk/dot")
+  take_turn(tab, ["Ask/What happened?"])
+  tab.visit("/")
+  expect tab.texts(css(".badge")) == ["Best: 90/100", "Still waiting"]
+}
+
+test "two tabs that take back the same promise add to one conversation" {
+  (first, second) = (open_tab("/desk/marion"), open_tab("/desk/marion"))
+  take_turn(first, ["Acknowledge/Say sorry", "Offer/Offer refund"])
+  wait(1s)
+  pick(first, ["Offer/Take back “Refund”"])
+  pick(second, ["Offer/Take back “Refund”"])
+  first.click("Say it")
+  second.click("Say it")
+  wait(1s)
+  expect first.texts(css(".divider")) == ["Turn 1", "Turn 2", "Turn 3"]
+  expect first.texts(css(".promise .badge")) == ["Withdrawn"]
+  expect first.texts(css(".chat p")) == second.texts(css(".chat p"))
+}
+
+test "the desk still works if what was saved can't be read" {
+  tab = open_tab("/desk/marion")
+  tab.store(:local, "rehearsals", "scribble")
+  tab.reload()
+  take_turn(tab, ["Ask/What happened?"])
+  expect tab.texts(css(".divider")) == ["Turn 1"]
+}
+
+test "the desk still works if nothing can be saved" {
+  tab = open_tab("/desk/marion")
+  tab.set_storage_full(true)
+  take_turn(tab, ["Ask/What happened?"])
+  take_turn(tab, ["Ask/When was it bought?"])
+  expect tab.texts(css(".divider")) == ["Turn 1", "Turn 2"]
+}
