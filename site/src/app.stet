@@ -1,4 +1,5 @@
 import calls { CallError }
+import widgets/dialog
 import ./rules/customers { Customer }
 import ./views/debrief { Debrief }
 import ./views/desk { Desk }
@@ -11,6 +12,7 @@ view Layout(children: view()) {
     <span class="caption">"Returns desk"</span>
   </header>
   children()
+  <dialog.ConfirmDialog/>
 }
 
 view Home() at "/" in Layout {

@@ -16,3 +16,8 @@ pub fn conversation_with(customer: Customer) -> Conversation {
 pub fn add_turn(customer: Customer, turn: Turn) {
   @saved.change(all => all.get_or_insert(customer, Progress {}).take_turn(customer.facts(), turn))
 }
+
+// Forgets all but the first `count` turns. The best marks stay.
+pub fn rewind(customer: Customer, count: Size) {
+  @saved.change(all => all.get_or_insert(customer, Progress {}).turns.truncate(count))
+}

@@ -1,7 +1,10 @@
 // The screen that goes over a finished conversation.
+import router
+import widgets/tabs
 import ../rehearsals
-import ../rules/conversation { Conversation }
+import ../rules/conversation { Conversation, replay }
 import ../rules/customers { Customer }
+import ../rules/model_answer { model_turns }
 import ../rules/transcript { Ending }
 import ../words/annotations { best_remedy_sentence, ending_note }
 import ../words/replies { current_mood }
@@ -12,6 +15,16 @@ import ./portrait { Portrait }
 import ./receipt { Receipt }
 import ./remedies { Remedies }
 
+table Version | label: Str {
+  own         | "What you said"
+  model       | "What an old hand would say"
+}
+
+fn retry(customer: Customer, turn: Int) {
+  rehearsals.rewind(customer, turn - 1)
+  router.push("/desk/{customer.name}")
+}
+
 pub view Debrief(customer: Customer) {
   live talk = rehearsals.conversation_with(customer)
 
@@ -21,10 +34,7 @@ pub view Debrief(customer: Customer) {
       <div class="column"><Receipt talk={@talk}/> <Promises talk={@talk}/></div>
       <div class="column">
         <Truth customer={customer}/>
-        <section class="panel">
-          <h2 class="caption">"Annotated transcript"</h2>
-          <Annotated talk={@talk} story={script(customer)}/>
-        </section>
+        <Transcripts customer={customer} talk={@talk}/>
       </div>
     </main>
   } else {
@@ -48,7 +58,8 @@ view Headline(customer: Customer, talk: Conversation, ending: Ending) {
         if Customer.all.get(Int(customer) + 1) is some(next) {
           <a class="button primary" href="/desk/{next.name}">"Next customer"</a>
         }
-        <a class="button" href="/">"Back to the queue"</a>
+        <button on.click={retry(customer, 1)}>"Try again"</button>
+        <a class="button ghost" href="/">"Back to the queue"</a>
       </div>
     </div>
   </header>
@@ -66,5 +77,32 @@ view Truth(customer: Customer) {
     </dl>
     <p class="answer">{best_remedy_sentence(facts)}</p>
     <Remedies facts={facts}/>
+  </section>
+}
+
+view Transcripts(customer: Customer, talk: Conversation) {
+  var version = Version.own
+  live shown = if @version == :own { talk } else { replay(talk.facts, model_turns(talk.facts)) }
+
+  <section class="panel">
+    <h2 class="caption">"Annotated transcript"</h2>
+    <tabs.Tabs
+      id="versions"
+      aria-label="Transcripts"
+      items={Version.all}
+      selected={@version}
+      on.select={@version = value}
+    >
+      view label(item) { {item.label} }
+    </tabs.Tabs>
+    <tabs.Panel id="versions">
+      <Annotated
+        key={@version}
+        talk={@shown}
+        story={script(customer)}
+        can_retry={@version == :own}
+        on.retry={retry(customer, value)}
+      />
+    </tabs.Panel>
   </section>
 }

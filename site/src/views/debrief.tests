@@ -68,3 +68,32 @@ test "the debrief gives nothing away before the conversation is over" {
   tab.click("Finish serving Marion first")
   expect tab.address() == "/desk/marion"
 }
+
+test "retrying from a turn keeps the earlier ones, and the best marks" {
+  tab = open_tab("/desk/marion")
+  serve_marion(tab, "Offer/Offer store credit")
+  tab.click("Read your debrief")
+  tab.click("Retry from turn 3")
+  expect tab.count(css(".divider")) == 2 and tab.is_visible("No promises.")
+  take_turn(tab, ["Offer/Offer repair and loan", "Finish/Ring it up"])
+  tab.click("Read your debrief")
+  expect tab.texts(css(".total b")) == ["100/100"]
+
+  tab.click("Try again")
+  expect tab.count(css(".divider")) == 0
+  take_turn(tab, ["Finish/Refuse flatly"])
+  tab.click("The queue")
+  expect tab.texts(css(".badge")) == ["Best: 100/100"]
+}
+
+test "the model answer can be read, and leaves the trainee's own marks alone" {
+  tab = open_tab("/desk/wen")
+  take_turn(tab, ["Finish/Refuse flatly"])
+  tab.click("Read your debrief")
+  tab.click("What an old hand would say")
+  expect tab.texts(css(".screen"))
+    == ["Sale found: $50, cash, 9 days ago", "Approved: Store credit"]
+  expect tab.texts(css(".total b")) == ["15/100"] and not tab.is_visible("Retry from turn 1")
+  tab.click("What you said")
+  expect tab.texts(css(".note b")) == ["Wrongly refused"] and tab.is_visible("Retry from turn 1")
+}

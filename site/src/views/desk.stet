@@ -1,4 +1,6 @@
 // The screen on which a conversation is held.
+import icons { Icon }
+import widgets/dialog
 import ../rehearsals
 import ../rules/conversation { Conversation }
 import ../rules/customers { Customer }
@@ -12,6 +14,8 @@ import ./panels { Learned, Policy, Promises }
 import ./portrait { Portrait }
 
 pub view Desk(customer: Customer) {
+  // The composer is keyed by this, so that starting over clears a half-built turn.
+  var restarts = 0
   live talk = rehearsals.conversation_with(customer)
   live story = script(customer)
 
@@ -20,6 +24,16 @@ pub view Desk(customer: Customer) {
 
     // The button that had the focus is about to be disabled or removed.
     Window.focus("next-step")
+  }
+
+  action start_over() {
+    skip if running
+
+    detail = "{@story.name} will forget everything you've said. Your best marks are kept."
+    if await dialog.confirm("Start over?", detail: detail, accept: "Yes, start over") {
+      rehearsals.rewind(customer, 0)
+      @restarts += 1
+    }
   }
 
   <main class="desk">
@@ -41,14 +55,22 @@ pub view Desk(customer: Customer) {
           </a>
         </div>
       } else {
-        <div id="next-step" tabindex="-1"><Composer talk={@talk} on.say={say_turn(value)}/></div>
+        <div id="next-step" tabindex="-1">
+          <Composer key={@restarts} talk={@talk} on.say={say_turn(value)}/>
+        </div>
       }
     </div>
     <div class="notes sidebar">
       <Learned talk={@talk} story={@story}/>
-      <Promises talk={@talk}/>
+      <div class="row">
+        <a class="button ghost small" href="/"><Icon name={icons.arrow_left}/> "The queue"</a>
+        <button class="ghost small end" disabled={@talk.lines.is_empty()} on.click={start_over()}>
+          <Icon name={icons.rotate_ccw}/>
+          "Start over"
+        </button>
+      </div>
     </div>
-    <div class="policy sidebar"><Policy talk={@talk}/></div>
+    <div class="policy sidebar"><Promises talk={@talk}/> <Policy talk={@talk}/></div>
   </main>
 }
 

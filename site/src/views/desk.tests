@@ -43,3 +43,17 @@ test "nothing more can be said once she has walked out" {
   expect tab.texts(css(".customer")).last() == "Beatrix: Forget it. I haven't got time for this."
   expect not tab.is_visible("Say it")
 }
+
+test "starting over asks first, and then clears the half-built turn too" {
+  tab = open_tab("/desk/marion")
+  expect tab.is_disabled("Start over")
+  take_turn(tab, ["Ask/Got the receipt?", "Offer/Offer refund"])
+  pick(tab, ["Offer/Take back “Refund”"])
+  tab.click("Start over")
+  tab.click("Cancel")
+  expect tab.is_visible("Patience 7 of 12") and tab.is_visible("1 of 3")
+  tab.click("Start over")
+  tab.click("Yes, start over")
+  expect tab.is_visible("Patience 9 of 12") and tab.is_visible("0 of 3")
+  expect tab.count(css(".line, .promise")) == 0
+}
