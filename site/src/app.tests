@@ -1,4 +1,5 @@
 import test_tabs { css, open_tab }
+import ./views/steps { serve_marion }
 
 with test_tabs
 
@@ -11,4 +12,16 @@ test "an unknown address leads back to the queue" {
   tab = open_tab("/desk/nobody")
   tab.click("Back to the queue")
   expect tab.count(css(".ticket")) == 9
+}
+
+test "each screen fits a phone, with every kind of move in sight" {
+  tab = open_tab("/")
+  tab.resize(360, 740)
+  expect not tab.overflows_horizontally(css("html"))
+  tab.click("Marion")
+  expect not tab.overflows_horizontally(css("[role=tablist]"))
+  serve_marion(tab, "Offer/Offer refund")
+  expect not tab.overflows_horizontally(css("html"))
+  tab.click("Read your debrief")
+  expect not tab.overflows_horizontally(css("html"))
 }

@@ -11,7 +11,7 @@
   min-height: 7.45rem;
 }
 .choice {
-  justify-content: start;
+  justify-content: space-between;
   height: auto;
   min-height: 2.25rem;
   padding: 0.1rem 0.6rem;
@@ -20,6 +20,7 @@
   text-align: start;
   white-space: normal;
 }
+.choice :global(.badge) { flex: none; font-size: 0.68rem }
 .choice[aria-pressed="true"] { border-color: #1d5c57; background: #1d5c57; color: #fff }
 
 .tray {
@@ -37,3 +38,9 @@
 .draft :global(ul) { gap: 0.3rem }
 .draft :global(li) { gap: 0; padding: 0; background: var(--paper) }
 .count { white-space: nowrap }
+
+/* Six tabs don't fit across a phone, and nothing would show that the last was there. */
+@media (max-width: 30rem) {
+  .composer :global([role="tablist"]) { display: grid; grid-template-columns: repeat(3, 1fr); gap: 0 }
+  .composer :global([role="tab"]) { justify-content: center }
+}

@@ -2,12 +2,14 @@
 import icons { Icon }
 import extra/sortable { Sortable }
 import widgets/tabs
+import ../rules/clues { verdict }
 import ../rules/conversation { Conversation }
 import ../rules/draft { finish_last, moves_per_turn, toggled }
 import ../rules/moves { Assurance, Check, Courtesy, Move, Question, Record, Turn }
 import ../rules/policy { Condition, Remedy }
 import ../rules/promises { open_promises }
 import ../words/trainee { move_label }
+import ./panels { VerdictBadge }
 
 table Group   | label: Str    | advice: Str {
   ask         | "Ask"         | "Questions are free, unless she has to repeat herself or isn't ready to say."
@@ -54,7 +56,7 @@ pub view Composer(talk: Conversation, on.say: Turn) {
       <p class="advice muted">{@group.advice}</p>
       <div class="choices">
         for move in choices(@group, talk) key move_label(move) {
-          <Choice move={move} chosen={edit @chosen}/>
+          <Choice talk={talk} move={move} chosen={edit @chosen}/>
         }
       </div>
     </tabs.Panel>
@@ -66,14 +68,18 @@ pub view Composer(talk: Conversation, on.say: Turn) {
   </section>
 }
 
-view Choice(move: Move, edit chosen: Turn) {
+view Choice(talk: Conversation, move: Move, edit chosen: Turn) {
   <button
     class="choice"
+    aria-label={move_label(move)}
     aria-pressed={@chosen.has(move)}
     disabled={toggled(@chosen, move) == @chosen}
     on.click={@chosen = toggled(@chosen, move)}
   >
     {move_label(move)}
+    if move is :offer(remedy) {
+      <VerdictBadge ruling={verdict(talk.facts.purchase, talk.known(), remedy)}/>
+    }
   </button>
 }
 

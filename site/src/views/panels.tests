@@ -47,3 +47,15 @@ test "a forbidden offer is flagged, listed as a promise and can be taken back" {
   expect tab.texts(css(".promise .badge")) == ["Open", "Withdrawn"]
   expect not tab.is_visible("Take back “Refund”")
 }
+
+test "each offer's button says what the policy makes of it" {
+  tab = open_tab("/desk/wen")
+  take_turn(tab, [
+    "Acknowledge/Say sorry",
+    "Ask/What happened?",
+    "Look up/Search members' cash sales",
+  ])
+  tab.click("Offer")
+  expect tab.texts(css(".choice .badge"))
+    == ["Unchecked", "Allowed", "Allowed", "Unchecked", "Allowed", "Not allowed"]
+}
