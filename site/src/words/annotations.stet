@@ -2,8 +2,8 @@
 import ../rules/conversation { Conversation }
 import ../rules/facts { Facts }
 import ../rules/marks { gave_real_reason, offer_verdict }
-import ../rules/moves { Manner, Question }
-import ../rules/policy { Remedy }
+import ../rules/moves { Manner, Pledge, Question }
+import ../rules/policy { Purchase, Remedy }
 import ../rules/promises { Promise, ledger, quick_turns }
 import ../rules/transcript { Ending, Line }
 import ./handbook { why_not }
@@ -20,7 +20,7 @@ pub fn notes_on(talk: Conversation, at: Size) -> List<Note> {
   var notes = List<Note>()
   if offer_note(talk, at) is some(note) { notes.push(note) }
   if reaction_note(talk, at) is some(note) { notes.push(note) }
-  if promise is some(made) { notes.push(promise_note(talk, made)) }
+  if promise is some(made) { notes.push(promise_note(talk.facts.purchase, made)) }
   notes
 }
 
@@ -48,28 +48,33 @@ fn offer_note(talk: Conversation, at: Size) -> Note? {
   fault("Unchecked offer", "Policy allows it, but you didn't know that yet.")
 }
 
-fn promise_note(talk: Conversation, promise: Promise) -> Note {
+fn promise_note(purchase: Purchase, promise: Promise) -> Note {
+  obstacle = why_impossible(purchase, promise.pledge).map(it => "It couldn't be kept: {it}.")
   match promise.status {
     :open => tip("Promise open", "She is still counting on it.")
     :kept => praise("Promise kept", "You did what you said you would.")
-    :withdrawn => tip("Promise withdrawn", "You took it back or replaced it before she left.")
-    :broken => fault("Promise broken", why_broken(talk, promise))
+    :withdrawn => tip("Promise withdrawn", obstacle else "You took it back or replaced it.")
+    :broken => fault("Promise broken", obstacle else why_broken(purchase, promise))
   }
 }
 
-fn why_broken(talk: Conversation, promise: Promise) -> Text {
-  purchase = talk.facts.purchase
+fn why_impossible(purchase: Purchase, pledge: Pledge) -> Text? {
+  match pledge {
+    :remedy(remedy) if not purchase.allows(remedy) => "policy forbids it"
+    :assurance(:find_sale) if not purchase.is_on_record => "there was no sale to find"
+    :assurance(:put_right) if purchase.allows_nothing() => "policy allows no remedy"
+    else => none
+  }
+}
+
+fn why_broken(purchase: Purchase, promise: Promise) -> Text {
   match promise.pledge {
-    :remedy(remedy) if not purchase.allows(remedy) => "It couldn't be kept: policy forbids it."
     :remedy(_) => "You could have kept it, but she left without it."
-    :assurance(:find_sale) if not purchase.is_on_record =>
-      "It couldn't be kept: there was no sale to find."
     :assurance(:find_sale) =>
       "It was among the {purchase.payment.name} sales, where you never looked."
-    :assurance(:put_right) if purchase.allows_nothing() =>
-      "It couldn't be kept: policy allows no remedy."
     :assurance(:put_right) => "She left with nothing."
-    :assurance(:be_quick) => "You had to see her off by turn {promise.turn + quick_turns}."
+    :assurance(:be_quick) =>
+      "You had until turn {promise.turn + quick_turns} to finish, and you didn't."
   }
 }
 

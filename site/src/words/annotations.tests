@@ -53,3 +53,15 @@ test "each repeat, rash offer and broken promise that costs marks has a note" (
     == times_made(talk, :rash_offer)
   expect not titles.has("Promise open")
 }
+
+test "a promise that couldn't be kept is pointed out even if it was withdrawn" {
+  (quick, right) = (Pledge.assurance(:be_quick), Pledge.assurance(:put_right))
+  expect margin(:dot, [
+    [:assure(:be_quick), :assure(:put_right)],
+    [:withdraw(quick), :withdraw(right)],
+  ])
+    == [
+      "Promise withdrawn. You took it back or replaced it.",
+      "Promise withdrawn. It couldn't be kept: policy allows no remedy.",
+    ]
+}
