@@ -11,6 +11,7 @@ import ../words/replies { current_mood }
 import ../words/scripts { script }
 import ./annotated { Annotated }
 import ./panels { Promises }
+import ./patience { PatienceChart }
 import ./portrait { Portrait }
 import ./receipt { Receipt }
 import ./remedies { Remedies }
@@ -31,7 +32,11 @@ pub view Debrief(customer: Customer) {
   if @talk.ending() is some(ending) {
     <main class="debrief">
       <Headline customer={customer} talk={@talk} ending={ending}/>
-      <div class="column"><Receipt talk={@talk}/> <Promises talk={@talk}/></div>
+      <div class="column">
+        <Receipt talk={@talk}/>
+        <Promises talk={@talk}/>
+        <PatienceChart talk={@talk}/>
+      </div>
       <div class="column">
         <Truth customer={customer}/>
         <Transcripts customer={customer} talk={@talk}/>

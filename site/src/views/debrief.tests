@@ -97,3 +97,19 @@ test "the model answer can be read, and leaves the trainee's own marks alone" {
   tab.click("What you said")
   expect tab.texts(css(".note b")) == ["Wrongly refused"] and tab.is_visible("Retry from turn 1")
 }
+
+test "the chart has a bar for her arrival, and one for each line" {
+  tab = open_tab("/desk/marion")
+  take_turn(tab, [
+    "Ask/What did you do to it?",
+    "Explain/Receipts should be kept",
+    "Finish/Refuse flatly",
+  ])
+  tab.click("Read your debrief")
+  expect tab.count(css(".bar")) == 4
+  for at, percent in [75, 50, 25, 25] {
+    expect tab.attribute(css(".bar:nth-child({at + 1})"), "style") == "height: {percent}%;"
+  }
+
+  expect tab.is_visible("Arrived with 9") and tab.is_visible("Left with 3")
+}

@@ -5,15 +5,6 @@
 .nameplate h1 { margin: 0; font-size: 1.5rem }
 .nameplate p { margin: 0; font-size: 0.8rem }
 
-.patience { display: flex; flex: 100%; flex-wrap: wrap; justify-content: space-between; font-size: 0.8rem }
-.warm { --level: #3d9468 }
-.guarded { --level: #99a23d }
-.impatient { --level: #df9428 }
-.fuming { --level: #d1432f }
-.pips { display: flex; flex: 100%; gap: 3px; margin-block: 0.35rem }
-.pip { flex: 1; height: 0.55rem; border-radius: 2px; background: var(--rule); transition: background 0.5s }
-.pip.lit { background: var(--level) }
-
 .talk { display: flex; flex-direction: column; min-height: 0; padding: 0 }
 .chat { display: grid; gap: 0.35rem; align-content: start; max-height: 42dvh; padding: 1rem; overflow-y: auto }
 .divider { margin-top: 0.5rem; text-align: center }

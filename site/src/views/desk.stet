@@ -4,13 +4,13 @@ import widgets/dialog
 import ../rehearsals
 import ../rules/conversation { Conversation }
 import ../rules/customers { Customer }
-import ../rules/facts { Patience, max_patience }
 import ../rules/moves { Turn }
-import ../words/replies { Mood, current_mood }
+import ../words/replies { current_mood }
 import ../words/scripts { Script, script }
 import ./composer { Composer }
 import ./dialogue { Opening, Spoken }
 import ./panels { Learned, Policy, Promises }
+import ./patience { PatienceMeter }
 import ./portrait { Portrait }
 
 pub view Desk(customer: Customer) {
@@ -42,7 +42,7 @@ pub view Desk(customer: Customer) {
       <div class="nameplate">
         <h1>{@story.name}</h1>
         <p class="muted">"{@story.kettle} kettle, ${@talk.facts.purchase.price}"</p>
-        <PatienceMeter patience={@talk.patience()} mood={current_mood(@talk)}/>
+        <PatienceMeter talk={@talk}/>
       </div>
     </section>
     <div class="talk panel">
@@ -72,16 +72,6 @@ pub view Desk(customer: Customer) {
     </div>
     <div class="policy sidebar"><Promises talk={@talk}/> <Policy talk={@talk}/></div>
   </main>
-}
-
-view PatienceMeter(patience: Patience, mood: Mood) {
-  <div class="patience {mood.name}">
-    <div class="pips" aria-hidden="true">
-      for pip in 1..=max_patience { <span class="pip" class.lit={pip <= patience}></span> }
-    </div>
-    <b>{mood.label}</b>
-    <span class="reading muted">"Patience {patience} of {max_patience}"</span>
-  </div>
 }
 
 view Chat(talk: Conversation, story: Script) {
