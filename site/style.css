@@ -16,7 +16,7 @@ body { background: var(--floor) }
 
 .masthead {
   display: flex;
-  align-items: baseline;
+  align-items: center;
   gap: 1rem;
   padding: 0.6rem 1.25rem;
   background: var(--sign);
@@ -24,6 +24,7 @@ body { background: var(--floor) }
   color: var(--brass);
 }
 .masthead a { font: 600 1.3rem/1.5rem var(--font-heading); color: #fbf6ec; text-decoration: none }
+.masthead > :focus-visible { outline-color: var(--brass) }
 
 main { max-width: 72rem; margin-inline: auto; padding: 1rem }
 

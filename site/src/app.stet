@@ -4,12 +4,14 @@ import ./rules/customers { Customer }
 import ./views/debrief { Debrief }
 import ./views/desk { Desk }
 import ./words/scripts { script }
+import ./views/help { Help }
 import ./views/queue { Queue }
 
 view Layout(children: view()) {
   <header class="masthead">
     <a href="/">"Harrow & Finch"</a>
-    <span class="caption">"Returns desk"</span>
+    <span class="caption wide-only">"Returns desk"</span>
+    <Help/>
   </header>
   children()
   <dialog.ConfirmDialog/>

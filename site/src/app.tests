@@ -25,3 +25,12 @@ test "each screen fits a phone, with every kind of move in sight" {
   tab.click("Read your debrief")
   expect not tab.overflows_horizontally(css("html"))
 }
+
+test "the help can be read in the middle of a turn without losing it" {
+  tab = open_tab("/desk/marion")
+  tab.click("What happened?")
+  tab.click("How it works")
+  expect tab.is_visible("Offered what policy hadn't cleared: −10. Broke a promise: −15.")
+  tab.click("Got it")
+  expect tab.count(css("dialog")) == 0 and tab.texts(css(".drafted")) == ["What happened?"]
+}

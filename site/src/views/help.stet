@@ -1,0 +1,47 @@
+// Tells the trainee how patience and marks work, so that neither comes as a surprise.
+import widgets/dialog
+import ../rules/draft { moves_per_turn }
+import ../rules/marks { Skill, Slip }
+
+pub view Help() {
+  var is_open = false
+
+  <button class="ghost small opener" on.click={@is_open = true}>"How it works"</button>
+  if @is_open {
+    <dialog.Dialog class="help" aria-label="How it works" on.close={@is_open = false}>
+      <h2 tabindex="-1" autofocus>"How it works"</h2>
+      <p>
+        "Build each turn from up to {moves_per_turn} moves, which she hears in order. "
+        "Until she accepts an offer, every turn costs 1 patience, or 2 if you haven't said sorry. "
+        "At 0 she walks out."
+      </p>
+      <p>
+        "A promise buys patience, or her agreement. If you can't keep one, take it back before she "
+        "leaves. That costs patience, but no marks."
+      </p>
+      <dl>
+        for skill in Skill.all {
+          <dt>"{skill.label}, {skill.available} marks"</dt>
+          <dd>{how_marked(skill)}</dd>
+        }
+      </dl>
+      <p>
+        "When policy allows no remedy, give her the real reason and refuse kindly. With no slips, that earns full marks."
+      </p>
+      <button class="primary" on.click={@is_open = false}>"Got it"</button>
+    </dialog.Dialog>
+  }
+}
+
+fn how_marked(skill: Skill) -> Text {
+  match skill {
+    :outcome => "Ring up a permitted remedy, or refuse if there is none."
+    :cost => "Spend no more than the cheapest remedy that would satisfy her."
+    :understanding =>
+      "Learn her hurry and acknowledge it. If you must refuse, give the real reason."
+    :courtesy | :promises => {
+      slips = Slip.all.filter(slip => slip.skill == skill)
+      slips.map(slip => "{slip.label}: −{slip.penalty}.").join(" ")
+    }
+  }
+}
