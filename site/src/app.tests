@@ -34,3 +34,8 @@ test "the help can be read in the middle of a turn without losing it" {
   tab.click("Got it")
   expect tab.count(css("dialog")) == 0 and tab.texts(css(".drafted")) == ["What happened?"]
 }
+
+test "clicking at random never breaks the page" {
+  set_time_limit(120s)
+  open_tab("/desk/{each("marion", "beatrix")}").run_random_steps(120)
+}

@@ -57,3 +57,17 @@ test "starting over asks first, and then clears the half-built turn too" {
   expect tab.is_visible("Patience 9 of 12") and tab.is_visible("0 of 3")
   expect tab.count(css(".line, .promise")) == 0
 }
+
+test "moves can be put in another order, but the finish stays last" {
+  tab = open_tab("/desk/marion")
+  pick(tab, ["Ask/Pressed for time?", "Acknowledge/Say sorry", "Finish/Refuse kindly"])
+  for handle in ["Move Say sorry", "Move Refuse kindly"] {
+    tab.press_in(handle, "space")
+    tab.press("left")
+    tab.press("space")
+  }
+
+  expect tab.texts(css(".drafted")) == ["Say sorry", "Pressed for time?", "Refuse kindly"]
+  tab.click("Say it")
+  expect tab.texts(css(".known")) == ["Dad leaves hospital at two"]
+}
