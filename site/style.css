@@ -12,7 +12,10 @@
   --brass: #e8b96f;
 }
 
-body { background: var(--floor) }
+html, body { background: var(--floor) }
+
+/* On a phone, scrolling to the latest turn leaves the customer's face in sight above it. */
+html { scroll-padding-top: 12rem }
 
 .masthead {
   display: flex;

@@ -12,7 +12,7 @@ import ../words/trainee { move_label }
 import ./panels { VerdictBadge }
 
 table Group   | label: Str    | advice: Str {
-  ask         | "Ask"         | "Questions are free, unless she has to repeat herself or isn't ready to say."
+  ask         | "Ask"         | "A polite question is free, unless she has answered it or isn't ready to."
   acknowledge | "Acknowledge" | "She won't open up until she feels heard. Each kindness works once."
   look_up     | "Look up"     | "She has to wait while you look. Sales are filed by how they were paid for."
   explain     | "Explain"     | "If she can't have what she asked for, tell her which rule is in the way."
@@ -76,9 +76,11 @@ view Choice(talk: Conversation, move: Move, edit chosen: Turn) {
     disabled={toggled(@chosen, move) == @chosen}
     on.click={@chosen = toggled(@chosen, move)}
   >
-    {move_label(move)}
     if move is :offer(remedy) {
+      {remedy.label}
       <VerdictBadge ruling={verdict(talk.facts.purchase, talk.known(), remedy)}/>
+    } else {
+      {move_label(move)}
     }
   </button>
 }

@@ -7,7 +7,8 @@
 
 .talk { display: flex; flex-direction: column; min-height: 0; padding: 0 }
 .chat { display: grid; gap: 0.35rem; align-content: start; max-height: 42dvh; padding: 1rem; overflow-y: auto }
-.divider { margin-top: 0.5rem; text-align: center }
+.divider { margin-top: 0.5rem; scroll-margin-top: 0.5rem; text-align: center }
+.prompt { max-width: 20rem; margin: 2rem auto 1rem; font: italic 1.05rem var(--font-heading); text-align: center }
 div#next-step { outline: none }
 
 .over { display: grid; justify-items: center; gap: 0.75rem; padding: 1.5rem; border-top: 1px solid var(--rule) }

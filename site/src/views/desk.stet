@@ -75,10 +75,24 @@ pub view Desk(customer: Customer) {
 }
 
 view Chat(talk: Conversation, story: Script) {
-  <div class="chat" role="log" aria-label="Conversation" tabindex="0" follow={talk.turns_taken()}>
+  // A turn's replies may not all fit, so show them from their start and not from their end.
+  task show_latest_turn {
+    restart on talk.turns_taken()
+
+    if talk.turns_taken() > 0 { Window.scroll_to("turn-{talk.turns_taken()}") }
+  }
+
+  <div class="chat" role="log" aria-label="Conversation" tabindex="0">
     <Opening script={story}/>
+    if talk.lines.is_empty() {
+      <p class="prompt muted">
+        "Over to you. Hear her out, get the facts, and see what policy lets you offer."
+      </p>
+    }
     for at, line in talk.lines key at {
-      if talk.starts_turn(at) { <p class="divider caption">"Turn {line.turn}"</p> }
+      if talk.starts_turn(at) {
+        <p id="turn-{line.turn}" class="divider caption">"Turn {line.turn}"</p>
+      }
       <div class="line"><Spoken talk={talk} script={story} at={at}/></div>
     }
   </div>

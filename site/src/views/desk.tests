@@ -1,4 +1,4 @@
-import test_tabs { css, open_tab }
+import test_tabs { css, open_tab, wait }
 import ./steps { pick, take_turn }
 
 with test_tabs
@@ -70,4 +70,14 @@ test "moves can be put in another order, but the finish stays last" {
   expect tab.texts(css(".drafted")) == ["Say sorry", "Pressed for time?", "Refuse kindly"]
   tab.click("Say it")
   expect tab.texts(css(".known")) == ["Dad leaves hospital at two"]
+}
+
+test "in a short window, a long turn is shown from its first line" {
+  tab = open_tab("/desk/marion")
+  tab.resize(1280, 600)
+  take_turn(tab, ["Acknowledge/Say sorry", "Ask/What happened?", "Ask/How was it paid for?"])
+  take_turn(tab, ["Ask/Pressed for time?", "Look up/Search card sales", "Look up/Test the kettle"])
+  wait(1s)
+  gap = tab.bounding_box(css("#turn-2")).y - tab.bounding_box(css(".chat")).y
+  expect 0.0 <= gap <= 20.0
 }

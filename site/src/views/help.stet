@@ -16,8 +16,8 @@ pub view Help() {
         "At 0 she walks out."
       </p>
       <p>
-        "A promise buys patience, or her agreement. If you can't keep one, take it back before she "
-        "leaves. That costs patience, but no marks."
+        "A promise buys patience, or her agreement. If you can't keep one, take it back in time. "
+        "That costs patience, but no marks."
       </p>
       <dl>
         for skill in Skill.all {
