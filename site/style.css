@@ -15,7 +15,7 @@
 html, body { background: var(--floor) }
 
 /* On a phone, scrolling to the latest turn leaves the customer's face in sight above it. */
-html { scroll-padding-top: 12rem }
+html { scroll-padding-top: 50dvh }
 
 .masthead {
   display: flex;

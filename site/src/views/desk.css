@@ -6,7 +6,18 @@
 .nameplate p { margin: 0; font-size: 0.8rem }
 
 .talk { display: flex; flex-direction: column; min-height: 0; padding: 0 }
-.chat { display: grid; gap: 0.35rem; align-content: start; max-height: 42dvh; padding: 1rem; overflow-y: auto }
+.chat {
+  display: grid;
+  gap: 0.35rem;
+  align-content: start;
+  max-height: 42dvh;
+  padding: 1rem;
+  overflow-y: auto;
+  /* A shadow along the bottom shows that there's more to read. The first layer hides it at the end. */
+  background:
+    linear-gradient(var(--paper) 0 0) bottom / 100% 1.5rem no-repeat local,
+    linear-gradient(#0000, #0003) bottom / 100% 1rem no-repeat;
+}
 .divider { margin-top: 0.5rem; scroll-margin-top: 0.5rem; text-align: center }
 .prompt { max-width: 20rem; margin: 2rem auto 1rem; font: italic 1.05rem var(--font-heading); text-align: center }
 div#next-step { outline: none }
