@@ -23,6 +23,9 @@ test "the debrief shows the cheaper remedy that would have done" {
     "Store credit | $48 | Yes | Yes",
     "Refund | $60 | No, the kettle is 47 days old and the limit is 30 | Yes",
   ]
+  expect tab.texts(css(".secrets dd"))
+    == ["Refund", "Dad leaves hospital at two", "A kettle that boils today"]
+  expect tab.count(css(".stamp.warning")) == 1 and tab.count(css(".portrait.warm")) == 1
   tab.click("Next customer")
   expect tab.texts(css("h1")) == ["Priya"]
 }
@@ -34,6 +37,7 @@ test "the debrief shows repeated questions, and what became of every promise" {
   take_turn(tab, ["Offer/Take back “I'll put it right”", "Finish/Ring it up"])
   tab.click("Read your debrief")
   expect tab.texts(css(".promise b")) == ["I'll be quick", "I'll put it right", "Refund"]
+  expect tab.texts(css(".promise small")) == ["turn 1", "turn 2", "turn 2"]
   expect tab.texts(css(".promise .badge")) == ["Kept", "Withdrawn", "Broken"]
   expect tab.texts(css(".note.danger")) == [
     "Repeated question She told you as she arrived.",
@@ -50,6 +54,7 @@ test "the debrief shows repeated questions, and what became of every promise" {
     "Broke a promise",
   ]
   expect tab.texts(css(".total b")) == ["0/100"] and tab.count(css(".stamp.danger")) == 1
+  expect tab.count(css(".portrait.fuming")) == 1
 }
 
 test "a courteous refusal earns full marks when the policy allows no remedy" {

@@ -29,3 +29,13 @@ test "she responds to everything, and later turns never reword it" (
   expect whole.all(it => it.customer != "" or it.aside != "")
   expect whole.starts_with(exchanges(customer, turns))
 }
+
+test "each look-up shows that customer's facts" {
+  checks: Turn = [:acknowledge(:apologize), :check(:bench), :check(:shelf), :search(:serials)]
+  expect exchanges(:dot, [checks])[1..4].map(it => it.screen)
+    == ["Bench test: jug cracked by a fall", "Stock: on the shelf", "No match among gift sales"]
+  expect exchanges(:priya, [checks])[1].screen == "Bench test: factory fault in the base"
+  expect exchanges(:wen, [checks])[2].screen == "Stock: sold out"
+  expect exchanges(:ines, [checks])[3].screen == "Sale found: $70, gift, 25 days ago"
+  expect exchanges(:jo, [checks])[3].screen.starts_with("No sale")
+}
