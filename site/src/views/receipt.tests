@@ -1,0 +1,77 @@
+import test_tabs { BrowserTab, css, open_tab }
+import ./steps { take_turn }
+
+with test_tabs
+
+const discourteous = "Held to 49: no marks for courtesy"
+const guessed = "Held to 49: refused without checking"
+
+fn debrief_after(customer: Str, moves: [Str]) -> BrowserTab {
+  tab = open_tab("/desk/{customer}")
+  take_turn(tab, moves)
+  tab.click("Read your debrief")
+  tab
+}
+
+fn skills(tab: BrowserTab) -> Text { tab.texts(css(".skills b")).join(" ") }
+
+// What the receipt says below the skills, from top to bottom.
+fn bottom_lines(tab: BrowserTab) -> List<Text> { tab.texts(css(".hold, .total b, .stamp")) }
+
+test "a refusal that's both rude and a guess is held to 49, and so is the best mark" {
+  tab = debrief_after("dot", [
+    "Ask/What did you do to it?",
+    "Acknowledge/Ask her to calm down",
+    "Finish/Refuse flatly",
+  ])
+  expect skills(tab) == "40/40 15/15 0/15 0/15 15/15"
+  expect bottom_lines(tab) == [discourteous, guessed, "49/100", "Not yet"]
+  tab.click("The queue")
+  expect tab.texts(css(".badge")) == ["Start here", "Best: 49/100"]
+}
+
+test "ruling out only the refund leaves a refusal a guess" {
+  tab = debrief_after("jo", [
+    "Ask/How was it paid for?",
+    "Explain/Refunds go to her own card",
+    "Finish/Refuse kindly",
+  ])
+  expect skills(tab) == "40/40 15/15 0/15 15/15 15/15"
+  expect bottom_lines(tab) == [guessed, "49/100", "Not yet"]
+}
+
+test "what was learned earlier in the same turn counts as known" {
+  tab = debrief_after("dot", ["Ask/What happened?", "Finish/Refuse kindly"])
+  expect skills(tab) == "40/40 15/15 0/15 15/15 15/15"
+  expect bottom_lines(tab) == ["85/100", "Passed"]
+}
+
+test "no marks for courtesy holds the total even when she was served" {
+  tab = debrief_after("tamsin", [
+    "Ask/What did you do to it?",
+    "Offer/Offer refund",
+    "Finish/Ring it up",
+  ])
+  expect tab.is_visible("Approved: Refund")
+  expect skills(tab) == "40/40 15/15 0/15 0/15 5/15"
+  expect bottom_lines(tab) == [discourteous, "49/100", "Not yet"]
+}
+
+test "a sum that fails by itself isn't said to be held" {
+  tab = debrief_after("marion", ["Finish/Refuse kindly"])
+  expect skills(tab) == "0/40 0/15 0/15 15/15 15/15"
+  expect bottom_lines(tab) == ["30/100", "Not yet"]
+}
+
+test "a flat refusal passes if it was checked, and some marks for courtesy are left" {
+  tab = open_tab("/desk/dot")
+  take_turn(tab, [
+    "Acknowledge/Say sorry",
+    "Ask/What happened?",
+    "Explain/Accidents aren't covered",
+  ])
+  take_turn(tab, ["Finish/Refuse flatly"])
+  tab.click("Read your debrief")
+  expect skills(tab) == "40/40 15/15 15/15 5/15 15/15"
+  expect bottom_lines(tab) == ["90/100", "Passed"]
+}
