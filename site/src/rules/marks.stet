@@ -1,7 +1,7 @@
 // How a finished conversation is marked, out of 100.
-import ./clues { Verdict, verdict }
+import ./clues { Verdict, clue_for, verdict }
 import ./conversation { Conversation }
-import ./policy { Condition }
+import ./policy { Condition, Remedy }
 import ./promises { ledger }
 import ./transcript { has_reaction, known_clues }
 
@@ -27,6 +27,14 @@ pub fn total_marks(talk: Conversation) -> Int {
 
   claim if has_broken_promise(talk) or has_overspent(talk) { result < 100 }
 
+  // Nobody passes with no marks for courtesy, or on a guess. Anyone else gets what they earned.
+  spec earned = Skill.all.sum(skill => marks_for(talk, skill))
+  spec must_fail = marks_for(talk, :courtesy) == 0 or spoke_a_guess(talk)
+  claim result == if must_fail { min(earned, 49) } else { earned }
+
+  // Whoever passes by refusing had found out something that rules out every remedy.
+  claim if result >= pass_mark and talk.ending() is some(:refused(_)) { found_grounds(talk) }
+
   Skill.all.sum(skill => marks_for(talk, skill))
 }
 
@@ -40,6 +48,24 @@ spec fn is_courteous_refusal(talk: Conversation) -> Bool {
     and (every line in talk.lines { line.reaction is not :offended(_) | :repeated(_) })
     and (every line in talk.lines { line.move is not some(:offer(_)) })
     and not has_broken_promise(talk)
+}
+
+// When the refusal was spoken, some remedy still showed as "Allowed" or "Unchecked".
+spec fn spoke_a_guess(talk: Conversation) -> Bool {
+  any at, line in talk.lines {
+    line.reaction is :left(:refused(_))
+      and (any remedy: Remedy {
+        verdict(talk.facts.purchase, known_clues(talk.lines[..at]), remedy) is :allowed | :unchecked
+      })
+  }
+}
+
+spec fn found_grounds(talk: Conversation) -> Bool {
+  any condition: Condition {
+    condition.is_essential()
+      and not talk.facts.purchase.meets(condition)
+      and (any line in talk.lines { line.reaction.reveals(clue_for(condition)) })
+  }
 }
 
 spec fn has_broken_promise(talk: Conversation) -> Bool {

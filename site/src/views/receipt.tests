@@ -1,4 +1,8 @@
-import test_tabs { BrowserTab, css, open_tab }
+import json
+import test_tabs { BrowserTab, css, open_blank_tab, open_tab }
+import ../rules/customers { Customer }
+import ../rules/moves { Manner, Turn }
+import ../rules/progress { Progress }
 import ./steps { take_turn }
 
 with test_tabs
@@ -74,4 +78,35 @@ test "a flat refusal passes if it was checked, and some marks for courtesy are l
   tab.click("Read your debrief")
   expect skills(tab) == "40/40 15/15 15/15 5/15 15/15"
   expect bottom_lines(tab) == ["90/100", "Passed"]
+}
+
+test "however she is treated, the total is the sum of the skills unless the receipt says why" (
+  customer: Customer,
+  opening: Turn,
+  manner: Manner,
+) {
+  // The refusal is kept for the next turn, so that the verdicts can be read just before it.
+  progress = Progress { turns: [opening.filter(move => move is not :refuse(_))] }
+  tab = open_blank_tab()
+  tab.store(:local, "rehearsals", json.encode(Map.of([customer], it => (it, progress))))
+  tab.visit("/desk/{customer.name}")
+
+  var is_guess = false
+  if tab.is_visible("Say it") {
+    is_guess = tab.count(css(".remedy .badge", text: "Not allowed")) < 6
+    take_turn(tab, ["Finish/Refuse {manner.name}"])
+  }
+
+  tab.click("Read your debrief")
+  marks = tab.texts(css(".skills b")).map(it => it.cut('/').0.to_int() else panic("not a mark"))
+  var reasons = List<Text>()
+  if marks[3] == 0 { reasons.push(discourteous) }
+  if is_guess { reasons.push(guessed) }
+
+  expect bottom_lines(tab) == match marks.sum() {
+    0..=49 => ["{marks.sum()}/100", "Not yet"]
+    _ if not reasons.is_empty() => reasons + ["49/100", "Not yet"]
+    100 => ["100/100", "Full marks"]
+    else => ["{marks.sum()}/100", "Passed"]
+  }
 }
