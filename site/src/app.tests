@@ -35,6 +35,14 @@ test "the help can be read in the middle of a turn without losing it" {
   expect tab.count(css("dialog")) == 0 and tab.texts(css(".drafted")) == ["What happened?"]
 }
 
+test "the help gives both limits on the total" {
+  tab = open_tab("/")
+  tab.click("How it works")
+  expect tab.is_visible(
+    "A pass takes 50 marks. Your total is at most 49 if you get no marks for courtesy, or if you refuse while any remedy still shows as “Allowed” or “Unchecked”."
+  )
+}
+
 test "clicking at random never breaks the page" {
   set_time_limit(120s)
   open_tab("/desk/{each("marion", "beatrix")}").run_random_steps(120)

@@ -1,5 +1,5 @@
 // A conversation with one customer, which moves on a turn at a time.
-import ./clues { Clue }
+import ./clues { Clue, clue_for }
 import ./facts { Facts, Patience, max_patience, satisfies }
 import ./moves { Move, Turn }
 import ./promises { is_overdue }
@@ -8,6 +8,7 @@ import ./transcript { Ending, Line, Reaction, ending_of, known_clues, patience_c
 
 pub type Conversation { pub readonly facts: Facts, pub readonly lines: List<Line> }
   claim every line in @lines { is_sound(@facts, line.reaction) }
+  claim every line in @lines { is_founded(@facts, @lines, line.reaction) }
   // Nothing is said after she has left.
   claim every at in 0..@lines.size - 1 { @lines[at].reaction is not :left(_) }
 
@@ -17,6 +18,15 @@ spec fn is_sound(facts: Facts, reaction: Reaction) -> Bool {
     :promised(:remedy(remedy)) => satisfies(remedy, facts.goal)
     :left(:served(remedy)) => satisfies(remedy, facts.goal) and facts.purchase.allows(remedy)
     :left(:blocked(remedy)) => not facts.purchase.allows(remedy)
+    else => true
+  }
+}
+
+// She accepts a rule as a reason only if it has been found to stand in her way.
+spec fn is_founded(facts: Facts, lines: [Line], reaction: Reaction) -> Bool {
+  match reaction {
+    :understood(condition) => not facts.purchase.meets(condition)
+      and (any line in lines { line.reaction.reveals(clue_for(condition)) })
     else => true
   }
 }
@@ -47,7 +57,7 @@ pub fn Conversation.take_turn(edit self, moves: [Move]) {
 }
 
 fn Conversation.add(edit self, turn: Int, move: Move?, reaction: Reaction) {
-  proved require is_sound(@facts, reaction)
+  proved require is_sound(@facts, reaction) and is_founded(@facts, @lines, reaction)
 
   if @is_over() { return }
 

@@ -7,6 +7,7 @@ import ./transcript { has_reaction, known_clues }
 
 pub const full_marks = 100
 pub const pass_mark = 50
+pub const held_total = pass_mark - 1
 
 pub table Skill | label: Str      | available: Int {
   outcome       | "Outcome"       | 40
@@ -35,7 +36,38 @@ pub fn total_marks(talk: Conversation) -> Int {
   // Whoever passes by refusing had found out something that rules out every remedy.
   claim if result >= pass_mark and talk.ending() is some(:refused(_)) { found_grounds(talk) }
 
-  Skill.all.sum(skill => marks_for(talk, skill))
+  // The receipt has a reason to give just when the total isn't the sum of the skills.
+  claim holds_on(talk).is_empty() == (result == earned)
+
+  if holds_on(talk).is_empty() { sum_of_skills(talk) } else { held_total }
+}
+
+fn sum_of_skills(talk: Conversation) -> Int { Skill.all.sum(skill => marks_for(talk, skill)) }
+
+// Each of these keeps the total below a pass, whatever the skills add up to.
+pub table Hold | label: Str {
+  no_courtesy  | "no marks for courtesy"
+  guess        | "refused without checking"
+}
+
+// Why the total is lower than the sum of the skills. A sum that fails by itself isn't held.
+pub fn holds_on(talk: Conversation) -> List<Hold> {
+  if sum_of_skills(talk) <= held_total { return [] }
+
+  Hold.all.filter(hold => match hold {
+    :no_courtesy => marks_for(talk, :courtesy) == 0
+    :guess => is_guessed_refusal(talk)
+  })
+}
+
+fn is_guessed_refusal(talk: Conversation) -> Bool {
+  claim result == spoke_a_guess(talk)
+  claim if talk.ending() is some(:refused(_)) { result == not found_grounds(talk) }
+
+  if talk.ending() is not some(:refused(_)) { return false }
+
+  known = known_clues(talk.lines[..talk.lines.size - 1])
+  Remedy.all.any(remedy => verdict(talk.facts.purchase, known, remedy) is not :forbidden(_))
 }
 
 // She was told the real reason and refused kindly. Nobody was rude to her, made her repeat herself,

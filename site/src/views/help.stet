@@ -1,7 +1,7 @@
 // Tells the trainee how patience and marks work, so that neither comes as a surprise.
 import widgets/dialog
 import ../rules/draft { moves_per_turn }
-import ../rules/marks { Skill, Slip }
+import ../rules/marks { Skill, Slip, held_total, pass_mark }
 
 pub view Help() {
   var is_open = false
@@ -25,6 +25,10 @@ pub view Help() {
           <dd>{how_marked(skill)}</dd>
         }
       </dl>
+      <p>
+        "A pass takes {pass_mark} marks. Your total is at most {held_total} if you get no marks for courtesy, "
+        "or if you refuse while any remedy still shows as “Allowed” or “Unchecked”."
+      </p>
       <p>
         "When policy allows no remedy, give her the real reason and refuse kindly. With no slips, that earns full marks."
       </p>

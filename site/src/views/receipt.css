@@ -13,6 +13,7 @@ h2 { font: 700 1.05rem/1.6 var(--font-till); letter-spacing: 0.12em; text-transf
 .skills { display: grid; gap: 0.35rem; margin-block: 0.8rem; padding-block: 0.8rem; border-block: 1px dashed }
 .item { display: flex; justify-content: space-between }
 .slip { padding-left: 1ch; font-size: 0.74rem }
+.hold { font-size: 0.74rem }
 .total { font-size: 1.3rem }
 
 .stamp {

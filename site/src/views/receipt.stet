@@ -1,6 +1,8 @@
 // The marks, printed as the only receipt in the building.
 import ../rules/conversation { Conversation }
-import ../rules/marks { Skill, Slip, full_marks, marks_for, pass_mark, times_made, total_marks }
+import ../rules/marks {
+  Skill, Slip, full_marks, held_total, holds_on, marks_for, pass_mark, times_made, total_marks,
+}
 
 pub view Receipt(talk: Conversation) {
   total = total_marks(talk)
@@ -11,6 +13,9 @@ pub view Receipt(talk: Conversation) {
     <ul class="skills bare">
       for skill in Skill.all { <SkillMarks talk={talk} skill={skill}/> }
     </ul>
+    for hold in holds_on(talk) {
+      <div class="hold danger">"Held to {held_total}: {hold.label}"</div>
+    }
     <div class="item total"><span>"Total"</span> <b>"{total}/{full_marks}"</b></div>
     if total == full_marks {
       <p class="stamp success">"Full marks"</p>

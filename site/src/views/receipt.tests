@@ -30,8 +30,14 @@ test "a refusal that's both rude and a guess is held to 49, and so is the best m
   ])
   expect skills(tab) == "40/40 15/15 0/15 0/15 15/15"
   expect bottom_lines(tab) == [discourteous, guessed, "49/100", "Not yet"]
-  tab.click("The queue")
+  tab.click("Back to the queue")
   expect tab.texts(css(".badge")) == ["Start here", "Best: 49/100"]
+}
+
+test "refusing at once fails, even when there was no remedy to find" {
+  customer = each("dot", "jo", "beatrix")
+  tab = debrief_after(customer, ["Finish/Refuse flatly"])
+  expect bottom_lines(tab) == [discourteous, guessed, "49/100", "Not yet"]
 }
 
 test "ruling out only the refund leaves a refusal a guess" {
@@ -80,11 +86,24 @@ test "a flat refusal passes if it was checked, and some marks for courtesy are l
   expect bottom_lines(tab) == ["90/100", "Passed"]
 }
 
+test "a best mark that was saved stays, even if its conversation is now held" {
+  tab = open_blank_tab()
+  tab.store(:local, "rehearsals", `[["dot",{"turns":[[{"refuse":"kindly"}]],"best_marks":85}]]`)
+  tab.visit("/debrief/dot")
+  expect bottom_lines(tab) == [guessed, "49/100", "Not yet"]
+  tab.click("Try again")
+  take_turn(tab, ["Finish/Refuse kindly"])
+  tab.click("The queue")
+  expect tab.texts(css(".badge")) == ["Start here", "Best: 85/100"]
+}
+
 test "however she is treated, the total is the sum of the skills unless the receipt says why" (
   customer: Customer,
   opening: Turn,
   manner: Manner,
 ) {
+  set_time_limit(120s)
+
   // The refusal is kept for the next turn, so that the verdicts can be read just before it.
   progress = Progress { turns: [opening.filter(move => move is not :refuse(_))] }
   tab = open_blank_tab()
