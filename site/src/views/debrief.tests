@@ -118,3 +118,27 @@ test "the chart has a bar for her arrival, and one for each line" {
 
   expect tab.is_visible("Arrived with 9") and tab.is_visible("Left with 3")
 }
+
+test "a promise to be quick that she walked out on isn't blamed on its deadline" {
+  tab = open_tab("/desk/beatrix")
+  take_turn(tab, ["Offer/Promise to be quick", "Ask/Got the receipt?"])
+  take_turn(tab, ["Ask/What happened?"])
+  tab.click("Read your debrief")
+  expect tab.texts(css("h1")) == ["She walked out"]
+  expect tab.texts(css(".promise .badge")) == ["Broken"]
+  expect tab.texts(css(".note")).first()
+    == "Promise broken She walked out before you could keep it."
+}
+
+test "a promise to be quick that ran out gives its deadline" {
+  tab = open_tab("/desk/marion")
+  take_turn(tab, ["Acknowledge/Say sorry", "Offer/Promise to be quick"])
+  take_turn(tab, ["Ask/What happened?"])
+  take_turn(tab, ["Ask/When was it bought?"])
+  take_turn(tab, ["Ask/How was it paid for?"])
+  take_turn(tab, ["Finish/Refuse kindly"])
+  tab.click("Read your debrief")
+  expect tab.texts(css(".promise .badge")) == ["Broken"]
+  expect tab.texts(css(".note")).first()
+    == "Promise broken You had until turn 4 to finish, and you didn't."
+}
