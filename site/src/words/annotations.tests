@@ -65,3 +65,59 @@ test "a promise that couldn't be kept is pointed out even if it was withdrawn" {
       "Promise withdrawn. It couldn't be kept: policy allows no remedy.",
     ]
 }
+
+fn reasons_broken(talk: Conversation) -> List<Text> {
+  all_notes(talk).filter(note => note.title == "Promise broken").map(note => note.detail)
+}
+
+// With so few kinds of turn, promises often run out, are made again and are walked out on.
+table Step  | moves: Turn {
+  promise   | [:assure(:be_quick)]
+  take_back | [:withdraw(:assurance(:be_quick))]
+  soothe    | [:acknowledge(:apologize)]
+  chat      | [:ask(:how_paid)]
+  annoy     | [:snap(:calm_down)]
+}
+
+test "each broken promise to be quick is blamed on its deadline only if that passed" (
+  customer: Customer,
+  steps: List<Step>,
+) {
+  var talk = replay(customer.facts(), [Step.promise.moves] + steps.map(step => step.moves))
+  while not talk.is_over() { talk.take_turn(Step.annoy.moves) }
+
+  broken = ledger(talk.lines).filter(promise => promise.status == :broken)
+  expect reasons_broken(talk) == broken.map(promise => {
+    deadline = promise.turn + 3
+    if talk.lines.any(line => line.reaction == :overdue and line.turn == deadline) {
+      "You had until turn {deadline} to finish, and you didn't."
+    } else {
+      "She walked out before you could keep it."
+    }
+  })
+}
+
+test "in the turn of the deadline, whichever came first broke the promise" {
+  start: List<Turn> = [[:assure(:be_quick)], [:ask(:how_paid)], [:ask(:when_bought)]]
+  ran_out = replay(Customer.ines.facts(), start + [[:ask(:what_happened)]])
+  expect ran_out.ending() == :walked_out
+  expect reasons_broken(ran_out) == ["You had until turn 4 to finish, and you didn't."]
+
+  cut_short = replay(Customer.ines.facts(), start + [[:snap(:accuse)]])
+  expect cut_short.turns_taken() == 4
+  expect reasons_broken(cut_short) == ["She walked out before you could keep it."]
+}
+
+test "a second promise to be quick doesn't share the first one's note" {
+  talk = replay(Customer.marion.facts(), [
+    [:acknowledge(:apologize), :assure(:be_quick)],
+    [:ask(:how_paid)],
+    [:ask(:when_bought)],
+    [:ask(:what_happened)],
+    [:assure(:be_quick), :snap(:accuse), :snap(:calm_down)],
+  ])
+  expect reasons_broken(talk) == [
+    "You had until turn 4 to finish, and you didn't.",
+    "She walked out before you could keep it.",
+  ]
+}
