@@ -58,7 +58,7 @@ Patience, the other marks, the annotations, saving and everything that's drawn a
 ## Where the brief was silent
 
 - **A promise** is an offer that she accepts, or an assurance that she takes: to be quick, to find the sale or to put it right. It shows as open until it's settled. An offer that she turns down isn't a promise, though it's still checked against the policy. Nor is repeating an open promise, or promising to find a sale that's been found.
-- Agreeing on a second remedy withdraws the first. A promise to be quick allows three more turns.
+- Agreeing on a second remedy withdraws the first. A promise to be quick allows three more turns. It's broken if they run out or she walks out, and its note says which came first.
 - **A courteous refusal** is one that explains the rule that leaves no remedy and then refuses kindly, with no rudeness, repeated question, offer or broken promise on the way. It doesn't have to uncover her hurry.
 - **A question is repeated** if she has already answered it. Asking for the receipt always is, since she said that she had none. Asking again after she dodged isn't.
 - You can offer what the policy forbids, but the till won't ring it up. An offer that you hadn't checked loses marks even if it turns out to be allowed.

@@ -5,7 +5,7 @@ import ../rules/marks { gave_real_reason, offer_verdict }
 import ../rules/moves { Manner, Pledge, Question }
 import ../rules/policy { Purchase, Remedy }
 import ../rules/promises { Promise, ledger, quick_turns }
-import ../rules/transcript { Ending, Line }
+import ../rules/transcript { Ending, Line, has_reaction }
 import ./handbook { why_not }
 
 pub type Tone = success | warning | danger
@@ -20,7 +20,7 @@ pub fn notes_on(talk: Conversation, at: Size) -> List<Note> {
   var notes = List<Note>()
   if offer_note(talk, at) is some(note) { notes.push(note) }
   if reaction_note(talk, at) is some(note) { notes.push(note) }
-  if promise is some(made) { notes.push(promise_note(talk.facts.purchase, made)) }
+  if promise is some(made) { notes.push(promise_note(talk, made)) }
   notes
 }
 
@@ -48,13 +48,14 @@ fn offer_note(talk: Conversation, at: Size) -> Note? {
   fault("Unchecked offer", "Policy allows it, but you didn't know that yet.")
 }
 
-fn promise_note(purchase: Purchase, promise: Promise) -> Note {
-  obstacle = why_impossible(purchase, promise.pledge).map(it => "It couldn't be kept: {it}.")
+fn promise_note(talk: Conversation, promise: Promise) -> Note {
+  obstacle =
+    why_impossible(talk.facts.purchase, promise.pledge).map(it => "It couldn't be kept: {it}.")
   match promise.status {
     :open => tip("Promise open", "She is still counting on it.")
     :kept => praise("Promise kept", "You did what you said you would.")
     :withdrawn => tip("Promise withdrawn", obstacle else "You took it back or replaced it.")
-    :broken => fault("Promise broken", obstacle else why_broken(purchase, promise))
+    :broken => fault("Promise broken", obstacle else why_broken(talk, promise))
   }
 }
 
@@ -67,14 +68,15 @@ fn why_impossible(purchase: Purchase, pledge: Pledge) -> Text? {
   }
 }
 
-fn why_broken(purchase: Purchase, promise: Promise) -> Text {
+fn why_broken(talk: Conversation, promise: Promise) -> Text {
   match promise.pledge {
     :remedy(_) => "You could have kept it, but she left without it."
     :assurance(:find_sale) =>
-      "It was among the {purchase.payment.name} sales, where you never looked."
+      "It was among the {talk.facts.purchase.payment.name} sales, where you never looked."
     :assurance(:put_right) => "She left with nothing."
-    :assurance(:be_quick) =>
+    :assurance(:be_quick) if has_reaction(talk.lines[promise.at..], :overdue) =>
       "You had until turn {promise.turn + quick_turns} to finish, and you didn't."
+    :assurance(:be_quick) => "She walked out before you could keep it."
   }
 }
 
