@@ -16,7 +16,7 @@ test "the debrief shows the cheaper remedy that would have done" {
   ]
   expect tab.texts(css(".receipt b")) == ["40/40", "5/15", "15/15", "15/15", "15/15", "90/100"]
   expect tab.texts(css("td")).chunks(4).map(row => row.join(" | ")) == [
-    "Spare base | $6 | No, the fault isn't in the base | Yes",
+    "Spare base | $6 | No, the fault isn't in the base | No, it wouldn't mend it",
     "Repair | $14 | Yes | No",
     "Repair and loan ★ | $19 | Yes | Yes",
     "Replacement | $36 | Yes | Yes",
