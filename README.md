@@ -61,6 +61,7 @@ Patience, the other marks, the annotations, saving and everything that's drawn a
 - Agreeing on a second remedy withdraws the first. A promise to be quick allows three more turns. It's broken if they run out or she walks out, and its note says which came first.
 - **A courteous refusal** is one that explains the rule that leaves no remedy and then refuses kindly, with no rudeness, repeated question, offer or broken promise on the way. It doesn't have to uncover her hurry.
 - **A question is repeated** if she has already answered it. Asking for the receipt always is, since she said that she had none. Asking again after she dodged isn't.
+- At the desk she takes your word that a spare base will mend her kettle. The debrief says that one suits her only if the fault is really in the base.
 - You can offer what the policy forbids, but the till won't ring it up. An offer that you hadn't checked loses marks even if it turns out to be allowed.
 
 ## The code

@@ -16,6 +16,7 @@ pub table Goal | label: Str {
 
 pub data Facts { purchase: Purchase, asks_for: Remedy, goal: Goal, patience: Patience }
 
+// She doesn't know which part has failed, so she takes the trainee's word that a remedy will work.
 pub table satisfies(remedy: Remedy, goal: Goal) -> Bool {
   :repair                                | :boil_today     => false
   _                                      | :boil_today     => true

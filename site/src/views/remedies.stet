@@ -18,9 +18,16 @@ fn row_for(facts: Facts, remedy: Remedy) -> Row {
     } else {
       "Yes"
     },
-    suitable: if satisfies(remedy, facts.goal) { "Yes" } else { "No" },
+    suitable: suitability(facts, remedy),
     is_best: facts.best_remedy() == remedy,
   }
+}
+
+fn suitability(facts: Facts, remedy: Remedy) -> Text {
+  if not satisfies(remedy, facts.goal) { return "No" }
+
+  is_wrong_part = remedy == :spare_base and not facts.purchase.meets(:base_failed)
+  if is_wrong_part { "No, it wouldn't mend it" } else { "Yes" }
 }
 
 pub view Remedies(facts: Facts) {

@@ -29,7 +29,8 @@ test "a spare base suits only Priya" with test_tabs {
     take_turn(tab, ["Finish/Refuse kindly"])
     tab.click("Read your debrief")
     cells = tab.texts(css("td"))
-    expect (cells[0], cells[3]) == ("Spare base", suits_her)
+    expect cells[0] == if customer == "priya" { "Spare base ★" } else { "Spare base" }
+    expect cells[3] == suits_her
     tab.close()
   }
 }
