@@ -1,4 +1,4 @@
-import test_tabs { css, open_tab, role }
+import test_tabs { BoundingBox, BrowserTab, css, open_tab, role }
 import ./steps { take_turn }
 
 with test_tabs
@@ -10,4 +10,44 @@ test "a verdict stays inside its button on a phone" {
   tab.click(role(:tab, "Offer"))
   expect tab.has_text("Offer replacement", "Not allowed")
   expect not tab.overflows_horizontally("Offer replacement")
+}
+
+fn is_inside(inner: BoundingBox, outer: BoundingBox) -> Bool {
+  outer.x <= inner.x
+    and inner.x + inner.width <= outer.x + outer.width
+    and outer.y <= inner.y
+    and inner.y + inner.height <= outer.y + outer.height
+}
+
+fn offers_fit(tab: BrowserTab) -> Bool {
+  buttons = tab.bounding_boxes(css(".choice:has(.badge)"))
+  for at, badge in tab.bounding_boxes(css(".choice .badge")) {
+    if not is_inside(badge, buttons[at]) { return false }
+  }
+
+  not tab.overflows_horizontally(css(".choice"))
+}
+
+// The buttons get narrow again each time that a wider window makes room for another column.
+test "every offer's name and verdict lie inside its button, from 360 pixels up" {
+  set_time_limit(120s)
+
+  (customer, ruling) =
+    each(("beatrix", "Not allowed"), ("ines", "Unchecked"), ("tamsin", "Allowed"))
+  tab = open_tab("/desk/{customer}")
+  take_turn(tab, ["Acknowledge/Say sorry", "Offer/Promise to put it right", "Ask/What happened?"])
+  take_turn(tab, [
+    "Look up/Search card sales",
+    "Look up/Check the stock",
+    "Offer/Offer replacement",
+  ])
+  expect tab.texts(css(".choice .badge"))[1..] == [ruling; 5]
+
+  var spills_at = List<Int>()
+  for width in 360..=1440 by 20 {
+    tab.resize(width, 800)
+    if not offers_fit(tab) { spills_at.push(width) }
+  }
+
+  expect spills_at == []
 }
