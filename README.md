@@ -53,7 +53,7 @@ These are proved too:
 - A verdict of "Allowed" or "Not allowed" is always right, and depends only on the facts that count as learned. Which move teaches which fact is only tested.
 - Failing to serve someone whom the policy could help earns under 50 marks. Breaking a promise or overspending earns under 100.
 
-Patience, the other marks, the annotations, saving and everything that's drawn are only tested.
+Patience, the other marks, the annotations, saving and everything that's drawn are only tested. That includes keeping each offer's name and verdict inside its button, in windows from 360 pixels wide.
 
 ## Where the brief was silent
 

@@ -11,6 +11,8 @@
   min-height: 7.45rem;
 }
 .choice {
+  flex-wrap: wrap;
+  row-gap: 0;
   justify-content: space-between;
   height: auto;
   min-height: 2.25rem;
@@ -20,6 +22,8 @@
   text-align: start;
   white-space: normal;
 }
+/* A name wraps first, and its verdict drops below it only if there's still no room. */
+.name { flex: 1 }
 .choice :global(.badge) { flex: none; font-size: 0.68rem }
 .choice[aria-pressed="true"] { border-color: #1d5c57; background: #1d5c57; color: #fff }
 

@@ -77,7 +77,7 @@ view Choice(talk: Conversation, move: Move, edit chosen: Turn) {
     on.click={@chosen = toggled(@chosen, move)}
   >
     if move is :offer(remedy) {
-      {remedy.label}
+      <span class="name">{remedy.label}</span>
       <VerdictBadge ruling={verdict(talk.facts.purchase, talk.known(), remedy)}/>
     } else {
       {move_label(move)}
