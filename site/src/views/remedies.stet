@@ -34,8 +34,8 @@ pub view Remedies(facts: Facts) {
   live columns = [
     data_table.column("remedy", "Remedy"),
     data_table.column("cost", "Cost", numeric: true),
-    data_table.column("permitted", "Permitted"),
-    data_table.column("suitable", "Suits her"),
+    data_table.column("permitted", "Permitted", cell_class: "wrap"),
+    data_table.column("suitable", "Suits her", cell_class: "wrap"),
   ]
   live rows = Remedy.all.map(remedy => row_for(facts, remedy))
   live table = data_table.table(@rows, row => row.remedy, @columns)

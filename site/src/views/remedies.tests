@@ -44,3 +44,14 @@ test "at the desk, she takes the trainee's word that a spare base will mend it" 
   ])
   expect tab.texts(css(".promise b, .promise .badge")) == ["Spare base", "Open"]
 }
+
+test "the longest answers can be read without scrolling the table" with test_tabs {
+  tab = open_tab("/desk/beatrix")
+  take_turn(tab, ["Finish/Refuse kindly"])
+  tab.click("Read your debrief")
+  for width in [360, 660, 768, 960, 1000, 1280] {
+    tab.resize(width, 800)
+    (cell, frame) = (tab.bounding_box(css("td", text: no_cure)), tab.bounding_box(css(".remedies")))
+    expect cell.x + cell.width <= frame.x + frame.width
+  }
+}
