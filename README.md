@@ -43,7 +43,7 @@ The proofs are about the code in site/src/rules, for any facts and any turns, an
 - **The same turns always bring the same replies.** A conversation is replayed from its turns, and the compiler checks that neither the replay nor its wording can reach a clock, a random number or storage. It's proved that a turn never alters her earlier reactions. That their wording stays the same too is tested.
 - **Every promise is listed as kept, withdrawn or broken.** It's proved that each promise in the transcript is listed once, that none is still open when she has left, that a settled one never changes, and that a remedy is kept only if she left with it. Which moves make a promise, and the rest of how each is settled, are only tested.
 - **A courteous refusal earns full marks when the policy allows no remedy.** Proved, with "courteous" as defined below. That each of the nine customers can really be served for full marks is tested.
-- **Nobody passes with no marks for courtesy, or by refusing on a guess.** It's proved that the total is then at most 49, and that whoever passes by refusing had learned something that rules out every remedy. The stamp is only tested.
+- **Nobody passes with no marks for courtesy, or by refusing on a guess.** It's proved that the total is then at most 49, and that whoever passes by refusing had learned something that rules out every remedy. What loses marks for courtesy, which move teaches which fact, and the stamp are only tested.
 - **The total differs from the sum of the skills only when the receipt says why.** It's proved that the total is as described under "Passing", and that there's a reason to give just when it isn't the sum. Which reasons the receipt prints, and their order, are only tested.
 
 These are proved too:
