@@ -11,6 +11,26 @@ pub type Conversation { pub readonly facts: Facts, pub readonly lines: List<Line
   claim every line in @lines { is_founded(@facts, @lines, line.reaction) }
   // Nothing is said after she has left.
   claim every at in 0..@lines.size - 1 { @lines[at].reaction is not :left(_) }
+  claim every at, line in @lines { follows(@facts, @lines[..at], line.move, line.reaction) }
+
+// Each line has her reaction to its own move, so all that `react` claims is true of every line. By
+// herself she only waits, finds a promise overdue or walks out.
+pub spec fn follows(facts: Facts, earlier: [Line], move: Move?, reaction: Reaction) -> Bool {
+  match move {
+    some(made) => reaction == react(facts, earlier, made)
+    none => reaction is :waiting_for(_) | :overdue | :left(:walked_out)
+  }
+}
+
+// The transcript has just these moves, in order, up to the point where she left.
+spec fn records(lines: [Line], moves: [Move]) -> Bool {
+  heard = moves_in(lines)
+  heard.size <= moves.size
+    and heard == moves[..heard.size]
+    and (heard.size == moves.size or ending_of(lines) is not none)
+}
+
+spec fn moves_in(lines: [Line]) -> [Move] { lines.filter_map(line => line.move) }
 
 // She agrees only to what would satisfy her, and is given only what the policy allows.
 spec fn is_sound(facts: Facts, reaction: Reaction) -> Bool {
@@ -37,6 +57,7 @@ pub fn Conversation.new(facts: Facts) -> Conversation { Conversation { facts, li
 // number or anything else outside its arguments.
 pub fn replay(facts: Facts, turns: [Turn]) -> Conversation uses nothing {
   claim result.facts == facts
+  claim records(result.lines, turns.flat_map(turn => turn))
 
   var conversation = Conversation(facts)
   for turn in turns { conversation.take_turn(turn) }
@@ -48,9 +69,15 @@ pub fn replay(facts: Facts, turns: [Turn]) -> Conversation uses nothing {
 pub fn Conversation.take_turn(edit self, moves: [Move]) {
   claim @facts == old @facts
   claim @lines.starts_with(old @lines)
+  claim records(@lines, moves_in(old @lines) + moves)
+  claim if old @is_over() { @lines == old @lines }
 
   turn = @turns_taken() + 1
-  for move in moves { @add(turn, move, react(@facts, @lines, move)) }
+  for at, move in moves {
+    invariant records(@lines, moves_in(old @lines) + moves[..at])
+
+    @add(turn, move, react(@facts, @lines, move))
+  }
 
   if is_overdue(@lines, turn) { @add(turn, none, :overdue) }
   @add(turn, none, :waiting_for(unmet_need(@facts, @lines)))
@@ -58,6 +85,13 @@ pub fn Conversation.take_turn(edit self, moves: [Move]) {
 
 fn Conversation.add(edit self, turn: Int, move: Move?, reaction: Reaction) {
   proved require is_sound(@facts, reaction) and is_founded(@facts, @lines, reaction)
+  proved require follows(@facts, @lines, move, reaction)
+  claim if old @is_over() { @lines == old @lines }
+  claim if not old @is_over() and move is some(made) {
+    moves_in(@lines) == moves_in(old @lines) + [made]
+  }
+
+  claim if move is none { moves_in(@lines) == moves_in(old @lines) }
 
   if @is_over() { return }
 
