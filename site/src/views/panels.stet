@@ -4,13 +4,11 @@ import ../rules/clues { Clue, Verdict, finding, verdict }
 import ../rules/conversation { Conversation }
 import ../rules/policy { Condition, Remedy, depends_on }
 import ../rules/promises { Status, ledger }
-import ../words/handbook { clue_text, condition_label, how_to_keep, remedy_summary }
+import ../words/handbook { condition_label, how_to_keep, noted, remedy_summary }
 import ../words/scripts { Script }
 import ../words/trainee { pledge_label }
 
 pub view Learned(talk: Conversation, story: Script) {
-  live known = talk.known()
-
   <section class="panel">
     <h2 class="caption">"What you learned"</h2>
     <dl class="clues">
@@ -18,8 +16,8 @@ pub view Learned(talk: Conversation, story: Script) {
       <dd>{talk.facts.asks_for.label}</dd>
       for clue in Clue.all {
         <dt>{clue.label}</dt>
-        if @known.has(clue) {
-          <dd class="known">{clue_text(clue, talk.facts, story)}</dd>
+        if noted(talk, story, clue) is some(note) {
+          <dd class="known">{note}</dd>
         } else {
           <dd class="muted">"?"</dd>
         }

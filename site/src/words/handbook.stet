@@ -1,5 +1,6 @@
 // How the page words the policy, and the facts that the trainee has found out.
 import ../rules/clues { Clue }
+import ../rules/conversation { Conversation }
 import ../rules/facts { Facts }
 import ../rules/policy { Condition, Purchase, Remedy }
 import ../rules/promises { Promise, quick_turns }
@@ -40,7 +41,14 @@ pub table remedy_summary(remedy: Remedy) -> Str {
   :refund          => "Her money back."
 }
 
-pub fn clue_text(clue: Clue, facts: Facts, script: Script) -> Text {
+// What the trainee's notes say about a clue, once it has been learned.
+pub fn noted(talk: Conversation, script: Script, clue: Clue) -> Text? {
+  claim (result is not none) == talk.known().has(clue)
+
+  if talk.known().has(clue) { clue_text(clue, talk.facts, script) } else { none }
+}
+
+fn clue_text(clue: Clue, facts: Facts, script: Script) -> Text {
   purchase = facts.purchase
   match clue {
     :cause => if purchase.cause == :accident { "She dropped it" } else { "Failed by itself" }
