@@ -100,7 +100,7 @@ spec fn found_grounds(talk: Conversation) -> Bool {
   }
 }
 
-spec fn has_broken_promise(talk: Conversation) -> Bool {
+pub spec fn has_broken_promise(talk: Conversation) -> Bool {
   any promise in ledger(talk.lines) { promise.status == :broken }
 }
 
@@ -118,6 +118,19 @@ pub fn marks_for(talk: Conversation, skill: Skill) -> Int {
 
   claim if skill == :promises and has_broken_promise(talk) { result == 0 }
   claim if skill == :cost and has_overspent(talk) { result < skill.available }
+  claim if skill == :courtesy {
+    result == max(
+      0,
+      15
+        - 10 * times_made(talk, :rudeness)
+        - 5 * times_made(talk, :repeat)
+        - 5 * times_made(talk, :no_apology),
+    )
+  }
+
+  claim if skill == :promises and not has_broken_promise(talk) {
+    result == max(0, 15 - 10 * times_made(talk, :rash_offer))
+  }
 
   match skill {
     :outcome => if is_right_outcome(talk) { 40 } else { 0 }
@@ -201,6 +214,7 @@ fn said_sorry(talk: Conversation) -> Bool {
 
 fn count_rash_offers(talk: Conversation) -> Size {
   claim if (every line in talk.lines { line.move is not some(:offer(_)) }) { result == 0 }
+  claim result == range_list(0, talk.lines.size).count(at => is_marked_rash(talk, at))
 
   var count = 0
   for at in 0..talk.lines.size {
@@ -208,6 +222,10 @@ fn count_rash_offers(talk: Conversation) -> Size {
   }
 
   count
+}
+
+pub spec fn is_marked_rash(talk: Conversation, at: Int) -> Bool {
+  0 <= at < talk.lines.size and offer_verdict(talk, at) is some(:forbidden(_) | :unchecked)
 }
 
 // If this line is an offer, what the trainee could have known about it when it was made.
