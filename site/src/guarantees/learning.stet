@@ -24,7 +24,7 @@ pub spec fn was_shown(talk: Conversation, clue: Clue, end: Int) -> Bool {
   }
 }
 
-spec fn shows(talk: Conversation, at: Int, move: Move, clue: Clue) -> Bool {
+pub spec fn shows(talk: Conversation, at: Int, move: Move, clue: Clue) -> Bool {
   purchase = talk.facts.purchase
   is_in_sale = clue == :sale or (purchase.is_on_record and clue is :age | :payment)
   match move {

@@ -42,11 +42,13 @@ pub fn ledger(lines: [Line]) -> List<Promise> {
 spec fn is_entry(lines: [Line], promise: Promise) -> Bool {
   promise.at < lines.size
     and lines[promise.at].reaction == :promised(promise.pledge)
+    and lines[promise.at].turn == promise.turn
     and promise.status == status_after(promise.pledge, lines[promise.at + 1..])
 }
 
 pub fn status_after(pledge: Pledge, later: [Line]) -> Status {
   claim if ending_of(later) is not none { result != :open }
+  claim (result == :open) == (every line in later { settlement(pledge, line.reaction) == :open })
 
   // A remedy counts as kept only if she really left with it.
   claim if result == :kept and pledge is :remedy(remedy) {
@@ -57,7 +59,7 @@ pub fn status_after(pledge: Pledge, later: [Line]) -> Status {
   settlement(pledge, later[at].reaction)
 }
 
-fn settlement(pledge: Pledge, reaction: Reaction) -> Status {
+pub fn settlement(pledge: Pledge, reaction: Reaction) -> Status {
   match reaction {
     :let_down(taken_back) if taken_back == pledge => :withdrawn
     // She gets one remedy, so agreeing on another withdraws the first.
@@ -83,10 +85,22 @@ pub fn open_promises(lines: [Line]) -> List<Promise> {
 }
 
 pub fn is_open(lines: [Line], pledge: Pledge) -> Bool {
+  claim result == stands(lines, pledge)
+
   open_promises(lines).any(promise => promise.pledge == pledge)
 }
 
+// This has been promised, and no later line has settled it.
+pub spec fn stands(lines: [Line], pledge: Pledge) -> Bool {
+  any at, line in lines {
+    line.reaction == :promised(pledge) and status_after(pledge, lines[at + 1..]) == :open
+  }
+}
+
 pub fn agreed_remedy(lines: [Line]) -> Remedy? {
+  // She is never counting on two remedies at once.
+  claim every remedy: Remedy { (result == remedy) == stands(lines, :remedy(remedy)) }
+
   for promise in open_promises(lines) {
     if promise.pledge is :remedy(remedy) { return remedy }
   }
