@@ -2,7 +2,7 @@
 import ./clues { Clue, clue_for }
 import ./facts { Facts, Patience, max_patience, satisfies }
 import ./moves { Move, Turn }
-import ./promises { is_overdue }
+import ./promises { has_run_out, is_overdue }
 import ./reactions { react, unmet_need }
 import ./transcript { Ending, Line, Reaction, ending_of, known_clues, patience_change }
 
@@ -12,6 +12,10 @@ pub type Conversation { pub readonly facts: Facts, pub readonly lines: List<Line
   // Nothing is said after she has left.
   claim every at in 0..@lines.size - 1 { @lines[at].reaction is not :left(_) }
   claim every at, line in @lines { follows(@facts, @lines[..at], line.move, line.reaction) }
+  // She never calls a promise to be quick overdue before its three more turns are up.
+  claim every at, line in @lines {
+    if line.reaction == :overdue { has_run_out(@lines[..at], line.turn) }
+  }
 
 // Each line has her reaction to its own move, so all that `react` claims is true of every line. By
 // herself she only waits, finds a promise overdue or walks out.
@@ -72,9 +76,25 @@ pub fn Conversation.take_turn(edit self, moves: [Move]) {
   claim records(@lines, moves_in(old @lines) + moves)
   claim if old @is_over() { @lines == old @lines }
 
+  // The turn has the next number, and she hears its moves before she finds anything overdue.
+  spec start = (old @lines).size
+  claim if not old @is_over() { @turns_taken() == old @turns_taken() + 1 }
+  claim every at in start..@lines.size { @lines[at].turn == old @turns_taken() + 1 }
+  claim every at in start..@lines.size {
+    if @lines[at].reaction == :overdue { at == start + moves.size }
+  }
+
+  // A promise to be quick doesn't outlast its deadline.
+  claim not has_run_out(@lines, @turns_taken())
+
   turn = @turns_taken() + 1
   for at, move in moves {
     invariant records(@lines, moves_in(old @lines) + moves[..at])
+    invariant @is_over() or @lines.size == start + at
+    invariant if @is_over() and not old @is_over() { @lines.size > start }
+    invariant every i in start..@lines.size {
+      @lines[i].turn == turn and @lines[i].reaction != :overdue
+    }
 
     @add(turn, move, react(@facts, @lines, move))
   }
@@ -86,6 +106,7 @@ pub fn Conversation.take_turn(edit self, moves: [Move]) {
 fn Conversation.add(edit self, turn: Int, move: Move?, reaction: Reaction) {
   proved require is_sound(@facts, reaction) and is_founded(@facts, @lines, reaction)
   proved require follows(@facts, @lines, move, reaction)
+  proved require if reaction == :overdue { has_run_out(@lines, turn) }
   claim if old @is_over() { @lines == old @lines }
   claim if not old @is_over() and move is some(made) {
     moves_in(@lines) == moves_in(old @lines) + [made]

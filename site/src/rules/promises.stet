@@ -110,8 +110,19 @@ pub fn agreed_remedy(lines: [Line]) -> Remedy? {
 
 // Whether a promise to be quick runs out if she is still at the desk when this turn ends.
 pub fn is_overdue(lines: [Line], turn: Int) -> Bool {
+  claim result == has_run_out(lines, turn)
+
   open_promises(lines)
     .any(it => it.pledge == :assurance(:be_quick) and turn - it.turn >= quick_turns)
+}
+
+pub spec fn has_run_out(lines: [Line], turn: Int) -> Bool {
+  quick = Pledge.assurance(:be_quick)
+  any at, line in lines {
+    line.reaction == :promised(quick)
+      and status_after(quick, lines[at + 1..]) == :open
+      and turn >= line.turn + 3
+  }
 }
 
 // Nothing that's said later can mend a broken promise, or spoil a kept one.
