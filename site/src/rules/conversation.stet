@@ -12,6 +12,8 @@ pub type Conversation { pub readonly facts: Facts, pub readonly lines: List<Line
   // Nothing is said after she has left.
   claim every at in 0..@lines.size - 1 { @lines[at].reaction is not :left(_) }
   claim every at, line in @lines { follows(@facts, @lines[..at], line.move, line.reaction) }
+  claim every at, line in @lines { tracks_patience(@facts, @lines[..at], line) }
+  claim if @lines.last() is some(last) { last.patience > 0 or last.reaction is :left(_) }
   // She never calls a promise to be quick overdue before its three more turns are up.
   claim every at, line in @lines {
     if line.reaction == :overdue { has_run_out(@lines[..at], line.turn) }
@@ -22,8 +24,16 @@ pub type Conversation { pub readonly facts: Facts, pub readonly lines: List<Line
 pub spec fn follows(facts: Facts, earlier: [Line], move: Move?, reaction: Reaction) -> Bool {
   match move {
     some(made) => reaction == react(facts, earlier, made)
-    none => reaction is :waiting_for(_) | :overdue | :left(:walked_out)
+    none => reaction is :overdue | :left(:walked_out)
+      or reaction == :waiting_for(unmet_need(facts, earlier))
   }
+}
+
+// Only her reactions change her patience, and she walks out just when it runs out.
+spec fn tracks_patience(facts: Facts, earlier: [Line], line: Line) -> Bool {
+  before = earlier.last()?.patience else facts.patience
+  line.patience == (before + patience_change(line.reaction)).clamp(0, 12)
+    and (line.reaction == :left(:walked_out)) == (earlier.size > 0 and before == 0)
 }
 
 // The transcript has just these moves, in order, up to the point where she left.
@@ -61,10 +71,14 @@ pub fn Conversation.new(facts: Facts) -> Conversation { Conversation { facts, li
 // number or anything else outside its arguments.
 pub fn replay(facts: Facts, turns: [Turn]) -> Conversation uses nothing {
   claim result.facts == facts
-  claim records(result.lines, turns.flat_map(turn => turn))
+  claim records(result.lines, turns.flat_map(moves => moves))
 
   var conversation = Conversation(facts)
-  for turn in turns { conversation.take_turn(turn) }
+  for at, turn in turns {
+    invariant records(conversation.lines, turns[..at].flat_map(moves => moves))
+
+    conversation.take_turn(turn)
+  }
 
   conversation
 }
@@ -80,9 +94,9 @@ pub fn Conversation.take_turn(edit self, moves: [Move]) {
   spec start = (old @lines).size
   claim if not old @is_over() { @turns_taken() == old @turns_taken() + 1 }
   claim every at in start..@lines.size { @lines[at].turn == old @turns_taken() + 1 }
-  claim every at in start..@lines.size {
-    if @lines[at].reaction == :overdue { at == start + moves.size }
-  }
+
+  claim every at in start..@lines.size { is_in_place(@lines, start, moves, at) }
+  claim @is_over() or @lines.last()?.reaction is some(:waiting_for(_))
 
   // A promise to be quick doesn't outlast its deadline.
   claim not has_run_out(@lines, @turns_taken())
@@ -93,7 +107,7 @@ pub fn Conversation.take_turn(edit self, moves: [Move]) {
     invariant @is_over() or @lines.size == start + at
     invariant if @is_over() and not old @is_over() { @lines.size > start }
     invariant every i in start..@lines.size {
-      @lines[i].turn == turn and @lines[i].reaction != :overdue
+      @lines[i].turn == turn and is_in_place(@lines, start, moves, i)
     }
 
     @add(turn, move, react(@facts, @lines, move))
@@ -103,10 +117,23 @@ pub fn Conversation.take_turn(edit self, moves: [Move]) {
   @add(turn, none, :waiting_for(unmet_need(@facts, @lines)))
 }
 
+// A turn's lines are its moves, then any complaint that it's overdue, and then her wait. She may
+// walk out after any of them.
+spec fn is_in_place(lines: [Line], start: Int, moves: [Move], at: Int) -> Bool {
+  end = start + moves.size
+  match lines[at].reaction {
+    :left(:walked_out) => true
+    :overdue => at == end
+    :waiting_for(_) => at == end or (at == end + 1 and lines[end].reaction == :overdue)
+    else => at < end and lines[at].move == moves[at - start]
+  }
+}
+
 fn Conversation.add(edit self, turn: Int, move: Move?, reaction: Reaction) {
   proved require is_sound(@facts, reaction) and is_founded(@facts, @lines, reaction)
   proved require follows(@facts, @lines, move, reaction)
   proved require if reaction == :overdue { has_run_out(@lines, turn) }
+  proved require reaction != :left(:walked_out)
   claim if old @is_over() { @lines == old @lines }
   claim if not old @is_over() and move is some(made) {
     moves_in(@lines) == moves_in(old @lines) + [made]
@@ -118,7 +145,7 @@ fn Conversation.add(edit self, turn: Int, move: Move?, reaction: Reaction) {
 
   patience = (@patience() + patience_change(reaction)).clamp(0, max_patience)
   @lines.push(Line { turn, move, reaction, patience })
-  if patience == 0 and not @is_over() {
+  if patience == 0 and reaction is not :left(_) {
     @lines.push(Line { turn, move: none, reaction: :left(:walked_out), patience })
   }
 }
