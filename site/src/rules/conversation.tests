@@ -75,3 +75,8 @@ test "going back to an earlier turn brings the same replies" (
     expect whole.lines.starts_with(talk(customer, turns[..count]).lines)
   }
 }
+
+test "once she has accepted an offer she waits only for the till, until it's taken back" {
+  said = reactions(:tamsin, [[:offer(:refund)], [:withdraw(:remedy(:refund))]])
+  expect said.filter(it => it is :waiting_for(_)) == [:waiting_for(:till), :waiting_for(:apology)]
+}
