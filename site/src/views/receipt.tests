@@ -1,9 +1,7 @@
-import json
 import test_tabs { BrowserTab, css, open_blank_tab, open_tab }
 import ../rules/customers { Customer }
 import ../rules/moves { Manner, Turn }
-import ../rules/progress { Progress }
-import ./steps { take_turn }
+import ./steps { desk_after, take_turn }
 
 with test_tabs
 
@@ -105,10 +103,7 @@ test "however she is treated, the total is the sum of the skills unless the rece
   set_time_limit(120s)
 
   // The refusal is kept for the next turn, so that the verdicts can be read just before it.
-  progress = Progress { turns: [opening.filter(move => move is not :refuse(_))] }
-  tab = open_blank_tab()
-  tab.store(:local, "rehearsals", json.encode(Map.of([customer], it => (it, progress))))
-  tab.visit("/desk/{customer.name}")
+  tab = desk_after(customer, [opening.filter(move => move is not :refuse(_))])
 
   var is_guess = false
   if tab.is_visible("Say it") {

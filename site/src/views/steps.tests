@@ -1,5 +1,22 @@
 // Steps that the page tests share.
-import test_tabs { BrowserTab, role }
+import json
+import test_tabs { BrowserTab, open_blank_tab, role }
+import ../rules/customers { Customer }
+import ../rules/moves { Turn }
+import ../rules/progress { Progress }
+
+// Opens her desk with these turns already saved, which is quicker than clicking through them.
+pub fn desk_after(customer: Customer, turns: [Turn]) -> BrowserTab {
+  tab = open_blank_tab()
+  save_turns(tab, customer, turns)
+  tab.visit("/desk/{customer.name}")
+  tab
+}
+
+// Replaces all that's saved. An open page takes this as a change from another tab.
+pub fn save_turns(tab: BrowserTab, customer: Customer, turns: [Turn]) {
+  tab.store(:local, "rehearsals", json.encode(Map.of([customer], it => (it, Progress { turns }))))
+}
 
 // Each move is written as its tab and its label, as in "Ask/What happened?".
 pub fn pick(tab: BrowserTab, moves: [Str]) {
