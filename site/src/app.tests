@@ -47,3 +47,10 @@ test "clicking at random never breaks the page" {
   set_time_limit(120s)
   open_tab("/desk/{each("marion", "beatrix")}").run_random_steps(120)
 }
+
+test "a ticket gives her place in the queue and a first impression, and nothing more" {
+  tab = open_tab("/")
+  expect tab.texts(css(".place")) == List.filled_by(9, at => "No. {at + 1}")
+  expect tab.texts(css(".ticket:last-child .about > *"))
+    == ["Beatrix", "Has already rung the bell twice."]
+}

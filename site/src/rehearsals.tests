@@ -21,6 +21,7 @@ test "the queue shows who has been served, and who is still waiting" {
   take_turn(tab, ["Ask/What happened?"])
   tab.visit("/")
   expect tab.texts(css(".badge")) == ["Best: 90/100", "Still waiting"]
+  expect tab.count(css(".badge.success")) == 0
 }
 
 test "two tabs that take back the same promise add to one conversation" {

@@ -51,3 +51,60 @@ test "every offer's name and verdict lie inside its button, from 360 pixels up" 
 
   expect spills_at == []
 }
+
+fn choices_under(tab: BrowserTab, group: Str) -> List<Text> {
+  tab.click(role(:tab, group))
+  tab.texts(css(".choice .name, .choice:not(:has(.name))"))
+}
+
+// The proofs are about any moves, so they can't tell if one is missing from the desk.
+test "every move can be chosen, under its own tab" {
+  tab = open_tab("/desk/marion")
+  expect choices_under(tab, "Ask") == [
+    "What happened?",
+    "When was it bought?",
+    "How was it paid for?",
+    "Got the receipt?",
+    "Pressed for time?",
+    "What do you need most?",
+    "What did you do to it?",
+  ]
+  expect choices_under(tab, "Acknowledge")
+    == ["Say sorry", "Thank her", "Acknowledge her hurry", "Ask her to calm down"]
+  expect choices_under(tab, "Look up") == [
+    "Search card sales",
+    "Search members' cash sales",
+    "Search gift sales",
+    "Test the kettle",
+    "Check the stock",
+  ]
+  expect choices_under(tab, "Explain") == [
+    "We need a record of the sale",
+    "Accidents aren't covered",
+    "Cover ends after a year",
+    "Swaps and credit end at 90 days",
+    "Refunds end at 30 days",
+    "Refunds go to her own card",
+    "We have none in stock",
+    "A new base won't fix it",
+    "Receipts should be kept",
+  ]
+  expect choices_under(tab, "Offer") == [
+    "Spare base",
+    "Repair",
+    "Repair and loan",
+    "Replacement",
+    "Store credit",
+    "Refund",
+    "Promise to be quick",
+    "Promise to find the sale",
+    "Promise to put it right",
+  ]
+  expect choices_under(tab, "Finish") == ["Ring it up", "Refuse kindly", "Refuse flatly"]
+}
+
+test "just the chosen moves look pressed" {
+  tab = open_tab("/desk/marion")
+  tab.click("Pressed for time?")
+  expect tab.texts(css(".choice[aria-pressed=true]")) == ["Pressed for time?"]
+}

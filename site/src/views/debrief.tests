@@ -89,6 +89,7 @@ test "retrying from a turn keeps the earlier ones, and the best marks" {
   take_turn(tab, ["Finish/Refuse flatly"])
   tab.click("The queue")
   expect tab.texts(css(".badge")) == ["Best: 100/100"]
+  expect tab.count(css(".badge.success")) == 1
 }
 
 test "the model answer can be read, and leaves the trainee's own marks alone" {

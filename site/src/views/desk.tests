@@ -1,5 +1,6 @@
 import test_tabs { css, open_tab, wait }
-import ./steps { pick, take_turn }
+import ../rules/moves { Turn }
+import ./steps { desk_after, pick, take_turn }
 
 with test_tabs
 
@@ -80,4 +81,34 @@ test "in a short window, a long turn is shown from its first line" {
   wait(1s)
   gap = tab.bounding_box(css("#turn-2")).y - tab.bounding_box(css(".chat")).y
   expect 0.0 <= gap <= 20.0
+}
+
+test "the desk shows the customer whose turn it is" {
+  tab = open_tab("/desk/wen")
+  expect tab.texts(css(".nameplate h1, .nameplate p")) == ["Wen", "Minima kettle, $50"]
+  expect tab.count(css(".portrait.wen")) == 1
+  expect tab.texts(css(".bubble"))
+    == ["Wen: Take this away from me and give me a refund. I don't have a receipt."]
+}
+
+fn meter_after(turn: Turn, color: Str) -> Text {
+  desk_after(:marion, [turn]).texts(css(".meter.{color} b, .reading")).join(", ")
+}
+
+test "the meter names and colors each mood, on both sides of each boundary" {
+  expect meter_after([:acknowledge(:apologize)], "warm") == "At ease, Patience 10 of 12"
+  expect meter_after([:assure(:be_quick)], "guarded") == "Guarded, Patience 9 of 12"
+  expect meter_after([:ask(:how_paid)], "guarded") == "Guarded, Patience 7 of 12"
+  expect meter_after([:check(:shelf)], "impatient") == "Impatient, Patience 6 of 12"
+  expect meter_after([:snap(:accuse)], "impatient") == "Impatient, Patience 4 of 12"
+  expect meter_after([:snap(:accuse), :check(:shelf)], "fuming") == "Fuming, Patience 3 of 12"
+}
+
+test "each offer in the chat keeps the verdict that it had when it was made" {
+  tab = desk_after(:marion, [
+    [:acknowledge(:apologize), :offer(:credit)],
+    [:ask(:what_happened), :search(:cards)],
+    [:offer(:credit), :offer(:refund)],
+  ])
+  expect tab.texts(css(".ruling .badge")) == ["Unchecked", "Allowed", "Not allowed"]
 }
