@@ -1,5 +1,5 @@
 import test_tabs { css, open_tab }
-import ./steps { serve_marion, take_turn }
+import ./steps { debrief_of, serve_marion, take_turn }
 
 with test_tabs
 
@@ -23,6 +23,7 @@ test "the debrief shows the cheaper remedy that would have done" {
     "Store credit | $48 | Yes | Yes",
     "Refund | $60 | No, the kettle is 47 days old and the limit is 30 | Yes",
   ]
+  expect tab.texts(css("td .success")) == ["Yes"; 8]
   expect tab.texts(css(".secrets dd"))
     == ["Refund", "Dad leaves hospital at two", "A kettle that boils today"]
   expect tab.count(css(".stamp.warning")) == 1 and tab.count(css(".portrait.warm")) == 1
@@ -142,4 +143,21 @@ test "a promise to be quick that ran out gives its deadline" {
   expect tab.texts(css(".promise .badge")) == ["Broken"]
   expect tab.texts(css(".note")).first()
     == "Promise broken You had until turn 4 to finish, and you didn't."
+}
+
+test "the debrief tells her own story, and leads to whoever is behind her" {
+  tab = debrief_of(:wen, [[:refuse(:kindly)]])
+  expect tab.texts(css(".secrets dd"))
+    == ["Refund", "Due back on the burns ward", "Any model but this one"]
+  tab.click("Next customer")
+  expect tab.address() == "/desk/beatrix"
+  take_turn(tab, ["Finish/Refuse kindly"])
+  tab.click("Read your debrief")
+  expect not tab.is_visible("Next customer")
+}
+
+test "the chart leaves a gap before each turn" {
+  tab = debrief_of(:marion, [[:ask(:how_paid), :ask(:when_bought)], [:refuse(:kindly)]])
+  expect List.filled_by(5, at => tab.count(css(".starts-turn:nth-child({at + 1})")))
+    == [0, 1, 0, 0, 1]
 }

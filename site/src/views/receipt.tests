@@ -1,7 +1,7 @@
 import test_tabs { BrowserTab, css, open_blank_tab, open_tab }
 import ../rules/customers { Customer }
 import ../rules/moves { Manner, Turn }
-import ./steps { desk_after, take_turn }
+import ./steps { debrief_of, desk_after, take_turn }
 
 with test_tabs
 
@@ -123,4 +123,27 @@ test "however she is treated, the total is the sum of the skills unless the rece
     100 => ["100/100", "Full marks"]
     else => ["{marks.sum()}/100", "Passed"]
   }
+}
+
+test "exactly 50 is a pass, and each slip is printed under its own skill" {
+  tab = debrief_of(:marion, [
+    [:assure(:find_sale), :ask(:receipt), :ask(:when_bought)],
+    [:explain(:within_30_days), :offer(:credit), :ring_up],
+  ])
+  expect tab.is_visible("2 turns at the returns desk")
+  expect tab.texts(css(".skills span, .skills b, .slip")) == [
+    "Outcome", "40/40", "Cost", "5/15", "Understanding", "0/15",
+    "Never learned why she was hurrying",
+    "Courtesy", "5/15", "Never said sorry", "Made her repeat herself",
+    "Promises", "0/15", "Offered what policy hadn't cleared", "Broke a promise",
+  ]
+  expect bottom_lines(tab) == ["50/100", "Passed"]
+}
+
+test "one repeated question loses the stamp for full marks" {
+  tab = debrief_of(:dot, [
+    [:ask(:receipt), :ask(:what_happened)],
+    [:explain(:defective), :refuse(:kindly)],
+  ])
+  expect bottom_lines(tab) == ["95/100", "Passed"]
 }

@@ -13,6 +13,12 @@ pub fn desk_after(customer: Customer, turns: [Turn]) -> BrowserTab {
   tab
 }
 
+pub fn debrief_of(customer: Customer, turns: [Turn]) -> BrowserTab {
+  tab = desk_after(customer, turns)
+  tab.click("Read your debrief")
+  tab
+}
+
 // Replaces all that's saved. An open page takes this as a change from another tab.
 pub fn save_turns(tab: BrowserTab, customer: Customer, turns: [Turn]) {
   tab.store(:local, "rehearsals", json.encode(Map.of([customer], it => (it, Progress { turns }))))

@@ -41,12 +41,13 @@ test "a promise that couldn't be kept is told apart from one that merely wasn't"
   ]
 }
 
-test "each repeat, rash offer and broken promise that costs marks has a note" (
+test "each jab, repeat, rash offer and broken promise that costs marks has a note" (
   customer: Customer,
   turns: List<Turn>,
 ) {
   talk = replay(customer.facts(), turns + [[:ring_up, :refuse(:kindly)]])
   titles = all_notes(talk).map(note => note.title)
+  expect titles.count(it => it == "Rude") == talk.lines.count(it => it.move is some(:snap(_)))
   expect titles.count(it => it == "Repeated question") == times_made(talk, :repeat)
   expect titles.count(it => it == "Promise broken") == times_made(talk, :broken_promise)
   expect titles.count(it => it is "Offer against policy" | "Unchecked offer")
@@ -119,5 +120,12 @@ test "a second promise to be quick doesn't share the first one's note" {
   expect reasons_broken(talk) == [
     "You had until turn 4 to finish, and you didn't.",
     "She walked out before you could keep it.",
+  ]
+}
+
+test "a flat refusal is called rude, even after the real reason" {
+  expect margin(:dot, [[:ask(:what_happened), :explain(:defective), :refuse(:flatly)]]) == [
+    "Gave a reason. This rule really does stand in her way.",
+    "Right, but rude. You had to refuse, but not like that.",
   ]
 }
