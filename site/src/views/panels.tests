@@ -312,6 +312,7 @@ test "each promise shows its own status, and only an open one says how to keep i
     "Open",
     "Get a remedy through the till, or take it back under Offer.",
   ]
-  expect ["danger", "success", "warning"].flat_map(tone => tab.texts(css(".promise .{tone}")))
-    == ["Broken", "Kept", "Withdrawn"]
+  expect tab.texts(css(".promise .danger")) == ["Broken"]
+  expect tab.texts(css(".promise .success")) == ["Kept"]
+  expect tab.texts(css(".promise .warning")) == ["Withdrawn"]
 }
