@@ -6,6 +6,7 @@ import ../rules/policy { Condition, Remedy, depends_on }
 import ../rules/promises { Status, agreed_remedy, stands, ledger, settlement, status_after }
 import ../rules/transcript { Line, has_reaction }
 import ./learning { shows, was_shown }
+import ./refusing { accepts_a_known_obstacle, was_explained }
 
 // The ledger has an entry for each move that makes a promise and for no other, and its status comes
 // from the first later line that bears on it.
@@ -37,22 +38,22 @@ pub proof fn ledger_follows_moves(talk: Conversation) {
 // A promise is an offer that she accepts or an assurance that she takes, unless it's already open.
 spec fn pledge_made(talk: Conversation, at: Int) -> Pledge? {
   move = try talk.lines.get(at)?.move
-  earlier = talk.lines[..at]
+  has_found_sale = talk.facts.purchase.is_on_record and was_shown(talk, :sale, at)
   pledge: Pledge = match move {
-    :assure(:find_sale) if has_reaction(earlier, :sale_found) => return none
+    :assure(:find_sale) if has_found_sale => return none
     :assure(assurance) => :assurance(assurance)
     :offer(remedy) if would_accept(talk, at, remedy) => :remedy(remedy)
     else => return none
   }
 
-  if stands(earlier, pledge) { none } else { pledge }
+  if stands(talk.lines[..at], pledge) { none } else { pledge }
 }
 
 // If she can't have what she asked for, she takes nothing else until she has been told why.
 spec fn would_accept(talk: Conversation, end: Int, remedy: Remedy) -> Bool {
   wanted = talk.facts.asks_for
-  was_told = any at, line in talk.lines {
-    at < end and line.reaction is :understood(condition) and depends_on(wanted, condition)
+  was_told = any condition: Condition {
+    depends_on(wanted, condition) and was_explained(talk, condition, end)
   }
 
   satisfies(remedy, talk.facts.goal)
@@ -96,6 +97,13 @@ proof fn promised_when_made(talk: Conversation, at: Size) {
   require at < talk.lines.size
   claim pledge_made(talk, at)
     == if talk.lines[at].reaction is :promised(pledge) { some(pledge) } else { none }
+
+  found_when_shown(talk, at)
+  prove every condition: Condition {
+    has_reaction(talk.lines[..at], :understood(condition)) == was_explained(talk, condition, at)
+  } by {
+    accepts_a_known_obstacle(talk, condition, at)
+  }
 }
 
 proof fn settled_by_moves(talk: Conversation, made_at: Size, pledge: Pledge, end: Size) {

@@ -21,7 +21,7 @@ pub proof fn accepts_a_known_obstacle(talk: Conversation, condition: Condition, 
   }
 }
 
-spec fn was_explained(talk: Conversation, condition: Condition, end: Int) -> Bool {
+pub spec fn was_explained(talk: Conversation, condition: Condition, end: Int) -> Bool {
   not talk.facts.purchase.meets(condition)
     and (any at, line in talk.lines {
       at < end and line.move == :explain(condition) and was_shown(talk, clue_for(condition), at)

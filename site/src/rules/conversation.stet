@@ -19,9 +19,9 @@ pub type Conversation { pub readonly facts: Facts, pub readonly lines: List<Line
     if line.reaction == :overdue { has_run_out(@lines[..at], line.turn) }
   }
 
-// Each line has her reaction to its own move, so all that `react` claims is true of every line. By
+// Each line has her reaction to its own move, which all the lemmas in ../guarantees start from. By
 // herself she only waits, finds a promise overdue or walks out.
-pub spec fn follows(facts: Facts, earlier: [Line], move: Move?, reaction: Reaction) -> Bool {
+spec fn follows(facts: Facts, earlier: [Line], move: Move?, reaction: Reaction) -> Bool {
   match move {
     some(made) => reaction == react(facts, earlier, made)
     none => reaction is :overdue | :left(:walked_out)
@@ -94,7 +94,6 @@ pub fn Conversation.take_turn(edit self, moves: [Move]) {
   spec start = (old @lines).size
   claim if not old @is_over() { @turns_taken() == old @turns_taken() + 1 }
   claim every at in start..@lines.size { @lines[at].turn == old @turns_taken() + 1 }
-
   claim every at in start..@lines.size { is_in_place(@lines, start, moves, at) }
   claim @is_over() or @lines.last()?.reaction is some(:waiting_for(_))
 
