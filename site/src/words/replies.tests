@@ -1,6 +1,6 @@
 import ../rules/conversation { replay }
 import ../rules/customers { Customer }
-import ../rules/moves { Turn }
+import ../rules/moves { Record, Turn }
 import ./scripts
 
 fn exchanges(customer: Customer, turns: [Turn]) -> List<Exchange> {
@@ -38,4 +38,14 @@ test "each look-up shows that customer's facts" {
   expect exchanges(:wen, [checks])[2].screen == "Stock: sold out"
   expect exchanges(:ines, [checks])[3].screen == "Sale found: $70, gift, 25 days ago"
   expect exchanges(:jo, [checks])[3].screen.starts_with("No sale")
+}
+
+test "a search of the wrong record doesn't say which is the right one" {
+  for customer in Customer.all {
+    for record in Record.all.filter(it => it.lists != customer.facts().purchase.payment) {
+      said = exchanges(customer, [[:search(record)]])[0]
+      expect said.screen == "No match among {record.lists.name} sales"
+      expect said.customer == "Well, it wouldn't be in there."
+    }
+  }
 }
