@@ -67,6 +67,7 @@ pub spec fn was_made(talk: Conversation, move: Move, end: Int) -> Bool {
 // A move that's made a second time reveals nothing, but then its fact is already known.
 proof fn reveals_what_it_shows(talk: Conversation, clue: Clue, at: Size) {
   require at < talk.lines.size
+  decreases at
 
   spec is_shown = talk.lines[at].move is some(move) and shows(talk, at, move, clue)
   claim if talk.lines[at].reaction.reveals(clue) { is_shown }
@@ -76,6 +77,13 @@ proof fn reveals_what_it_shows(talk: Conversation, clue: Clue, at: Size) {
 
   soothed_when_sorry(talk, at)
   answered_when_asked(talk, :why_hurry, at)
+
+  // A second look-up shows just what the first did.
+  move = talk.lines[at].move
+  if move is some(:search(_) | :check(_))
+      and talk.lines[..at].find_where(line => line.move == move) is some(first) {
+    reveals_what_it_shows(talk, clue, first)
+  }
 }
 
 pub proof fn answered_when_asked(talk: Conversation, question: Question, end: Size) {
