@@ -119,8 +119,6 @@ proof fn settled_by_moves(talk: Conversation, made_at: Size, pledge: Pledge, end
     at = end - 1
     settled_by_moves(talk, made_at, pledge, at)
     status_grows(pledge, talk.lines[made_at + 1..end])
-    prove talk.lines[made_at + 1..end][..at - made_at - 1] == talk.lines[made_at + 1..at]
-    prove talk.lines[..at][made_at + 1..] == talk.lines[made_at + 1..at]
     if status_after(pledge, talk.lines[made_at + 1..at]) == :open {
       settles_as_its_move_says(talk, at, pledge)
     }

@@ -102,12 +102,7 @@ pub fn Conversation.take_turn(edit self, moves: [Move]) {
 
   turn = @turns_taken() + 1
   for at, move in moves {
-    invariant records(@lines, moves_in(old @lines) + moves[..at])
     invariant @is_over() or @lines.size == start + at
-    invariant if @is_over() and not old @is_over() { @lines.size > start }
-    invariant every i in start..@lines.size {
-      @lines[i].turn == turn and is_in_place(@lines, start, moves, i)
-    }
 
     @add(turn, move, react(@facts, @lines, move))
   }
