@@ -10,6 +10,11 @@ pub data Progress is Json { turns: List<Turn> = [], best_marks: Int? = none }
 
 pub fn Progress.take_turn(edit self, facts: Facts, turn: Turn) {
   claim if old @best_marks is some(before) { @best_marks is some(after) and after >= before }
+  claim if replay(facts, old @turns).is_over() {
+    self == old self
+  } else {
+    @turns == old @turns + [turn]
+  }
 
   // Another tab may have finished this conversation.
   var talk = replay(facts, @turns)
