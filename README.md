@@ -37,23 +37,29 @@ When that lowers the total, the receipt gives each reason just above it. The sta
 
 ## The rules that it keeps
 
-The proofs are about the code in site/src/rules, for any facts and any turns, and cover calls that return.
+The proofs are for any facts and any turns, and cover calls that return. They stop short of the views, so that the page draws what the rules work out is only tested. No rule relies on a check at run time.
 
-- **Her facts never change during a conversation.** Proved. That her written lines agree with those facts is only tested, and only for the kettle's age, the payment and the look-ups.
-- **The same turns always bring the same replies.** A conversation is replayed from its turns, and the compiler checks that neither the replay nor its wording can reach a clock, a random number or storage. It's proved that a turn never alters her earlier reactions. That their wording stays the same too is tested.
-- **Every promise is listed as kept, withdrawn or broken.** It's proved that each promise in the transcript is listed once, that none is still open when she has left, that a settled one never changes, and that a remedy is kept only if she left with it. Which moves make a promise, and the rest of how each is settled, are only tested.
-- **A courteous refusal earns full marks when the policy allows no remedy.** Proved, with "courteous" as defined below. That each of the nine customers can really be served for full marks is tested.
-- **Nobody passes with no marks for courtesy, or by refusing on a guess.** It's proved that the total is then at most 49, and that whoever passes by refusing had learned something that rules out every remedy. What loses marks for courtesy, which move teaches which fact, and the stamp are only tested.
+- **Her facts never change during a conversation.** Proved. That her written lines agree with those facts is only tested: the age, the payment, the cause, what she asks for, what she needs, her hurry and the look-ups. The test looks for known phrases, so a reworded line still needs a reader.
+- **The same turns always bring the same replies.** A conversation is replayed from its turns, and the compiler checks that neither the replay nor its wording can reach a clock, a random number or storage. It's proved that the transcript has just your moves, in order, until she leaves, and that a turn never alters her earlier reactions. That their wording stays the same too is tested.
+- **Every promise is listed as kept, withdrawn or broken.** It's proved which moves make a promise, and which keep, withdraw or break it, and that a promise to be quick allows just three more turns. It's also proved that each promise is listed once, that none is still open when she has left, that a settled one never changes, that two remedies are never open at once, and that a remedy is kept only if she left with it. The notes on why one was broken are only tested.
+- **A courteous refusal earns full marks when the policy allows no remedy.** Proved from your moves, with "courteous" as defined below. She always accepts a rule that a move has shown to stand in her way. It's also proved that two turns can earn those marks, whatever her facts and her patience. That each of the nine customers can be served for full marks by the old hand's turns is tested.
+- **Nobody passes with no marks for courtesy, or by refusing on a guess.** It's proved that the total is then at most 49, and that whoever passes by refusing had learned something that rules out every remedy. The stamp is only tested.
+- **Every rude move, repeated question and unchecked or forbidden offer is marked as one, and nothing else is.** Proved, as are the marks for courtesy and promises that result. One such slip rules out full marks, and two rude moves rule out a pass. Their notes in the transcript are only tested.
+- **A fact counts as learned just when a move has shown it.** Proved, at every line of the transcript.
+- **The desk shows no fact that hasn't been learned.** It's proved that your notes and the policy's ticks and verdicts don't depend on such a fact, and nor does the wording of any given reaction. Which reaction you get can be a hint, as when a search finds no match or she turns down an offer, and so can her fidgeting and her farewell. The proof doesn't read her written lines, so it can't tell if one of them hints at another fact. The whole screen is tested for each customer and each way of finding something out.
 - **The total differs from the sum of the skills only when the receipt says why.** It's proved that the total is as described under "Passing", and that there's a reason to give just when it isn't the sum. Which reasons the receipt prints, and their order, are only tested.
 
 These are proved too:
 
 - She only ever leaves with a remedy that the policy allows and that satisfies her.
 - The remedy that the debrief recommends is permitted and satisfies her, and no cheaper one does both. The costs, and the table of what satisfies whom, are only tested.
-- A verdict of "Allowed" or "Not allowed" is always right, and depends only on the facts that count as learned. Which move teaches which fact is only tested.
+- A verdict of "Allowed" or "Not allowed" is always right.
 - Failing to serve someone whom the policy could help earns under 50 marks. Breaking a promise or overspending earns under 100.
+- She walks out just when her patience runs out. How much each reaction changes it is only tested.
 
-Patience, the other marks, the annotations, saving and everything that's drawn are only tested. That includes keeping each offer's name and verdict inside its button, in windows from 360 pixels wide.
+The other marks, the annotations, saving and everything that's drawn are only tested. That includes keeping each offer's name and verdict inside its button, in windows from 360 pixels wide.
+
+To check those tests, slow/plant_mistakes.py plants each of 60 mistakes in a copy of the views or the wording, and fails unless a test catches it. They're listed in slow/mistakes.txt, and none is in a style sheet or the portraits' artwork. It needs Python 3 and takes about 20 minutes, so the gate doesn't run it. After you change a view or its tests, run just its mistakes, as in `slow/plant_mistakes.py views/receipt`.
 
 ## Where the brief was silent
 
@@ -61,6 +67,8 @@ Patience, the other marks, the annotations, saving and everything that's drawn a
 - Agreeing on a second remedy withdraws the first. A promise to be quick allows three more turns. It's broken if they run out or she walks out, and its note says which came first.
 - **A courteous refusal** is one that explains the rule that leaves no remedy and then refuses kindly, with no rudeness, repeated question, offer or broken promise on the way. It doesn't have to uncover her hurry.
 - **A question is repeated** if she has already answered it. Asking for the receipt always is, since she said that she had none. Asking again after she dodged isn't.
+- **A fact is learned** from her answer or from a look-up. She gives her hurry only after an apology, and her need only after her hurry. The right record shows whether there was a sale, and if there was, the age and the payment. The bench shows the cause and the broken part, and the shelf shows the stock.
+- **A rude move** is accusing her, asking her to calm down, lecturing her about receipts or refusing flatly.
 - At the desk she takes your word that a spare base will mend her kettle. The debrief says that one suits her only if the fault is really in the base.
 - You can offer what the policy forbids, but the till won't ring it up. An offer that you hadn't checked loses marks even if it turns out to be allowed.
 
@@ -68,6 +76,7 @@ Patience, the other marks, the annotations, saving and everything that's drawn a
 
 - site/src/rules has the policy, the conversation, the promises and the marks, with no vars or views.
 - site/src/words turns those into dialogue and notes.
+- site/src/guarantees has the lemmas that state the rules by the trainee's moves. The page doesn't run them.
 - site/src/views draws them, and site/src/rehearsals.stet holds the saved state.
 
 The page uses Stet's look, icons, tabs, dialog, extra/sortable and extra/data_table. It leaves out widgets/tooltips, since its hints have to be in sight on a touch screen, and widgets/toasts, since every result appears in the conversation. It leaves out widgets/shortcuts too, since the moves are too many to give keys to, and Tab and the arrows reach them all. The policy panel and the receipt are lists and not data tables, since their entries have no columns in common beyond a name and a figure.
