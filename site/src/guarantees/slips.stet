@@ -87,13 +87,18 @@ pub proof fn no_slip_is_free(talk: Conversation, at: Size, later: Size) {
   claim if at < later and is_rude(talk, at) and is_rude(talk, later) { total_marks(talk) < 50 }
 
   slips_cost_marks(talk)
-  both_are_counted(talk, at, later, talk.lines.size)
+  none_is_left_out(talk, at, later, talk.lines.size)
 }
 
-proof fn both_are_counted(talk: Conversation, at: Size, later: Size, end: Size) {
+proof fn none_is_left_out(talk: Conversation, at: Size, later: Size, end: Size) {
   spec rude = range_list(0, end).count(it => is_rude(talk, it))
   claim if at < end and is_rude(talk, at) { rude >= 1 }
   claim if at < later < end and is_rude(talk, at) and is_rude(talk, later) { rude >= 2 }
+  claim if at < end and is_repeat(talk, at) {
+    range_list(0, end).count(it => is_repeat(talk, it)) >= 1
+  }
 
-  if end > 0 { both_are_counted(talk, at, later, end - 1) }
+  claim if at < end and is_rash(talk, at) { range_list(0, end).count(it => is_rash(talk, it)) >= 1 }
+
+  if end > 0 { none_is_left_out(talk, at, later, end - 1) }
 }
