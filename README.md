@@ -37,7 +37,7 @@ When that lowers the total, the receipt gives each reason just above it. The sta
 
 ## The rules that it keeps
 
-The proofs are for any facts and any turns, and cover calls that return. They stop short of the views, so that the page draws what the rules work out is only tested. No rule relies on a check at run time.
+The proofs are for any facts and any turns, and cover calls that return. They stop short of the views, so only tests show that the page draws what the rules work out. No rule relies on a check at run time.
 
 - **Her facts never change during a conversation.** Proved. That her written lines agree with those facts is only tested: the age, the payment, the cause, what she asks for, what she needs, her hurry and the look-ups. The test looks for known phrases, so a reworded line still needs a reader.
 - **The same turns always bring the same replies.** A conversation is replayed from its turns, and the compiler checks that neither the replay nor its wording can reach a clock, a random number or storage. It's proved that the transcript has just your moves, in order, until she leaves, and that a turn never alters her earlier reactions. That their wording stays the same too is tested.
@@ -46,7 +46,7 @@ The proofs are for any facts and any turns, and cover calls that return. They st
 - **Nobody passes with no marks for courtesy, or by refusing on a guess.** It's proved that the total is then at most 49, and that whoever passes by refusing had learned something that rules out every remedy. The stamp is only tested.
 - **Every rude move, repeated question and unchecked or forbidden offer is marked as one, and nothing else is.** Proved, as are the marks for courtesy and promises that result. One such slip rules out full marks, and two rude moves rule out a pass. Their notes in the transcript are only tested.
 - **A fact counts as learned just when a move has shown it.** Proved, at every line of the transcript.
-- **The desk shows no fact that hasn't been learned.** It's proved that your notes and the policy's ticks and verdicts don't depend on such a fact, and nor does the wording of any given reaction. Which reaction you get can be a hint, as when a search finds no match or she turns down an offer, and so can her fidgeting and her farewell. The proof doesn't read her written lines, so it can't tell if one of them hints at another fact. The whole screen is tested for each customer and each way of finding something out.
+- **The desk shows no fact that hasn't been learned.** It's proved that your notes and the policy's ticks and verdicts don't depend on such a fact, and nor does the wording of any given reaction. Which reaction you get can be a hint, as when a search finds no match or she turns down an offer, and so can her fidgeting and her farewell. The proof doesn't read her written lines, so it can't tell if one of them hints at another fact. A test reads back the panels, and searches the screen for unlearned notes, for each customer and each way of finding something out.
 - **The total differs from the sum of the skills only when the receipt says why.** It's proved that the total is as described under "Passing", and that there's a reason to give just when it isn't the sum. Which reasons the receipt prints, and their order, are only tested.
 
 These are proved too:
