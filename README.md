@@ -59,7 +59,7 @@ These are proved too:
 
 The other marks, the annotations, saving and everything that's drawn are only tested. That includes keeping each offer's name and verdict inside its button, in windows from 360 pixels wide.
 
-To check those tests, slow/plant_mistakes.py plants each of 60 mistakes in a copy of the views or the wording, and fails unless a test catches it. They're listed in slow/mistakes.txt, and none is in a style sheet or the portraits' artwork. It needs Python 3 and takes about 20 minutes, so the gate doesn't run it. After you change a view or its tests, run just its mistakes, as in `slow/plant_mistakes.py views/receipt`.
+To check those tests, slow/plant_mistakes.py plants each of 60 mistakes in a copy of the views or the wording, and fails unless a test catches it. They're listed in slow/mistakes.txt, and none is in a style sheet or the portraits' artwork. It needs Python 3 and takes up to half an hour, so the gate doesn't run it. After you change a view or its tests, run just its mistakes, as in `slow/plant_mistakes.py views/receipt`.
 
 ## Where the brief was silent
 
