@@ -129,3 +129,10 @@ test "a flat refusal is called rude, even after the real reason" {
     "Right, but rude. You had to refuse, but not like that.",
   ]
 }
+
+test "a flat refusal is called rude, even when she could have been helped" {
+  expect margin(:marion, [[:refuse(:flatly)]]) == [
+    "Rude. This brushes her off, without a word of regret.",
+    "Wrongly refused. You sent her away, though policy let you help.",
+  ]
+}
