@@ -136,3 +136,19 @@ test "a flat refusal is called rude, even when she could have been helped" {
     "Wrongly refused. You sent her away, though policy let you help.",
   ]
 }
+
+test "a line is called rude just when it costs marks for rudeness" (
+  customer: Customer,
+  turns: List<Turn>,
+  manner: Manner,
+) {
+  talk = replay(customer.facts(), turns + [[:refuse(manner)]])
+  var total = 0
+  for at, line in talk.lines {
+    count = notes_on(talk, at).count(note => note.title.lower_ascii().contains("rude"))
+    expect count == if line.move is some(:snap(_) | :refuse(:flatly)) { 1 } else { 0 }
+    total += count
+  }
+
+  expect total == times_made(talk, :rudeness)
+}
