@@ -102,7 +102,8 @@ test "the model answer can be read, and leaves the trainee's own marks alone" {
     == ["Sale found: $50, cash, 9 days ago", "Approved: Store credit"]
   expect tab.texts(css(".total b")) == ["15/100"] and not tab.is_visible("Retry from turn 1")
   tab.click("What you said")
-  expect tab.texts(css(".note b")) == ["Wrongly refused"] and tab.is_visible("Retry from turn 1")
+  expect tab.texts(css(".note b")) == ["Rude", "Wrongly refused"]
+  expect tab.is_visible("Retry from turn 1")
 }
 
 test "the chart has a bar for her arrival, and one for each line" {

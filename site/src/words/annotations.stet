@@ -19,6 +19,7 @@ pub fn notes_on(talk: Conversation, at: Size) -> List<Note> {
   promise = ledger(talk.lines).first_where(it => it.at == at)
   var notes = List<Note>()
   if offer_note(talk, at) is some(note) { notes.push(note) }
+  if manner_note(talk, at) is some(note) { notes.push(note) }
   if reaction_note(talk, at) is some(note) { notes.push(note) }
   if promise is some(made) { notes.push(promise_note(talk, made)) }
   notes
@@ -46,6 +47,12 @@ fn offer_note(talk: Conversation, at: Size) -> Note? {
 
   if offer_verdict(talk, at) == :allowed { return none }
   fault("Unchecked offer", "Policy allows it, but you didn't know that yet.")
+}
+
+// The note on a wrong refusal says nothing of its manner, as the note on a right one does.
+fn manner_note(talk: Conversation, at: Size) -> Note? {
+  if talk.lines[at].move != :refuse(:flatly) or talk.facts.purchase.allows_nothing() { return none }
+  fault("Rude", "This brushes her off, without a word of regret.")
 }
 
 fn promise_note(talk: Conversation, promise: Promise) -> Note {

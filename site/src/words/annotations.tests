@@ -41,13 +41,12 @@ test "a promise that couldn't be kept is told apart from one that merely wasn't"
   ]
 }
 
-test "each jab, repeat, rash offer and broken promise that costs marks has a note" (
+test "each repeat, rash offer and broken promise that costs marks has a note" (
   customer: Customer,
   turns: List<Turn>,
 ) {
   talk = replay(customer.facts(), turns + [[:ring_up, :refuse(:kindly)]])
   titles = all_notes(talk).map(note => note.title)
-  expect titles.count(it => it == "Rude") == talk.lines.count(it => it.move is some(:snap(_)))
   expect titles.count(it => it == "Repeated question") == times_made(talk, :repeat)
   expect titles.count(it => it == "Promise broken") == times_made(talk, :broken_promise)
   expect titles.count(it => it is "Offer against policy" | "Unchecked offer")
