@@ -49,3 +49,28 @@ test "a search of the wrong record doesn't say which is the right one" {
     }
   }
 }
+
+test "she doesn't give her hurry away as she leaves" {
+  expect exchanges(:tamsin, [[:offer(:refund), :ring_up]]).last()?.customer
+    == "That's sorted, then. Thank you."
+  expect exchanges(:dot, [[:check(:bench), :explain(:defective), :refuse(:kindly)]])
+      .last()?.customer
+    == "It isn't what I hoped for, but I see why. Thank you."
+}
+
+test "her own farewell is kept for a trainee who has heard why she's hurrying" {
+  listen: Turn = [:acknowledge(:apologize), :ask(:why_hurry)]
+  expect exchanges(:tamsin, [listen, [:offer(:refund), :ring_up]]).last()?.customer
+    == "That's the rent covered. I could cry. Thank you."
+  expect exchanges(:dot, [listen, [:check(:bench), :explain(:defective), :refuse(:kindly)]])
+      .last()?.customer
+    == "Worth a try. I'll own up, then. Thanks for being nice about it."
+}
+
+test "talk of her hurry doesn't say what happened to the kettle, or who paid for it" {
+  (customer, giveaway) =
+    each((Customer.wen, "spark"), (Customer.dot, "drop"), (Customer.agnes, "gave"))
+  listen: Turn = [:acknowledge(:apologize), :ask(:why_hurry), :acknowledge(:acknowledge_hurry)]
+  expect exchanges(customer, [listen])
+    .all(it => not "{it.trainee} {it.customer}".contains(giveaway))
+}
