@@ -34,8 +34,8 @@ pub proof fn notes_give_nothing_away(
   claim every clue: Clue { noted(one, script, clue) == noted(other, other_script, clue) }
 }
 
-// How she reacts can be a hint, as when she turns down an offer, and so can her fidgeting and her
-// farewell. But nothing else in a line's wording is, even about what's learned later.
+// How she reacts can be a hint, as when she turns down an offer, and so can her fidgeting. But
+// nothing else in a line's wording is, even about what's learned later.
 pub proof fn wording_gives_nothing_away(
   one: Conversation,
   other: Conversation,
@@ -46,8 +46,7 @@ pub proof fn wording_gives_nothing_away(
   require at < one.lines.size and one.lines == other.lines
   require one.facts.asks_for == other.facts.asks_for
   require one.facts.purchase.price == other.facts.purchase.price
-  require script.name == other_script.name
-  require script.tell == other_script.tell and script.farewell == other_script.farewell
+  require script.name == other_script.name and script.tell == other_script.tell
   require every clue in known_clues(one.lines[..at + 1]) {
     facts_agree(one.facts, other.facts, clue) and scripts_agree(script, other_script, clue)
   }
@@ -110,6 +109,7 @@ spec fn scripts_agree(one: Script, other: Script, clue: Clue) -> Bool {
       and one.hurry_note == other.hurry_note
       and one.sympathy == other.sympathy
       and one.relief == other.relief
+      and one.farewell == other.farewell
     :goal => one.need == other.need
   }
 }

@@ -16,7 +16,7 @@ test "what each customer says agrees with her facts" {
 // These tables have the phrases from which a reader would infer each fact. A line needs one for
 // her own fact, and none for any other. If you reword a line, read it and add its phrase here.
 table cause_phrases(cause: Cause) -> List<Text> {
-  :accident => ["dropped", "fell", "the floor"]
+  :accident => ["drop", "fell", "the floor"]
   :defect   => [
     "by itself", "nothing happened to it", "never had so much as a knock", "like an egg",
     "ever so careful", "nobody touched it", "just standing there", "ceased to function",
@@ -43,7 +43,7 @@ table goal_phrases(goal: Goal) -> List<Text> {
 table payment_phrases(payment: Payment) -> List<Text> {
   :card => ["by card", "on my card", "debit card"]
   :cash => ["cash"]
-  :gift => ["gift"]
+  :gift => ["gift", "gave me"]
 }
 
 fn says(line: Str, phrases: [Text]) -> Bool {
@@ -78,6 +78,39 @@ test "in every mood, her answers give her own facts and no others" {
   age = reply(customer, patience, :when_bought)
   expect age.split(' ').list().filter_map(word => word.to_int()) == [Int(facts.purchase.days_old)]
   expect reply(customer, patience, :why_hurry).ends_with(script(customer).hurry)
+}
+
+// These can be heard by a trainee who has asked about nothing but her hurry.
+fn talk_of_hurry(lines: Script) -> Text {
+  "{lines.hurry} {lines.sympathy} {lines.relief} {lines.farewell}"
+}
+
+test "no line names the cause or the payment, except the answer that's noted as such" {
+  for customer in Customer.all {
+    lines = script(customer)
+    elsewhere = "{lines.opening} {lines.when_bought} {lines.need} {talk_of_hurry(lines)}"
+    expect Cause.all.filter(it => says("{elsewhere} {lines.how_paid}", cause_phrases(it))) == []
+    expect Payment.all.filter(it => says("{elsewhere} {lines.what_happened}", payment_phrases(it)))
+      == []
+  }
+}
+
+// Short words are mostly "the" and "with", which tell nothing.
+fn long_words(line: Str) -> List<Text> {
+  letters = line.lower_ascii().bytes.map(byte => if byte is 'a'..='z' { byte } else { ' ' })
+  letters.words().list().filter(word => word.size >= 5).map(word => word.utf8_lossy())
+}
+
+test "the trainee's sympathy borrows nothing from an answer that may not have been given" {
+  for customer in Customer.all {
+    lines = script(customer)
+
+    // Jo's "nobody touched it" has nothing to do with "concrete waits for nobody".
+    heard = long_words("{lines.opening} {lines.hurry} nobody")
+    unheard = long_words("{lines.what_happened} {lines.when_bought} {lines.how_paid} {lines.need}")
+    expect long_words(lines.sympathy).filter(word => unheard.has(word) and not heard.has(word))
+      == []
+  }
 }
 
 test "the notes name each need as a reader would" {
