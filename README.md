@@ -46,7 +46,7 @@ The proofs are for any facts and any turns, and cover calls that return. They st
 - **Nobody passes with no marks for courtesy, or by refusing on a guess.** It's proved that the total is then at most 49, and that whoever passes by refusing had learned something that rules out every remedy. The stamp is only tested.
 - **Every rude move, repeated question and unchecked or forbidden offer is marked as one, and nothing else is.** Proved, as are the marks for courtesy and promises that result. One such slip rules out full marks, and two rude moves rule out a pass. Their notes in the transcript are only tested.
 - **A fact counts as learned just when a move has shown it.** Proved, at every line of the transcript.
-- **The desk shows no fact that hasn't been learned.** It's proved that your notes and the policy's ticks and verdicts don't depend on such a fact, and nor does the wording of any given reaction. Which reaction you get can be a hint, as when a search finds no match or she turns down an offer, and so can her fidgeting and her farewell. The proof doesn't read her written lines, so it can't tell if one of them hints at another fact. A test reads back the panels, and searches the screen for unlearned notes, for each customer and each way of finding something out.
+- **The desk shows no fact that hasn't been learned.** It's proved that your notes and the policy's ticks and verdicts don't depend on such a fact, and nor does the wording of any given reaction. Which reaction you get can be a hint, as when a search finds no match or she turns down an offer, and so can her fidgeting. The proof doesn't read her written lines. Tests look through them for known phrases that name the cause or the payment, but a line can still hint at a fact, as her hurry does at her need. Another test reads back the panels, and searches the screen for unlearned notes, for each customer and each way of finding something out.
 - **The total differs from the sum of the skills only when the receipt says why.** It's proved that the total is as described under "Passing", and that there's a reason to give just when it isn't the sum. Which reasons the receipt prints, and their order, are only tested.
 
 These are proved too:

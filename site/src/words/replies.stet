@@ -56,7 +56,7 @@ pub fn exchange(talk: Conversation, script: Script, at: Size) -> Exchange uses n
     :soothed(:acknowledge_hurry) => script.relief
     :declined(_) if has_confided => "After what I've told you? No, that doesn't help me."
     :held_out => "That might do. But I asked for {talk.facts.asks_for.phrase}, and you haven't told me why I can't have that."
-    :left(ending) => parting(ending, gave_real_reason(talk), script)
+    :left(ending) => parting(ending, gave_real_reason(talk), has_confided, script)
     else => stock_reply(line.reaction, is_curt)
   }
 
@@ -85,13 +85,15 @@ fn clipped_answer(question: Question, purchase: Purchase, script: Script) -> Tex
   }
 }
 
-table parting(ending: Ending, knows_why: Bool, script: Script) -> Text {
-  :served(_)        | _     | _ => script.farewell
-  :refused(:kindly) | true  | _ => script.farewell
-  :refused(:kindly) | false | _ => "Nothing at all? You say it nicely, but I still don't see why."
-  :refused(:flatly) | _     | _ => "Charming. I'll be writing to your manager."
-  :blocked(_)       | _     | _ => "You stood there and promised me. I won't be back."
-  :walked_out       | _     | _ => "Forget it. I haven't got time for this."
+table parting(ending: Ending, knows_why: Bool, has_confided: Bool, script: Script) -> Text {
+  :served(_)        | _     | true  | _ => script.farewell
+  :served(_)        | _     | false | _ => "That's sorted, then. Thank you."
+  :refused(:kindly) | true  | true  | _ => script.farewell
+  :refused(:kindly) | true  | false | _ => "It isn't what I hoped for, but I see why. Thank you."
+  :refused(:kindly) | false | _     | _ => "Nothing at all? You say it nicely, but I still don't see why."
+  :refused(:flatly) | _     | _     | _ => "Charming. I'll be writing to your manager."
+  :blocked(_)       | _     | _     | _ => "You stood there and promised me. I won't be back."
+  :walked_out       | _     | _     | _ => "Forget it. I haven't got time for this."
 }
 
 fn screen(reaction: Reaction, purchase: Purchase) -> Text {

@@ -17,7 +17,7 @@ pub data Script {
   sympathy: Text,
   relief: Text,
   need: Text,
-  // What she says on leaving if the conversation ends as it should.
+  // What she says on leaving if the conversation ends as it should, and she has confided her hurry.
   farewell: Text,
 }
 
@@ -78,8 +78,8 @@ const dot = Script {
   tell: "silences her buzzing phone",
   hurry: "The whole flat chipped in for it. They're back at six, and I haven't told them.",
   hurry_note: "Flatmates are home at six",
-  sympathy: "That's a rotten thing to have to tell people. It could have been any of them.",
-  relief: "It could, couldn't it? Sam drops everything.",
+  sympathy: "That's a rotten thing to have to tell people. Let's see where you stand before they're home.",
+  relief: "Thanks. I've been dreading it all day.",
   need: "A kettle on the counter by six, as if nothing had happened.",
   farewell: "Worth a try. I'll own up, then. Thanks for being nice about it.",
 }
@@ -110,7 +110,7 @@ const agnes = Script {
   when_bought: "On our anniversary. It's 84 days now.",
   how_paid: "It was a gift. From my husband.",
   tell: "smooths out a bus timetable",
-  hurry: "There's just the one bus to the cemetery. Arthur died last month. This was the last thing he gave me.",
+  hurry: "There's just the one bus to the cemetery. Arthur died last month. He made my tea with this, right to the end.",
   hurry_note: "The bus to her husband's grave",
   sympathy: "I'm so sorry about Arthur. We'll see that you catch your bus.",
   relief: "That's kind. People don't like to say his name.",
@@ -149,7 +149,7 @@ const jo = Script {
   sympathy: "Concrete waits for nobody. I'll get you a straight answer.",
   relief: "That's all I ask.",
   need: "Something that boils, on site, this morning.",
-  farewell: "Off the back of a van, I'll bet. Not your fault. I'll be having a word with him.",
+  farewell: "Off the back of a van, I'll bet. Not your fault. Somebody will be hearing about this.",
 }
 
 const wen = Script {
@@ -163,8 +163,8 @@ const wen = Script {
   tell: "glances at a pager on her belt",
   hurry: "I'm due back on the burns ward in fifteen minutes. I see what faulty appliances do to people.",
   hurry_note: "Due back on the burns ward",
-  sympathy: "With what you see at work, that spark must have been frightening. I won't hold you up.",
-  relief: "It was. My son was standing next to it.",
+  sympathy: "With what you see at work, no wonder you brought it back. I won't hold you up.",
+  relief: "Thank you. I don't like to keep a patient waiting.",
   need: "A different make. I won't have this model in the house, new or mended.",
   farewell: "I'll choose another after my shift. That was well handled.",
 }
