@@ -162,3 +162,13 @@ test "the chart leaves a gap before each turn" {
   expect List.filled_by(5, at => tab.count(css(".starts-turn:nth-child({at + 1})")))
     == [0, 1, 0, 0, 1]
 }
+
+test "a trainee who fails for rudeness isn't praised for a kind no" {
+  tab = debrief_of(:dot, [
+    [:snap(:accuse), :snap(:calm_down), :acknowledge(:apologize)],
+    [:ask(:what_happened), :explain(:defective), :refuse(:kindly)],
+  ])
+  expect tab.texts(css(".stamp")) == ["Not yet"]
+  expect tab.texts(css("h1, .outcome"))
+    == ["Kind, but too late", "You told her why, but you had already offended her."]
+}

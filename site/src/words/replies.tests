@@ -74,3 +74,12 @@ test "talk of her hurry doesn't say what happened to the kettle, or who paid for
   expect exchanges(customer, [listen])
     .all(it => not "{it.trainee} {it.customer}".contains(giveaway))
 }
+
+test "she doesn't call a trainee civil who told her to calm down" {
+  turns: List<Turn> = [
+    [:acknowledge(:apologize), :ask(:why_hurry), :snap(:calm_down)],
+    [:ask(:when_bought), :explain(:within_year), :refuse(:kindly)],
+  ]
+  expect exchanges(:beatrix, turns).last()?.customer
+    == "I see why. I could have done without the rudeness."
+}
