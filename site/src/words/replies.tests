@@ -1,6 +1,8 @@
 import ../rules/conversation { replay }
 import ../rules/customers { Customer }
-import ../rules/moves { Record, Turn }
+import ../rules/facts { Facts }
+import ../rules/model_answer { model_turns }
+import ../rules/moves { Jab, Move, Record, Turn }
 import ./scripts
 
 fn exchanges(customer: Customer, turns: [Turn]) -> List<Exchange> {
@@ -82,4 +84,20 @@ test "she doesn't call a trainee civil who told her to calm down" {
   ]
   expect exchanges(:beatrix, turns).last()?.customer
     == "I see why. I could have done without the rudeness."
+}
+
+test "wherever a jab comes in the old hand's turns, she leaves without thanks or praise" (
+  customer: Customer,
+  jab: Jab,
+  place: u8,
+) {
+  facts = Facts { ..customer.facts(), patience: 12 }
+  var moves: List<Move> = model_turns(facts).flat_map(turn => turn)
+  moves.insert(Int(place) % moves.size, :snap(jab))
+  talk = replay(facts, [moves])
+  expect talk.ending() is some(:served(_) | :refused(:kindly))
+
+  story = scripts.script(customer)
+  last_words = exchange(talk, story, talk.lines.size - 1).customer
+  expect last_words != story.farewell and not last_words.lower_ascii().contains("thank")
 }
