@@ -77,6 +77,8 @@ pub fn has_reaction(lines: [Line], reaction: Reaction) -> Bool {
   lines.any(line => line.reaction == reaction)
 }
 
+pub fn was_offended(lines: [Line]) -> Bool { lines.any(line => line.reaction is :offended(_)) }
+
 pub fn known_clues(lines: [Line]) -> List<Clue> {
   Clue.all.filter(clue => lines.any(line => line.reaction.reveals(clue)))
 }

@@ -5,7 +5,7 @@ import ../rules/marks { gave_real_reason, offer_verdict }
 import ../rules/moves { Manner, Pledge, Question }
 import ../rules/policy { Purchase, Remedy }
 import ../rules/promises { Promise, ledger, quick_turns }
-import ../rules/transcript { Ending, Line, has_reaction }
+import ../rules/transcript { Ending, Line, has_reaction, was_offended }
 import ./handbook { why_not }
 
 pub type Tone = success | warning | danger
@@ -149,6 +149,10 @@ fn refusal_note(talk: Conversation, manner: Manner) -> Note {
       "Kind, but unexplained",
       "You never told her the rule that left you nothing to offer.",
     )
+  }
+
+  if was_offended(talk.lines) {
+    return tip("Kind, but too late", "You told her why, but you had already offended her.")
   }
 
   praise("A kind no", "You told her why, and you let her down gently.")

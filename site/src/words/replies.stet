@@ -4,7 +4,7 @@ import ../rules/facts { Patience }
 import ../rules/marks { gave_real_reason }
 import ../rules/moves { Question }
 import ../rules/policy { Purchase }
-import ../rules/transcript { Ending, Reaction, has_reaction }
+import ../rules/transcript { Ending, Line, Reaction, has_reaction, was_offended }
 import ./scripts { Script }
 import ./trainee { spoken }
 
@@ -25,7 +25,7 @@ pub table mood(patience: Patience) -> Mood {
 // The ending shows on her face, however patient she had been until then.
 pub fn current_mood(talk: Conversation) -> Mood {
   match talk.ending() {
-    some(:served(_)) => :warm
+    some(:served(_)) => if was_offended(talk.lines) { :guarded } else { :warm }
     some(:refused(:kindly)) => if gave_real_reason(talk) { :guarded } else { :impatient }
     some(_) => :fuming
     none => mood(talk.patience())
@@ -56,7 +56,7 @@ pub fn exchange(talk: Conversation, script: Script, at: Size) -> Exchange uses n
     :soothed(:acknowledge_hurry) => script.relief
     :declined(_) if has_confided => "After what I've told you? No, that doesn't help me."
     :held_out => "That might do. But I asked for {talk.facts.asks_for.phrase}, and you haven't told me why I can't have that."
-    :left(ending) => parting(ending, gave_real_reason(talk), has_confided, script)
+    :left(ending) => parting(ending, gave_real_reason(talk), footing(talk.lines[..at]), script)
     else => stock_reply(line.reaction, is_curt)
   }
 
@@ -85,15 +85,25 @@ fn clipped_answer(question: Question, purchase: Purchase, script: Script) -> Tex
   }
 }
 
-table parting(ending: Ending, knows_why: Bool, has_confided: Bool, script: Script) -> Text {
-  :served(_)        | _     | true  | _ => script.farewell
-  :served(_)        | _     | false | _ => "That's sorted, then. Thank you."
-  :refused(:kindly) | true  | true  | _ => script.farewell
-  :refused(:kindly) | true  | false | _ => "It isn't what I hoped for, but I see why. Thank you."
-  :refused(:kindly) | false | _     | _ => "Nothing at all? You say it nicely, but I still don't see why."
-  :refused(:flatly) | _     | _     | _ => "Charming. I'll be writing to your manager."
-  :blocked(_)       | _     | _     | _ => "You stood there and promised me. I won't be back."
-  :walked_out       | _     | _     | _ => "Forget it. I haven't got time for this."
+// How she stands with the trainee. Her own farewell is warm, and speaks of her hurry.
+type Footing = offended | distant | confiding
+
+fn footing(lines: [Line]) -> Footing {
+  if was_offended(lines) { return :offended }
+  if has_reaction(lines, :answered(:why_hurry)) { :confiding } else { :distant }
+}
+
+table parting(ending: Ending, knows_why: Bool, standing: Footing, script: Script) -> Text {
+  :served(_)        | _     | :confiding | _ => script.farewell
+  :served(_)        | _     | :distant   | _ => "That's sorted, then. Thank you."
+  :served(_)        | _     | :offended  | _ => "That will do. I could have done without the rudeness."
+  :refused(:kindly) | true  | :confiding | _ => script.farewell
+  :refused(:kindly) | true  | :distant   | _ => "It isn't what I hoped for, but I see why. Thank you."
+  :refused(:kindly) | true  | :offended  | _ => "I see why. I could have done without the rudeness."
+  :refused(:kindly) | false | _          | _ => "Nothing at all? You say it nicely, but I still don't see why."
+  :refused(:flatly) | _     | _          | _ => "Charming. I'll be writing to your manager."
+  :blocked(_)       | _     | _          | _ => "You stood there and promised me. I won't be back."
+  :walked_out       | _     | _          | _ => "Forget it. I haven't got time for this."
 }
 
 fn screen(reaction: Reaction, purchase: Purchase) -> Text {
