@@ -151,3 +151,15 @@ test "a line is called rude just when it costs marks for rudeness" (
 
   expect total == times_made(talk, :rudeness)
 }
+
+test "a true rule isn't praised as a reason if it has nothing to do with what she asked for" {
+  expect margin(:tamsin, [[:check(:bench), :explain(:base_failed)]])
+    == ["Beside the point. This rule has no bearing on a refund, which is what she asked for."]
+  expect margin(:priya, [[:ask(:when_bought), :explain(:within_30_days)]])
+    == ["Beside the point. This rule has no bearing on a replacement, which is what she asked for."]
+}
+
+test "a rule is a reason for going back on an offer too" {
+  turns: List<Turn> = [[:offer(:spare_base), :check(:bench), :explain(:base_failed)]]
+  expect margin(:marion, turns).last() == "Gave a reason. This rule really does stand in her way."
+}
