@@ -1,7 +1,9 @@
 import ../rules/conversation { replay }
 import ../rules/customers { Customer }
 import ../rules/marks { times_made }
-import ../rules/moves { Turn }
+import ../rules/moves { Record, Turn }
+import ../rules/policy { Condition }
+import ../rules/reactions { is_owed_reason }
 
 fn all_notes(talk: Conversation) -> List<Note> {
   var notes = List<Note>()
@@ -162,4 +164,26 @@ test "a true rule isn't praised as a reason if it has nothing to do with what sh
 test "a rule is a reason for going back on an offer too" {
   turns: List<Turn> = [[:offer(:spare_base), :check(:bench), :explain(:base_failed)]]
   expect margin(:marion, turns).last() == "Gave a reason. This rule really does stand in her way."
+}
+
+test "before any offer, a rule is praised just when it's the reason that she was waiting for" (
+  drawn: Facts,
+  condition: Condition,
+) {
+  // She has to stay for all the look-ups.
+  facts = Facts { ..drawn, patience: 12 }
+  record = Record.all.first_where(it => it.lists == facts.purchase.payment) else panic("no record")
+  inquiry: Turn = [
+    :ask(:when_bought),
+    :ask(:how_paid),
+    :search(record),
+    :check(:bench),
+    :check(:shelf),
+  ]
+  talk = replay(facts, [inquiry + [:explain(condition)]])
+
+  at = inquiry.size
+  has_answered_her =
+    is_owed_reason(facts, talk.lines[..at]) and not is_owed_reason(facts, talk.lines[..at + 1])
+  expect notes_on(talk, at).any(note => note.tone == :success) == has_answered_her
 }
