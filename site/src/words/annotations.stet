@@ -3,7 +3,7 @@ import ../rules/conversation { Conversation }
 import ../rules/facts { Facts }
 import ../rules/marks { gave_real_reason, offer_verdict }
 import ../rules/moves { Manner, Pledge, Question }
-import ../rules/policy { Purchase, Remedy }
+import ../rules/policy { Condition, Purchase, Remedy, depends_on }
 import ../rules/promises { Promise, ledger, quick_turns }
 import ../rules/transcript { Ending, Line, has_reaction, was_offended }
 import ./handbook { why_not }
@@ -92,7 +92,7 @@ fn reaction_note(talk: Conversation, at: Size) -> Note? {
     :repeated(question) => fault("Repeated question", first_answered(talk.lines, question))
     :offended(_) => fault("Rude", "This blames her, and teaches you nothing.")
     :answered(:why_hurry) => praise("Found her hurry", "She would never have volunteered this.")
-    :understood(_) => praise("Gave a reason", "This rule really does stand in her way.")
+    :understood(condition) => reason_note(talk, at, condition)
     :deflected(:why_hurry) => tip("Too soon", "She won't confide in you until you've said sorry.")
     :deflected(_) | :presumed => tip("Too soon", "Find out why she's in a hurry first.")
     :wrong_record(_) => tip("Wrong record", "This kettle wasn't paid for that way.")
@@ -108,6 +108,23 @@ fn reaction_note(talk: Conversation, at: Size) -> Note? {
     :left(ending) => ending_note(talk, ending)
     else => none
   }
+}
+
+// She follows any rule that her kettle fails, but it's a reason only if it rules out what she asked
+// for or has been offered.
+fn reason_note(talk: Conversation, at: Size, condition: Condition) -> Note {
+  wanted = talk.facts.asks_for
+  rules_out_offer = talk.lines[..at].any(
+    line => line.move is some(:offer(remedy)) and depends_on(remedy, condition)
+  )
+  if depends_on(wanted, condition) or rules_out_offer {
+    return praise("Gave a reason", "This rule really does stand in her way.")
+  }
+
+  tip(
+    "Beside the point",
+    "This rule has no bearing on {wanted.phrase}, which is what she asked for.",
+  )
 }
 
 fn first_answered(lines: [Line], question: Question) -> Text {
