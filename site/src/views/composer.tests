@@ -1,5 +1,5 @@
 import test_tabs { BoundingBox, BrowserTab, css, open_tab, role }
-import ./steps { take_turn }
+import ./steps { pick, take_turn }
 
 with test_tabs
 
@@ -107,4 +107,12 @@ test "just the chosen moves look pressed" {
   tab = open_tab("/desk/marion")
   tab.click("Pressed for time?")
   expect tab.texts(css(".choice[aria-pressed=true]")) == ["Pressed for time?"]
+}
+
+test "on a phone, the button that removes a long move doesn't lie on “Say it”" {
+  tab = open_tab("/desk/marion")
+  tab.resize(360, 740)
+  pick(tab, ["Explain/Swaps and credit end at 90 days"])
+  remove = tab.bounding_box("Remove Swaps and credit end at 90 days")
+  expect not remove.overlaps(tab.bounding_box("Say it"))
 }
