@@ -1,5 +1,5 @@
 import test_tabs { BoundingBox, BrowserTab, css, open_tab, role }
-import ./steps { pick, take_turn }
+import ./steps { desk_after, pick, take_turn }
 
 with test_tabs
 
@@ -115,4 +115,28 @@ test "on a phone, the button that removes a long move doesn't lie on “Say it�
   pick(tab, ["Explain/Swaps and credit end at 90 days"])
   remove = tab.bounding_box("Remove Swaps and credit end at 90 days")
   expect not remove.overlaps(tab.bounding_box("Say it"))
+}
+
+// These promises have the longest names to take back, and each width is the narrowest of a layout.
+test "whichever move is chosen, it stays clear of the count and of “Say it”" {
+  set_time_limit(120s)
+
+  tab = desk_after(:agnes, [[:assure(:put_right), :assure(:find_sale), :offer(:repair_and_loan)]])
+  tab.resize(each(360, 481, 1088), 740)
+
+  var spills = List<Text>()
+  for group in Group.all {
+    tab.click(role(:tab, group.label))
+    for at, name in tab.texts(css(".choice")) {
+      choice = css(".choice:nth-child({at + 1})")
+      tab.click(choice)
+      if not is_inside(tab.bounding_box(css(".draft li")), tab.bounding_box(css(".draft"))) {
+        spills.push(name)
+      }
+
+      tab.click(choice)
+    }
+  }
+
+  expect spills == []
 }
