@@ -48,3 +48,9 @@
   .composer :global([role="tablist"]) { display: grid; grid-template-columns: repeat(3, 1fr); gap: 0 }
   .composer :global([role="tab"]) { justify-content: center }
 }
+
+/* Nor does a long move fit beside the count and the button, so those go below the turn. */
+@media (max-width: 30rem) {
+  .tray { flex-wrap: wrap; justify-content: end; row-gap: 0.4rem }
+  .draft { flex: 100% }
+}
