@@ -18,6 +18,13 @@ pub proof fn learned_when_shown(talk: Conversation, clue: Clue, end: Size) {
   }
 }
 
+// The notes, ticks and verdicts at the desk all go by this list, and so do the proofs of secrecy.
+pub proof fn desk_knows_what_was_shown(talk: Conversation, clue: Clue) {
+  claim talk.known().has(clue) == was_shown(talk, clue, talk.lines.size)
+
+  learned_when_shown(talk, clue, talk.lines.size)
+}
+
 pub spec fn was_shown(talk: Conversation, clue: Clue, end: Int) -> Bool {
   any at, line in talk.lines {
     at < end and line.move is some(move) and shows(talk, at, move, clue)
