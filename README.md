@@ -45,7 +45,7 @@ The proofs are for any facts and any turns, and cover calls that return. They st
 - **A courteous refusal earns full marks when the policy allows no remedy.** Proved from your moves, with "courteous" as defined below. She always accepts a rule that a move has shown to stand in her way. It's also proved that two turns can earn those marks, whatever her facts and her patience. That each of the nine customers can be served for full marks by the old hand's turns is tested.
 - **Nobody passes with no marks for courtesy, or by refusing on a guess.** It's proved that the total is then at most 49, and that whoever passes by refusing had learned something that rules out every remedy. The stamp is only tested.
 - **Every rude move, repeated question and unchecked or forbidden offer is marked as one, and nothing else is.** Proved, as are the marks for courtesy and promises that result. One such slip rules out full marks, and two rude moves rule out a pass. It's proved too that after a rude move she never leaves at ease, and a refusal is never praised. The notes on each slip, and her last words, are only tested.
-- **A fact counts as learned just when a move has shown it.** Proved, at every line of the transcript.
+- **A fact counts as learned just when a move has shown it.** Proved, at every line of the transcript, and for the list of facts that the desk's panels go by.
 - **The desk shows no fact that hasn't been learned.** It's proved that your notes and the policy's ticks and verdicts don't depend on such a fact, and nor does the wording of any given reaction. Which reaction you get can be a hint, as when a search finds no match or she turns down an offer, and so can her fidgeting. The proof doesn't read her written lines. Tests look through them for known phrases that name the cause or the payment, but a line can still hint at a fact, as her hurry does at her need. Another test reads back the panels, and searches the screen for unlearned notes, for each customer and each way of finding something out.
 - **The total differs from the sum of the skills only when the receipt says why.** It's proved that the total is as described under "Passing", and that there's a reason to give just when it isn't the sum. Which reasons the receipt prints, and their order, are only tested.
 
@@ -55,6 +55,7 @@ These are proved too:
 - The remedy that the debrief recommends is permitted and satisfies her, and no cheaper one does both. The costs, and the table of what satisfies whom, are only tested.
 - A verdict of "Allowed" or "Not allowed" is always right.
 - Failing to serve someone whom the policy could help earns under 50 marks. Breaking a promise or overspending earns under 100.
+- Choosing a move adds it to the turn if there's room, or removes it, and no other move comes or goes except a finish that it replaces. It never puts a move after the finish. That the moves otherwise stay in the order chosen is only tested, as is reordering them.
 - She walks out just when her patience runs out. How much each reaction changes it is only tested.
 
 The other marks, the annotations, saving and everything that's drawn are only tested. That includes keeping each offer's name and verdict inside its button, and each chosen move clear of "Say it", in windows from 360 pixels wide.
