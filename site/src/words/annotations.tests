@@ -187,3 +187,11 @@ test "before any offer, a rule is praised just when it's the reason that she was
     is_owed_reason(facts, talk.lines[..at]) and not is_owed_reason(facts, talk.lines[..at + 1])
   expect notes_on(talk, at).any(note => note.tone == :success) == has_answered_her
 }
+
+test "a kind refusal with its reason is praised, unless a jab came before it" {
+  refusal: Turn = [:ask(:what_happened), :explain(:defective), :refuse(:kindly)]
+  expect margin(:dot, [refusal]).last()
+    == "A kind no. You told her why, and you let her down gently."
+  expect margin(:dot, [[:snap(:blame_receipt)], refusal]).last()
+    == "Kind, but too late. You told her why, but you had already offended her."
+}
