@@ -7,6 +7,7 @@ with test_tabs
 
 const discourteous = "Held to 49: no marks for courtesy"
 const guessed = "Held to 49: refused without checking"
+const unchecked = "Held to 49: served without checking"
 
 fn debrief_after(customer: Str, moves: [Str]) -> BrowserTab {
   tab = open_tab("/desk/{customer}")
@@ -146,4 +147,40 @@ test "one repeated question loses the stamp for full marks" {
     [:explain(:defective), :refuse(:kindly)],
   ])
   expect bottom_lines(tab) == ["95/100", "Passed"]
+}
+
+test "a refund that's rung up with nothing checked is held to 49, and so is the best mark" {
+  tab = debrief_after("tamsin", ["Offer/Offer refund", "Finish/Ring it up"])
+  expect skills(tab) == "40/40 15/15 0/15 10/15 5/15"
+  expect bottom_lines(tab) == [unchecked, "49/100", "Not yet"]
+  expect tab.texts(css("h1")) == ["Served on a guess"]
+  expect tab.texts(css(".line:last-of-type .note b"))
+    == ["Just the right remedy", "Served on a guess"]
+  tab.click("Back to the queue")
+  expect tab.texts(css(".badge")) == ["Start here", "Best: 49/100"]
+}
+
+test "a check counts if it comes before the till, even in the same turn" {
+  tab = debrief_of(:tamsin, [[:offer(:refund), :ask(:what_happened)], [:search(:cards), :ring_up]])
+  expect skills(tab) == "40/40 15/15 0/15 10/15 5/15"
+  expect bottom_lines(tab) == ["70/100", "Passed"]
+  expect tab.texts(css("h1")) == ["Just the right remedy"]
+}
+
+fn replace_for_ines(checks: Turn) -> BrowserTab {
+  debrief_of(:ines, [
+    [:acknowledge(:apologize), :ask(:why_hurry), :acknowledge(:acknowledge_hurry)],
+    [:ask(:what_happened), :search(:serials), :explain(:paid_by_card)],
+    checks + [:offer(:replacement), :ring_up],
+  ])
+}
+
+test "one unchecked condition is enough to hold the total, and it's the only one named" {
+  guess = replace_for_ines([])
+  expect skills(guess) == "40/40 15/15 15/15 15/15 5/15"
+  expect bottom_lines(guess) == [unchecked, "49/100", "Not yet"]
+  expect guess.texts(css("h1, .outcome"))
+    == ["Served on a guess", "You rang it up without checking “In stock”."]
+
+  expect bottom_lines(replace_for_ines([:check(:shelf)])) == ["100/100", "Full marks"]
 }
