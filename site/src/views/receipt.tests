@@ -1,6 +1,7 @@
 import test_tabs { BrowserTab, css, open_blank_tab, open_tab }
 import ../rules/customers { Customer }
-import ../rules/moves { Manner, Turn }
+import ../rules/model_answer { model_turns }
+import ../rules/moves { Manner, Move, Turn }
 import ./steps { debrief_of, desk_after, take_turn }
 
 with test_tabs
@@ -183,4 +184,43 @@ test "one unchecked condition is enough to hold the total, and it's the only one
     == ["Served on a guess", "You rang it up without checking “In stock”."]
 
   expect bottom_lines(replace_for_ines([:check(:shelf)])) == ["100/100", "Full marks"]
+}
+
+// The old hand's turns, without the till and without some of the ways to check.
+fn cut_corners(customer: Customer, asks_cause: Bool, searches: Bool, checks: Bool) -> List<Turn> {
+  model_turns(customer.facts()).map(turn => turn.filter(move => match move {
+    :ask(:what_happened) => asks_cause
+    :search(_) => searches
+    :check(_) => checks
+    else => move != :ring_up
+  }))
+}
+
+test "a remedy is a guess just when the desk showed it as unchecked, and just its gaps are named" {
+  set_time_limit(120s)
+
+  customer = each(Customer.marion, :priya, :ines, :agnes, :tamsin, :wen)
+  remedy = customer.facts().best_remedy() else panic("each of these can be helped")
+  turns = cut_corners(customer, each(true, false), each(true, false), each(true, false))
+
+  // Her age is asked so that she can be told her reason, even if the sale isn't looked up.
+  tab = desk_after(customer, [[Move.ask(:when_bought)] + turns[0]] + turns[1..])
+  entry = ".remedy:nth-child({Int(remedy) + 1})"
+  is_guess = tab.texts(css("{entry} .badge")) == ["Unchecked"]
+  gaps = tab.texts(css("div.entry .conditions li, {entry} .conditions li"))
+    .filter_map(it => it.strip_suffix("(unchecked)").map(label => "“{label.trim()}”"))
+
+  take_turn(tab, ["Finish/Ring it up"])
+  tab.click("Read your debrief")
+  expect tab.is_visible("Approved: {remedy.label}")
+  if is_guess {
+    detail = "You rang it up without checking {gaps.join(", ")}."
+    expect bottom_lines(tab) == [unchecked, "49/100", "Not yet"]
+    expect tab.texts(css("h1, .outcome")) == ["Served on a guess", detail]
+    expect tab.texts(css(".note")).last() == "Served on a guess {detail}"
+  } else {
+    expect bottom_lines(tab) == ["100/100", "Full marks"]
+    expect tab.texts(css("h1")) == ["Just the right remedy"]
+    expect not tab.is_visible("Served on a guess")
+  }
 }
