@@ -40,12 +40,13 @@ Every remedy needs a sale that's on record, a fault that wasn't an accident, and
 
 ## Passing
 
-A pass takes 50 marks of 100. The total is the sum of the five skills, but it's held to 49 when either of these is true:
+A pass takes 50 marks of 100. The total is the sum of the five skills, but it's held to 49 when any of these is true:
 
 - **No marks for courtesy.** Courtesy is 0 of 15, however the conversation ended.
-- **Refused without checking.** When the refusal was spoken, some remedy still showed as "Allowed" or "Unchecked". What was learned earlier in the same turn counts as known.
+- **Refused without checking.** When the refusal was spoken, some remedy still showed as "Allowed" or "Unchecked".
+- **Served without checking.** She was served a remedy that still showed as "Unchecked" as it was rung up. That line keeps its note on cost, and gains "Served on a guess", which names just the conditions left unchecked and heads the debrief.
 
-When that lowers the total, the receipt gives each reason just above it. The stamp and any new best mark go by the held total. A best mark that's already saved is never lowered.
+What was learned earlier in the same turn counts as known. When the total is lowered, the receipt gives each reason just above it, in this order. The stamp and any new best mark go by the held total. A best mark that's already saved is never lowered.
 
 ## The rules that it keeps
 
@@ -55,7 +56,7 @@ The proofs are for any facts and any turns, and cover calls that return. They st
 - **The same turns always bring the same replies.** A conversation is replayed from its turns, and the compiler checks that neither the replay nor its wording can reach a clock, a random number or storage. It's proved that the transcript has just your moves, in order, until she leaves, and that a turn never alters her earlier reactions. That their wording stays the same too is tested.
 - **Every promise is listed as kept, withdrawn or broken.** It's proved which moves make a promise, and which keep, withdraw or break it, and that a promise to be quick allows just three more turns. It's also proved that each promise is listed once, that none is still open when she has left, that a settled one never changes, that two remedies are never open at once, and that a remedy is kept only if she left with it. The notes on why one was broken are only tested.
 - **A courteous refusal earns full marks when the policy allows no remedy.** Proved from your moves, with "courteous" as defined below. She always accepts a rule that a move has shown to stand in her way. It's also proved that two turns can earn those marks, whatever her facts and her patience. That each of the nine customers can be served for full marks by the old hand's turns is tested.
-- **Nobody passes with no marks for courtesy, or by refusing on a guess.** It's proved that the total is then at most 49, and that whoever passes by refusing had learned something that rules out every remedy. The stamp is only tested.
+- **Nobody passes with no marks for courtesy, by refusing on a guess, or by ringing up a remedy that they hadn't checked.** It's proved that the total is then at most 49, that whoever passes by refusing had learned something that rules out every remedy, and that whoever passes by ringing one up had been shown every fact that it depends on. The stamp, the headline and the notes on a guess are only tested.
 - **Every rude move, repeated question and unchecked or forbidden offer is marked as one, and nothing else is.** Proved, as are the marks for courtesy and promises that result. One such slip rules out full marks, and two rude moves rule out a pass. It's proved too that after a rude move she never leaves at ease, and a refusal is never praised. The notes on each slip, and her last words, are only tested.
 - **A fact counts as learned just when a move has shown it.** Proved, at every line of the transcript, and for the list of facts that the desk's panels go by.
 - **The desk shows no fact that hasn't been learned.** It's proved that your notes and the policy's ticks and verdicts don't depend on such a fact, and nor does the wording of any given reaction. Which reaction you get can be a hint, as when a search finds no match or she turns down an offer, and so can her fidgeting. The proof doesn't read her written lines. Tests look through them for known phrases that name the cause or the payment, but a line can still hint at a fact, as her hurry does at her need. Another test reads back the panels, and searches the screen for unlearned notes, for each customer and each way of finding something out.

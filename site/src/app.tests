@@ -35,11 +35,11 @@ test "the help can be read in the middle of a turn without losing it" {
   expect tab.count(css("dialog")) == 0 and tab.texts(css(".drafted")) == ["What happened?"]
 }
 
-test "the help gives both limits on the total" {
+test "the help gives every limit on the total" {
   tab = open_tab("/")
   tab.click("How it works")
   expect tab.is_visible(
-    "A pass takes 50 marks. Your total is at most 49 if you get no marks for courtesy, or if you refuse while any remedy still shows as “Allowed” or “Unchecked”."
+    "A pass takes 50 marks. Your total is at most 49 if you get no marks for courtesy, if you refuse while any remedy still shows as “Allowed” or “Unchecked”, or if you serve her a remedy that still shows as “Unchecked”."
   )
 }
 

@@ -1,13 +1,13 @@
 // What the page makes of a trainee who has been rude, however politely the conversation ends.
 import ../rules/conversation { Conversation }
-import ../words/annotations { ending_note }
+import ../words/annotations { headline }
 import ../words/replies { current_mood }
 import ./slips { is_rude, slips_are_marked }
 
 pub proof fn rudeness_is_not_forgotten(talk: Conversation, at: Size) {
   require at < talk.lines.size and is_rude(talk, at)
   claim if talk.ending() is some(:refused(manner)) {
-    ending_note(talk, :refused(manner)).tone != :success
+    headline(talk, :refused(manner)).tone != :success
   }
 
   claim if talk.is_over() { current_mood(talk) != :warm }

@@ -1,7 +1,7 @@
 // How a finished conversation is marked, out of 100.
-import ./clues { Verdict, clue_for, verdict }
+import ./clues { Verdict, clue_for, finding, verdict }
 import ./conversation { Conversation }
-import ./policy { Condition, Remedy }
+import ./policy { Condition, Remedy, depends_on }
 import ./promises { ledger }
 import ./transcript { has_reaction, known_clues }
 
@@ -30,7 +30,7 @@ pub fn total_marks(talk: Conversation) -> Int {
 
   // Nobody passes with no marks for courtesy, or on a guess. Anyone else gets what they earned.
   spec earned = Skill.all.sum(skill => marks_for(talk, skill))
-  spec must_fail = marks_for(talk, :courtesy) == 0 or spoke_a_guess(talk)
+  spec must_fail = marks_for(talk, :courtesy) == 0 or spoke_a_guess(talk) or rang_up_a_guess(talk)
   claim result == if must_fail { min(earned, 49) } else { earned }
 
   // Whoever passes by refusing had found out something that rules out every remedy.
@@ -45,9 +45,10 @@ pub fn total_marks(talk: Conversation) -> Int {
 fn sum_of_skills(talk: Conversation) -> Int { Skill.all.sum(skill => marks_for(talk, skill)) }
 
 // Each of these keeps the total below a pass, whatever the skills add up to.
-pub table Hold | label: Str {
-  no_courtesy  | "no marks for courtesy"
-  guess        | "refused without checking"
+pub table Hold    | label: Str {
+  no_courtesy     | "no marks for courtesy"
+  guessed_refusal | "refused without checking"
+  guessed_remedy  | "served without checking"
 }
 
 // Why the total is lower than the sum of the skills. A sum that fails by itself isn't held.
@@ -56,7 +57,8 @@ pub fn holds_on(talk: Conversation) -> List<Hold> {
 
   Hold.all.filter(hold => match hold {
     :no_courtesy => marks_for(talk, :courtesy) == 0
-    :guess => is_guessed_refusal(talk)
+    :guessed_refusal => is_guessed_refusal(talk)
+    :guessed_remedy => not left_unchecked(talk).is_empty()
   })
 }
 
@@ -68,6 +70,17 @@ fn is_guessed_refusal(talk: Conversation) -> Bool {
 
   known = known_clues(talk.lines[..talk.lines.size - 1])
   Remedy.all.any(remedy => verdict(talk.facts.purchase, known, remedy) is not :forbidden(_))
+}
+
+// If she was served, the conditions of her remedy that still showed as unchecked at the till.
+pub fn left_unchecked(talk: Conversation) -> List<Condition> {
+  claim result.is_empty() == not rang_up_a_guess(talk)
+
+  some(:served(remedy)) = talk.ending() else return []
+  known = known_clues(talk.lines[..talk.lines.size - 1])
+  Condition.all.filter(
+    it => depends_on(remedy, it) and finding(talk.facts.purchase, known, it) is none
+  )
 }
 
 // She was told the real reason and refused kindly. Nobody was rude to her, made her repeat herself,
@@ -89,6 +102,14 @@ spec fn spoke_a_guess(talk: Conversation) -> Bool {
       and (any remedy: Remedy {
         verdict(talk.facts.purchase, known_clues(talk.lines[..at]), remedy) is :allowed | :unchecked
       })
+  }
+}
+
+// She was served a remedy that still showed as "Unchecked" as it was rung up.
+spec fn rang_up_a_guess(talk: Conversation) -> Bool {
+  any at, line in talk.lines {
+    line.reaction is :left(:served(remedy))
+      and verdict(talk.facts.purchase, known_clues(talk.lines[..at]), remedy) == :unchecked
   }
 }
 

@@ -6,7 +6,7 @@ import ../rules/conversation { Conversation, replay }
 import ../rules/customers { Customer }
 import ../rules/model_answer { model_turns }
 import ../rules/transcript { Ending }
-import ../words/annotations { best_remedy_sentence, ending_note }
+import ../words/annotations { best_remedy_sentence, headline }
 import ../words/replies { current_mood }
 import ../words/scripts { script }
 import ./annotated { Annotated }
@@ -51,7 +51,7 @@ pub view Debrief(customer: Customer) {
 }
 
 view Headline(customer: Customer, talk: Conversation, ending: Ending) {
-  summary = ending_note(talk, ending)
+  summary = headline(talk, ending)
 
   <header class="headline panel">
     <Portrait customer={customer} mood={current_mood(talk)}/>

@@ -64,7 +64,13 @@ test "no marks for courtesy holds the total even when she was served" {
   ])
   expect tab.is_visible("Approved: Refund")
   expect skills(tab) == "40/40 15/15 0/15 0/15 5/15"
-  expect bottom_lines(tab) == [discourteous, "49/100", "Not yet"]
+  expect bottom_lines(tab) == [discourteous, unchecked, "49/100", "Not yet"]
+
+  checked = debrief_of(:tamsin, [
+    [:snap(:accuse), :offer(:refund)],
+    [:ask(:what_happened), :search(:cards), :ring_up],
+  ])
+  expect bottom_lines(checked) == [discourteous, "49/100", "Not yet"]
 }
 
 test "a sum that fails by itself isn't said to be held" {
@@ -118,6 +124,7 @@ test "however she is treated, the total is the sum of the skills unless the rece
   var reasons = List<Text>()
   if marks[3] == 0 { reasons.push(discourteous) }
   if is_guess { reasons.push(guessed) }
+  if tab.is_visible("Served on a guess") { reasons.push(unchecked) }
 
   expect bottom_lines(tab) == match marks.sum() {
     0..=49 => ["{marks.sum()}/100", "Not yet"]
@@ -129,10 +136,13 @@ test "however she is treated, the total is the sum of the skills unless the rece
 
 test "exactly 50 is a pass, and each slip is printed under its own skill" {
   tab = debrief_of(:marion, [
-    [:assure(:find_sale), :ask(:receipt), :ask(:when_bought)],
-    [:explain(:within_30_days), :offer(:credit), :ring_up],
+    [:assure(:be_quick), :ask(:receipt), :ask(:when_bought)],
+    [:explain(:within_30_days), :offer(:credit)],
+    [:ask(:what_happened)],
+    [:search(:cards)],
+    [:ring_up],
   ])
-  expect tab.is_visible("2 turns at the returns desk")
+  expect tab.is_visible("5 turns at the returns desk")
   expect tab.texts(css(".skills span, .skills b, .slip")) == [
     "Outcome", "40/40", "Cost", "5/15", "Understanding", "0/15",
     "Never learned why she was hurrying",

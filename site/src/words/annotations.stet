@@ -1,12 +1,12 @@
 // The trainer's notes in the margin of a finished transcript.
 import ../rules/conversation { Conversation }
 import ../rules/facts { Facts }
-import ../rules/marks { gave_real_reason, offer_verdict }
+import ../rules/marks { gave_real_reason, left_unchecked, offer_verdict }
 import ../rules/moves { Manner, Pledge, Question }
 import ../rules/policy { Condition, Purchase, Remedy, depends_on }
 import ../rules/promises { Promise, ledger, quick_turns }
 import ../rules/transcript { Ending, Line, has_reaction, was_offended }
-import ./handbook { why_not }
+import ./handbook { condition_label, why_not }
 
 pub type Tone = success | warning | danger
 pub data Note { tone: Tone, title: Text, detail: Text }
@@ -21,8 +21,17 @@ pub fn notes_on(talk: Conversation, at: Size) -> List<Note> {
   if offer_note(talk, at) is some(note) { notes.push(note) }
   if manner_note(talk, at) is some(note) { notes.push(note) }
   if reaction_note(talk, at) is some(note) { notes.push(note) }
+  if talk.lines[at].reaction is :left(_) and served_guess_note(talk) is some(note) {
+    notes.push(note)
+  }
+
   if promise is some(made) { notes.push(promise_note(talk, made)) }
   notes
+}
+
+// What the debrief is headed by.
+pub fn headline(talk: Conversation, ending: Ending) -> Note {
+  served_guess_note(talk) else ending_note(talk, ending)
 }
 
 pub fn best_remedy_sentence(facts: Facts) -> Text {
@@ -133,7 +142,7 @@ fn first_answered(lines: [Line], question: Question) -> Text {
   "She answered this in turn {line.turn}."
 }
 
-pub fn ending_note(talk: Conversation, ending: Ending) -> Note {
+fn ending_note(talk: Conversation, ending: Ending) -> Note {
   match ending {
     :served(remedy) => served_note(talk.facts, remedy)
     :refused(manner) => refusal_note(talk, manner)
@@ -150,6 +159,12 @@ fn served_note(facts: Facts, remedy: Remedy) -> Note {
   outcome = "You gave her {remedy.phrase}, which cost the store ${cost}"
   if excess == 0 { return praise("Just the right remedy", "{outcome}.") }
   tip("Satisfied, at a price", "{outcome}. That's ${excess} more than it had to.")
+}
+
+fn served_guess_note(talk: Conversation) -> Note? {
+  gaps = left_unchecked(talk).map(it => "“{condition_label(it)}”")
+  if gaps.is_empty() { return none }
+  fault("Served on a guess", "You rang it up without checking {gaps.join(", ")}.")
 }
 
 fn refusal_note(talk: Conversation, manner: Manner) -> Note {
