@@ -1,7 +1,7 @@
 import test_tabs { BrowserTab, css, open_blank_tab, open_tab }
 import ../rules/customers { Customer }
 import ../rules/model_answer { model_turns }
-import ../rules/moves { Manner, Move, Turn }
+import ../rules/moves { Assurance, Manner, Move, Turn }
 import ./steps { debrief_of, desk_after, take_turn }
 
 with test_tabs
@@ -9,6 +9,7 @@ with test_tabs
 const discourteous = "Held to 49: no marks for courtesy"
 const guessed = "Held to 49: refused without checking"
 const unchecked = "Held to 49: served without checking"
+const broke_word = "Held to 49: broke a promise to help"
 
 fn debrief_after(customer: Str, moves: [Str]) -> BrowserTab {
   tab = open_tab("/desk/{customer}")
@@ -233,4 +234,41 @@ test "a remedy is a guess just when the desk showed it as unchecked, and just it
     expect tab.texts(css("h1")) == ["Just the right remedy"]
     expect not tab.is_visible("Served on a guess")
   }
+}
+
+fn promise_dot(promise: Move, before_refusing: Turn) -> BrowserTab {
+  debrief_of(:dot, [
+    [promise, :ask(:what_happened), :explain(:defective)],
+    before_refusing + [:refuse(:kindly)],
+  ])
+}
+
+test "a broken promise of a remedy is held to 49, but one that's taken back passes" {
+  broken = promise_dot(:offer(:replacement), [])
+  expect skills(broken) == "40/40 15/15 15/15 15/15 0/15"
+  expect bottom_lines(broken) == [broke_word, "49/100", "Not yet"]
+  expect broken.texts(css("h1")) == ["Kind, but a promise was broken"]
+
+  owned_up = promise_dot(:offer(:replacement), [:withdraw(:remedy(:replacement))])
+  expect bottom_lines(owned_up) == ["90/100", "Passed"]
+  expect owned_up.texts(css("h1")) == ["A kind no"]
+}
+
+test "a broken promise to put it right is held to 49, but one to find the sale isn't" {
+  (assurance, expected): (Assurance, List<Text>) = each(
+    (Assurance.put_right, [broke_word, "49/100", "Not yet"]),
+    (Assurance.find_sale, ["85/100", "Passed"]),
+  )
+  tab = promise_dot(:assure(assurance), [])
+  expect bottom_lines(tab) == expected
+  expect tab.texts(css("h1")) == ["Kind, but a promise was broken"]
+  expect tab.texts(css(".note b"))
+    == ["Promise broken", "Gave a reason", "Kind, but a promise was broken"]
+}
+
+test "a broken promise is the last of the receipt's reasons" {
+  tab = debrief_of(:dot, [[:assure(:put_right), :refuse(:flatly)]])
+  expect skills(tab) == "40/40 15/15 0/15 0/15 0/15"
+  expect bottom_lines(tab) == [discourteous, guessed, broke_word, "49/100", "Not yet"]
+  expect tab.texts(css("h1")) == ["Right, but rude"]
 }
