@@ -2,6 +2,7 @@
 import ../rules/clues { clue_for }
 import ../rules/conversation { Conversation }
 import ../rules/marks { total_marks }
+import ../rules/moves { Pledge }
 import ../rules/policy { Condition, Remedy, depends_on }
 import ./learning { learned_when_shown, was_shown }
 
@@ -19,4 +20,20 @@ pub proof fn nobody_passes_on_a_lucky_guess(
   claim if is_rung_up and total_marks(talk) >= 50 { was_shown(talk, clue_for(condition), at) }
 
   learned_when_shown(talk, clue_for(condition), at)
+}
+
+// Once she was promised help, she left with it, or the trainee took it back or agreed on another.
+pub proof fn nobody_passes_on_a_broken_word(talk: Conversation, at: Size, pledge: Pledge) {
+  require pledge is :remedy(_) | :assurance(:put_right)
+  require at < talk.lines.size and talk.lines[at].reaction == :promised(pledge)
+  claim if total_marks(talk) >= 50 {
+    any line in talk.lines[at + 1..] {
+      match line.reaction {
+        :left(:served(given)) => pledge == :remedy(given) or pledge == :assurance(:put_right)
+        :let_down(taken_back) => taken_back == pledge
+        :promised(:remedy(_)) => pledge is :remedy(_)
+        else => false
+      }
+    }
+  }
 }

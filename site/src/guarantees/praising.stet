@@ -1,5 +1,7 @@
-// What the page makes of a trainee who has been rude, however politely the conversation ends.
+// What the page makes of a trainee who has been rude or broken a promise, however politely the
+// conversation ends.
 import ../rules/conversation { Conversation }
+import ../rules/marks { has_broken_promise }
 import ../words/annotations { headline }
 import ../words/replies { current_mood }
 import ./slips { is_rude, slips_are_marked }
@@ -13,4 +15,11 @@ pub proof fn rudeness_is_not_forgotten(talk: Conversation, at: Size) {
   claim if talk.is_over() { current_mood(talk) != :warm }
 
   slips_are_marked(talk, at)
+}
+
+pub proof fn a_broken_promise_is_not_forgotten(talk: Conversation) {
+  require has_broken_promise(talk)
+  claim if talk.ending() is some(:refused(manner)) {
+    headline(talk, :refused(manner)).tone != :success
+  }
 }

@@ -126,6 +126,8 @@ test "however she is treated, the total is the sum of the skills unless the rece
   if marks[3] == 0 { reasons.push(discourteous) }
   if is_guess { reasons.push(guessed) }
   if tab.is_visible("Served on a guess") { reasons.push(unchecked) }
+  broken = tab.texts(css(".promise:has(.badge.danger) b"))
+  if broken.any(it => it is not "I'll be quick" | "I'll find the sale") { reasons.push(broke_word) }
 
   expect bottom_lines(tab) == match marks.sum() {
     0..=49 => ["{marks.sum()}/100", "Not yet"]
