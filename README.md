@@ -45,6 +45,7 @@ A pass takes 50 marks of 100. The total is the sum of the five skills, but it's 
 - **No marks for courtesy.** Courtesy is 0 of 15, however the conversation ended.
 - **Refused without checking.** When the refusal was spoken, some remedy still showed as "Allowed" or "Unchecked".
 - **Served without checking.** She was served a remedy that still showed as "Unchecked" as it was rung up. That line keeps its note on cost, and gains "Served on a guess", which names just the conditions left unchecked and heads the debrief.
+- **Broke a promise to help.** A promise of a remedy, or to put it right, ended broken. Breaking one to be quick or to find the sale costs just the marks for promises. After any broken promise, what would have been "A kind no" is "Kind, but a promise was broken".
 
 What was learned earlier in the same turn counts as known. When the total is lowered, the receipt gives each reason just above it, in this order. The stamp and any new best mark go by the held total. A best mark that's already saved is never lowered.
 
@@ -57,6 +58,7 @@ The proofs are for any facts and any turns, and cover calls that return. They st
 - **Every promise is listed as kept, withdrawn or broken.** It's proved which moves make a promise, and which keep, withdraw or break it, and that a promise to be quick allows just three more turns. It's also proved that each promise is listed once, that none is still open when she has left, that a settled one never changes, that two remedies are never open at once, and that a remedy is kept only if she left with it. The notes on why one was broken are only tested.
 - **A courteous refusal earns full marks when the policy allows no remedy.** Proved from your moves, with "courteous" as defined below. She always accepts a rule that a move has shown to stand in her way. It's also proved that two turns can earn those marks, whatever her facts and her patience. That each of the nine customers can be served for full marks by the old hand's turns is tested.
 - **Nobody passes with no marks for courtesy, by refusing on a guess, or by ringing up a remedy that they hadn't checked.** It's proved that the total is then at most 49, that whoever passes by refusing had learned something that rules out every remedy, and that whoever passes by ringing one up had been shown every fact that it depends on. The stamp, the headline and the notes on a guess are only tested.
+- **Nobody passes by breaking a promise of a remedy or to put it right.** It's proved that whoever passes had delivered each such promise, taken it back or agreed on another remedy in its place. It's proved too that a refusal is never praised after any broken promise. The headline's wording is only tested.
 - **Every rude move, repeated question and unchecked or forbidden offer is marked as one, and nothing else is.** Proved, as are the marks for courtesy and promises that result. One such slip rules out full marks, and two rude moves rule out a pass. It's proved too that after a rude move she never leaves at ease, and a refusal is never praised. The notes on each slip, and her last words, are only tested.
 - **A fact counts as learned just when a move has shown it.** Proved, at every line of the transcript, and for the list of facts that the desk's panels go by.
 - **The desk shows no fact that hasn't been learned.** It's proved that your notes and the policy's ticks and verdicts don't depend on such a fact, and nor does the wording of any given reaction. Which reaction you get can be a hint, as when a search finds no match or she turns down an offer, and so can her fidgeting. The proof doesn't read her written lines. Tests look through them for known phrases that name the cause or the payment, but a line can still hint at a fact, as her hurry does at her need. Another test reads back the panels, and searches the screen for unlearned notes, for each customer and each way of finding something out.

@@ -39,7 +39,7 @@ test "the help gives every limit on the total" {
   tab = open_tab("/")
   tab.click("How it works")
   expect tab.is_visible(
-    "A pass takes 50 marks. Your total is at most 49 if you get no marks for courtesy, if you refuse while any remedy still shows as “Allowed” or “Unchecked”, or if you serve her a remedy that still shows as “Unchecked”."
+    "A pass takes 50 marks. Your total is at most 49 if you get no marks for courtesy, if you refuse while any remedy still shows as “Allowed” or “Unchecked”, if you serve her a remedy that still shows as “Unchecked”, or if you break a promise of a remedy or to put it right."
   )
 }
 

@@ -28,9 +28,13 @@ pub fn total_marks(talk: Conversation) -> Int {
 
   claim if has_broken_promise(talk) or has_overspent(talk) { result < 100 }
 
-  // Nobody passes with no marks for courtesy, or on a guess. Anyone else gets what they earned.
+  // Nobody passes with no marks for courtesy, on a guess, or by breaking a promise to help. Anyone
+  // else gets what they earned.
   spec earned = Skill.all.sum(skill => marks_for(talk, skill))
-  spec must_fail = marks_for(talk, :courtesy) == 0 or spoke_a_guess(talk) or rang_up_a_guess(talk)
+  spec must_fail = marks_for(talk, :courtesy) == 0
+    or spoke_a_guess(talk)
+    or rang_up_a_guess(talk)
+    or went_back_on_help(talk)
   claim result == if must_fail { min(earned, 49) } else { earned }
 
   // Whoever passes by refusing had found out something that rules out every remedy.
@@ -49,6 +53,7 @@ pub table Hold    | label: Str {
   no_courtesy     | "no marks for courtesy"
   guessed_refusal | "refused without checking"
   guessed_remedy  | "served without checking"
+  broken_word     | "broke a promise to help"
 }
 
 // Why the total is lower than the sum of the skills. A sum that fails by itself isn't held.
@@ -59,6 +64,8 @@ pub fn holds_on(talk: Conversation) -> List<Hold> {
     :no_courtesy => marks_for(talk, :courtesy) == 0
     :guessed_refusal => is_guessed_refusal(talk)
     :guessed_remedy => not left_unchecked(talk).is_empty()
+    :broken_word => ledger(talk.lines)
+      .any(it => it.status == :broken and it.pledge is :remedy(_) | :assurance(:put_right))
   })
 }
 
@@ -123,6 +130,13 @@ spec fn found_grounds(talk: Conversation) -> Bool {
 
 pub spec fn has_broken_promise(talk: Conversation) -> Bool {
   any promise in ledger(talk.lines) { promise.status == :broken }
+}
+
+// Any promise but one to be quick or to find the sale has ended broken.
+spec fn went_back_on_help(talk: Conversation) -> Bool {
+  any promise in ledger(talk.lines) {
+    promise.status == :broken and promise.pledge is not :assurance(:be_quick | :find_sale)
+  }
 }
 
 spec fn has_overspent(talk: Conversation) -> Bool {

@@ -28,7 +28,8 @@ pub view Help() {
       <p>
         "A pass takes {pass_mark} marks. Your total is at most {held_total} if you get no marks for courtesy, "
         "if you refuse while any remedy still shows as “Allowed” or “Unchecked”, "
-        "or if you serve her a remedy that still shows as “Unchecked”."
+        "if you serve her a remedy that still shows as “Unchecked”, "
+        "or if you break a promise of a remedy or to put it right."
       </p>
       <p>
         "When policy allows no remedy, give her the real reason and refuse kindly. With no slips, that earns full marks."

@@ -187,5 +187,9 @@ fn refusal_note(talk: Conversation, manner: Manner) -> Note {
     return tip("Kind, but too late", "You told her why, but you had already offended her.")
   }
 
+  if ledger(talk.lines).any(promise => promise.status == :broken) {
+    return tip("Kind, but a promise was broken", "You told her why, but you didn't keep your word.")
+  }
+
   praise("A kind no", "You told her why, and you let her down gently.")
 }

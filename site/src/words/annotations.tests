@@ -1,7 +1,7 @@
 import ../rules/conversation { replay }
 import ../rules/customers { Customer }
 import ../rules/marks { times_made }
-import ../rules/moves { Record, Turn }
+import ../rules/moves { Move, Record, Turn }
 import ../rules/policy { Condition }
 import ../rules/reactions { is_owed_reason }
 
@@ -194,4 +194,32 @@ test "a kind refusal with its reason is praised, unless a jab came before it" {
     == "A kind no. You told her why, and you let her down gently."
   expect margin(:dot, [[:snap(:blame_receipt)], refusal]).last()
     == "Kind, but too late. You told her why, but you had already offended her."
+}
+
+fn heading_for_dot(turns: [Turn]) -> Text {
+  talk = replay(Customer.dot.facts(), turns)
+  headline(talk, talk.ending() else panic("she is still at the desk")).title
+}
+
+test "any broken promise takes the place of a kind no, but not of a worse refusal" {
+  promise = each(Move.offer(:credit), :assure(:be_quick), :assure(:find_sale), :assure(:put_right))
+
+  // Three more turns go by, which breaks a promise to be quick.
+  wait: List<Turn> = [
+    [:acknowledge(:apologize), :ask(:what_happened), :explain(:defective)],
+    [promise],
+    [:ask(:why_hurry), :acknowledge(:acknowledge_hurry)],
+    [:ask(:how_paid)],
+    [:ask(:when_bought)],
+  ]
+  expect heading_for_dot(wait + [[:refuse(:kindly)]]) == "Kind, but a promise was broken"
+  expect heading_for_dot(wait + [[:refuse(:flatly)]]) == "Right, but rude"
+  expect heading_for_dot(wait + [[:snap(:accuse), :refuse(:kindly)]]) == "Kind, but too late"
+  expect heading_for_dot([[:assure(:put_right), :refuse(:kindly)]]) == "Kind, but unexplained"
+}
+
+test "a promise that was kept leaves a kind no as it is" {
+  promises: Turn = [:assure(:be_quick), :assure(:find_sale), :search(:cards)]
+  refusal: Turn = [:ask(:what_happened), :explain(:defective), :refuse(:kindly)]
+  expect heading_for_dot([promises, refusal]) == "A kind no"
 }
