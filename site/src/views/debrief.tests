@@ -172,3 +172,17 @@ test "a trainee who fails for rudeness isn't praised for a kind no" {
   expect tab.texts(css("h1, .outcome"))
     == ["Kind, but too late", "You told her why, but you had already offended her."]
 }
+
+test "a refusal that was right by luck is noted on its line, under the same headline" {
+  kind = debrief_of(:dot, [[:refuse(:kindly)]])
+  expect kind.texts(css("h1")) == ["Kind, but unexplained"]
+  expect kind.texts(css(".note b")) == ["Kind, but unexplained", "Refused on a guess"]
+
+  flat = debrief_of(:dot, [[:assure(:put_right), :refuse(:flatly)]])
+  expect flat.texts(css("h1")) == ["Right, but rude"]
+  expect flat.texts(css(".line:last-of-type .note b")) == ["Right, but rude", "Refused on a guess"]
+}
+
+test "a refusal that was wrong isn't called a guess" {
+  expect debrief_of(:marion, [[:refuse(:kindly)]]).texts(css(".note b")) == ["Wrongly refused"]
+}
