@@ -1,9 +1,11 @@
+import ../rules/clues { verdict }
 import ../rules/conversation { replay }
 import ../rules/customers { Customer }
-import ../rules/marks { times_made }
+import ../rules/marks { holds_on, times_made }
 import ../rules/moves { Move, Record, Turn }
-import ../rules/policy { Condition }
+import ../rules/policy { Condition, Remedy }
 import ../rules/reactions { is_owed_reason }
+import ../rules/transcript { known_clues }
 
 fn all_notes(talk: Conversation) -> List<Note> {
   var notes = List<Note>()
@@ -222,4 +224,30 @@ test "a promise that was kept leaves a kind no as it is" {
   promises: Turn = [:assure(:be_quick), :assure(:find_sale), :search(:cards)]
   refusal: Turn = [:ask(:what_happened), :explain(:defective), :refuse(:kindly)]
   expect heading_for_dot([promises, refusal]) == "A kind no"
+}
+
+test "just a lucky refusal is called a guess, and each reason on the receipt has a note" (
+  customer: Customer,
+  turns: List<Turn>,
+  manner: Manner,
+) {
+  talk = replay(customer.facts(), turns + [[:refuse(manner)]])
+  purchase = talk.facts.purchase
+  for at, line in talk.lines {
+    known = known_clues(talk.lines[..at])
+    is_lucky = line.move is some(:refuse(_))
+      and purchase.allows_nothing()
+      and Remedy.all.any(remedy => verdict(purchase, known, remedy) == :unchecked)
+    expect notes_on(talk, at).any(note => note.title == "Refused on a guess") == is_lucky
+  }
+
+  titles = all_notes(talk).map(note => note.title)
+  for hold in holds_on(talk) {
+    expect match hold {
+      :no_courtesy => titles.any(it => it is "Rude" | "Right, but rude" | "Repeated question")
+      :guessed_refusal => titles.has("Refused on a guess")
+      :guessed_remedy => titles.has("Served on a guess")
+      :broken_word => titles.has("Promise broken")
+    }
+  }
 }
