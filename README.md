@@ -43,7 +43,7 @@ Every remedy needs a sale that's on record, a fault that wasn't an accident, and
 A pass takes 50 marks of 100. The total is the sum of the five skills, but it's held to 49 when any of these is true:
 
 - **No marks for courtesy.** Courtesy is 0 of 15, however the conversation ended.
-- **Refused without checking.** When the refusal was spoken, some remedy still showed as "Allowed" or "Unchecked".
+- **Refused without checking.** When the refusal was spoken, some remedy still showed as "Allowed" or "Unchecked". If policy allows no remedy, that line gains the note "Refused on a guess", which doesn't change the headline.
 - **Served without checking.** She was served a remedy that still showed as "Unchecked" as it was rung up. That line keeps its note on cost, and gains "Served on a guess", which names just the conditions left unchecked and heads the debrief.
 - **Broke a promise to help.** A promise of a remedy, or to put it right, ended broken. Breaking one to be quick or to find the sale costs just the marks for promises. After any broken promise, what would have been "A kind no" is "Kind, but a promise was broken".
 

@@ -69,7 +69,7 @@ pub fn holds_on(talk: Conversation) -> List<Hold> {
   })
 }
 
-fn is_guessed_refusal(talk: Conversation) -> Bool {
+pub fn is_guessed_refusal(talk: Conversation) -> Bool {
   claim result == spoke_a_guess(talk)
   claim if talk.ending() is some(:refused(_)) { result == not found_grounds(talk) }
 

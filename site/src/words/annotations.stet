@@ -1,7 +1,7 @@
 // The trainer's notes in the margin of a finished transcript.
 import ../rules/conversation { Conversation }
 import ../rules/facts { Facts }
-import ../rules/marks { gave_real_reason, left_unchecked, offer_verdict }
+import ../rules/marks { gave_real_reason, is_guessed_refusal, left_unchecked, offer_verdict }
 import ../rules/moves { Manner, Pledge, Question }
 import ../rules/policy { Condition, Purchase, Remedy, depends_on }
 import ../rules/promises { Promise, ledger, quick_turns }
@@ -21,10 +21,7 @@ pub fn notes_on(talk: Conversation, at: Size) -> List<Note> {
   if offer_note(talk, at) is some(note) { notes.push(note) }
   if manner_note(talk, at) is some(note) { notes.push(note) }
   if reaction_note(talk, at) is some(note) { notes.push(note) }
-  if talk.lines[at].reaction is :left(_) and served_guess_note(talk) is some(note) {
-    notes.push(note)
-  }
-
+  if guess_note(talk, at) is some(note) { notes.push(note) }
   if promise is some(made) { notes.push(promise_note(talk, made)) }
   notes
 }
@@ -62,6 +59,16 @@ fn offer_note(talk: Conversation, at: Size) -> Note? {
 fn manner_note(talk: Conversation, at: Size) -> Note? {
   if talk.lines[at].move != :refuse(:flatly) or talk.facts.purchase.allows_nothing() { return none }
   fault("Rude", "This brushes her off, without a word of regret.")
+}
+
+// A refusal that was wrong has its own note, whether or not it was a guess.
+fn guess_note(talk: Conversation, at: Size) -> Note? {
+  match talk.lines[at].reaction {
+    :left(:served(_)) => served_guess_note(talk)
+    :left(:refused(_)) if talk.facts.purchase.allows_nothing() and is_guessed_refusal(talk) =>
+      fault("Refused on a guess", "Policy allows no remedy, but you didn't know that yet.")
+    else => none
+  }
 }
 
 fn promise_note(talk: Conversation, promise: Promise) -> Note {

@@ -37,6 +37,7 @@ test "a promise that couldn't be kept is told apart from one that merely wasn't"
     "Promise broken. It couldn't be kept: there was no sale to find.",
     "Promise broken. It couldn't be kept: policy allows no remedy.",
     "Kind, but unexplained. You never told her the rule that left you nothing to offer.",
+    "Refused on a guess. Policy allows no remedy, but you didn't know that yet.",
   ]
   expect margin(:ines, [turn]) == [
     "Promise broken. It was among the gift sales, where you never looked.",
