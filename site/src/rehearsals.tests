@@ -53,3 +53,17 @@ test "the desk still works if nothing can be saved" {
   take_turn(tab, ["Ask/When was it bought?"])
   expect tab.texts(css(".divider")) == ["Turn 1", "Turn 2"]
 }
+
+test "a chosen “Take back” leaves the turn when another tab starts over" {
+  (first, second) = (open_tab("/desk/marion"), open_tab("/desk/marion"))
+  take_turn(first, ["Offer/Offer refund"])
+  pick(first, ["Acknowledge/Say sorry", "Offer/Take back “Refund”", "Acknowledge/Thank her"])
+  wait(1s)
+  second.click("Start over")
+  second.click("Yes, start over")
+  wait(1s)
+  expect first.texts(css(".drafted, .count")) == ["Say sorry", "Thank her", "2 of 3"]
+
+  first.click("Say it")
+  expect first.texts(css(".change")) == ["+2 patience", "+1 patience", "−1 patience"]
+}
