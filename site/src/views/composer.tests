@@ -1,5 +1,6 @@
-import test_tabs { BoundingBox, BrowserTab, css, open_tab, role }
-import ./steps { desk_after, pick, take_turn }
+import sim { always }
+import test_tabs { BoundingBox, BrowserTab, css, open_tab, role, wait }
+import ./steps { desk_after, pick, save_turns, take_turn }
 
 with test_tabs
 
@@ -139,4 +140,46 @@ test "whichever move is chosen, it stays clear of the count and of “Say it”"
   }
 
   expect spills == []
+}
+
+// Whether the turn would take back something that the page doesn't list as open.
+fn is_stale(tab: BrowserTab, move: Str) -> Bool {
+  promised = move.strip_prefix("Take back ") else return false
+  not tab.texts(css(".promise:has(.badge.primary) b")).any(name => "“{name}”" == promised)
+}
+
+test "however another tab closes a promise, just its “Take back” leaves the turn, and for good" {
+  set_time_limit(120s)
+
+  promises: Turn = [:assure(:be_quick), :assure(:find_sale), :offer(:refund)]
+  (elsewhere, closed): (List<Turn>, List<Text>) = each(
+    ([promises, [:ask(:how_paid)]], []),
+    ([promises, [:withdraw(:remedy(:refund))]], ["Refund"]),
+    ([promises, [:ask(:when_bought), :explain(:within_30_days), :offer(:credit)]], ["Refund"]),
+    ([promises, [:search(:cards)]], ["I'll find the sale"]),
+    (
+      [promises, [:ask(:how_paid)], [:ask(:when_bought)], [:ask(:what_happened)]],
+      ["I'll be quick"],
+    ),
+    ([], ["Refund", "I'll find the sale", "I'll be quick"]),
+  )
+  names: List<Text> = ["Refund", "I'll be quick", "I'll find the sale"]
+  tab = desk_after(:marion, [promises])
+  for name in names { pick(tab, ["Offer/Take back “{name}”"]) }
+
+  always(
+    () => not tab.texts(css(".drafted")).any(move => is_stale(tab, move)),
+    () => {
+      save_turns(tab, :marion, elsewhere)
+      wait(1s)
+    },
+  )
+
+  left = names.filter(name => not closed.has(name)).map(name => "Take back “{name}”")
+  expect tab.texts(css(".drafted, .count")) == left + ["{left.size} of 3"]
+  expect tab.is_disabled("Say it") == left.is_empty()
+
+  save_turns(tab, :marion, [promises])
+  wait(1s)
+  expect tab.texts(css(".drafted")) == left
 }
