@@ -24,13 +24,14 @@ test "the queue shows who has been served, and who is still waiting" {
   expect tab.count(css(".badge.success")) == 0
 }
 
-test "two tabs that take back the same promise add to one conversation" {
+test "two tabs add to one conversation, and only one of them can take back a promise" {
   (first, second) = (open_tab("/desk/marion"), open_tab("/desk/marion"))
   take_turn(first, ["Acknowledge/Say sorry", "Offer/Offer refund"])
   wait(1s)
   pick(first, ["Offer/Take back “Refund”"])
-  pick(second, ["Offer/Take back “Refund”"])
+  pick(second, ["Offer/Take back “Refund”", "Ask/What happened?"])
   first.click("Say it")
+  expect second.texts(css(".drafted")) == ["What happened?"]
   second.click("Say it")
   wait(1s)
   expect first.texts(css(".divider")) == ["Turn 1", "Turn 2", "Turn 3"]

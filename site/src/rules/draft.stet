@@ -1,5 +1,7 @@
 // The turn that the trainee is putting together.
 import ./moves { Move, Turn }
+import ./promises { is_open, stands }
+import ./transcript { Line }
 
 pub const moves_per_turn = 3
 
@@ -25,6 +27,15 @@ pub fn toggled(draft: Turn, move: Move) -> Turn {
   if draft.has(move) { return draft.filter(other => other != move) }
   rest = draft.filter(other => not (is_finish(move) and is_finish(other)))
   if rest.size < moves_per_turn { finish_last(rest + [move]) } else { draft }
+}
+
+// Only an open promise can be taken back. The other moves stay, in order.
+pub fn without_stale_withdrawals(draft: Turn, lines: [Line]) -> Turn {
+  claim every move: Move {
+    result.has(move) == (draft.has(move) and if move is :withdraw(pledge) { stands(lines, pledge) })
+  }
+
+  draft.filter(move => if move is :withdraw(pledge) { is_open(lines, pledge) } else { true })
 }
 
 // She wouldn't hear anything that came after the end of the conversation.

@@ -4,7 +4,7 @@ import extra/sortable { Sortable }
 import widgets/tabs
 import ../rules/clues { verdict }
 import ../rules/conversation { Conversation }
-import ../rules/draft { finish_last, moves_per_turn, toggled }
+import ../rules/draft { finish_last, moves_per_turn, toggled, without_stale_withdrawals }
 import ../rules/moves { Assurance, Check, Courtesy, Move, Question, Record, Turn }
 import ../rules/policy { Condition, Remedy }
 import ../rules/promises { open_promises }
@@ -36,6 +36,13 @@ fn choices(group: Group, talk: Conversation) -> List<Move> {
 pub view Composer(talk: Conversation, on.say: Turn) {
   var group = Group.ask
   var chosen: Turn = []
+
+  // Another tab can settle a promise, or start over, while this turn is being built.
+  task drop_stale_withdrawals {
+    restart on talk.lines
+
+    @chosen = without_stale_withdrawals(@chosen, talk.lines)
+  }
 
   fn say_turn() {
     on.say(@chosen)
