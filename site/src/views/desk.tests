@@ -112,3 +112,12 @@ test "each offer in the chat keeps the verdict that it had when it was made" {
   ])
   expect tab.texts(css(".ruling .badge")) == ["Unchecked", "Allowed", "Not allowed"]
 }
+
+test "after “Start over” is confirmed, the focus is where “Say it” puts it" {
+  tab = open_tab("/desk/marion")
+  take_turn(tab, ["Offer/Offer refund"])
+  expect tab.is_focused(css("#next-step"))
+  tab.click("Start over")
+  tab.click("Yes, start over")
+  expect tab.is_focused(css("#next-step"))
+}
