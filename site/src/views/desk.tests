@@ -121,3 +121,26 @@ test "after “Start over” is confirmed, the focus is where “Say it” puts 
   tab.click("Yes, start over")
   expect tab.is_focused(css("#next-step"))
 }
+
+// These are the buttons that are disabled or removed by being pressed.
+test "no button at the desk or in the debrief takes the focus away with it" {
+  set_time_limit(120s)
+
+  (last, presses): (Turn, List<Text>) = each(
+    ([:ask(:how_paid)], ["What happened?", "Say it"]),
+    ([:ask(:how_paid)], ["What happened?", "Remove What happened?"]),
+    ([:ask(:how_paid)], ["How it works", "Got it"]),
+    ([:ask(:how_paid)], ["Start over", "Cancel"]),
+    ([:ask(:how_paid)], ["Start over", "Yes, start over"]),
+    ([:refuse(:kindly)], ["Start over", "Cancel"]),
+    ([:refuse(:kindly)], ["Start over", "Yes, start over"]),
+    ([:refuse(:kindly)], ["Read your debrief", "Try again"]),
+    ([:refuse(:kindly)], ["Read your debrief", "Retry from turn 2"]),
+  )
+  tab = desk_after(:marion, [[:acknowledge(:apologize)], last])
+  for name in presses {
+    tab.press_in(name, "enter")
+    wait(1s)
+    expect tab.count(css("body :focus:not(:disabled)")) == 1
+  }
+}
