@@ -83,6 +83,7 @@ To check those tests, slow/plant_mistakes.py plants each of 60 mistakes in a cop
 - **A promise** is an offer that she accepts, or an assurance that she takes: to be quick, to find the sale or to put it right. It shows as open until it's settled. An offer that she turns down isn't a promise, though it's still checked against the policy. Nor is repeating an open promise, or promising to find a sale that's been found.
 - Agreeing on a second remedy withdraws the first. A promise to be quick allows three more turns. It's broken if they run out or she walks out, and its note says which came first.
 - **A chosen "Take back"** leaves the turn as soon as the page shows that its promise isn't open, as when another tab starts over. The other moves stay, in order. It goes by what was promised, so it stays if another tab closes that promise and makes it again in one turn.
+- **The focus** goes to the next step after "Say it", and to the same place after "Start over" is confirmed.
 - **A courteous refusal** is one that explains the rule that leaves no remedy and then refuses kindly, with no rudeness, repeated question, offer or broken promise on the way. It doesn't have to uncover her hurry.
 - **A reason** is praised in the transcript only if it rules out what she asked for, or something that you had offered. She follows any other rule that her kettle fails, but its note says that it's beside the point.
 - **A question is repeated** if she has already answered it. Asking for the receipt always is, since she said that she had none. Asking again after she dodged isn't.

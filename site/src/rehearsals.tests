@@ -64,6 +64,7 @@ test "a chosen “Take back” leaves the turn when another tab starts over" {
   second.click("Yes, start over")
   wait(1s)
   expect first.texts(css(".drafted, .count")) == ["Say sorry", "Thank her", "2 of 3"]
+  expect second.is_focused(css("#next-step"))
 
   first.click("Say it")
   expect first.texts(css(".change")) == ["+2 patience", "+1 patience", "−1 patience"]

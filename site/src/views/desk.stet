@@ -19,11 +19,12 @@ pub view Desk(customer: Customer) {
   live talk = rehearsals.conversation_with(customer)
   live story = script(customer)
 
+  // The button that had the focus is about to be disabled or removed.
+  fn focus_next_step() { Window.focus("next-step") }
+
   fn say_turn(turn: Turn) {
     rehearsals.add_turn(customer, turn)
-
-    // The button that had the focus is about to be disabled or removed.
-    Window.focus("next-step")
+    focus_next_step()
   }
 
   action start_over() {
@@ -33,6 +34,7 @@ pub view Desk(customer: Customer) {
     if await dialog.confirm("Start over?", detail: detail, accept: "Yes, start over") {
       rehearsals.rewind(customer, 0)
       @restarts += 1
+      focus_next_step()
     }
   }
 

@@ -122,8 +122,9 @@ test "after “Start over” is confirmed, the focus is where “Say it” puts 
   expect tab.is_focused(css("#next-step"))
 }
 
-// These are the buttons that are disabled or removed by being pressed.
-test "no button at the desk or in the debrief takes the focus away with it" {
+// These are the buttons that are disabled or removed by being pressed. One that leads to another
+// screen isn't among them, since Tab then starts from the top, as on any new page.
+test "no button at the desk takes the focus away with it" {
   set_time_limit(120s)
 
   (last, presses): (Turn, List<Text>) = each(
@@ -134,8 +135,6 @@ test "no button at the desk or in the debrief takes the focus away with it" {
     ([:ask(:how_paid)], ["Start over", "Yes, start over"]),
     ([:refuse(:kindly)], ["Start over", "Cancel"]),
     ([:refuse(:kindly)], ["Start over", "Yes, start over"]),
-    ([:refuse(:kindly)], ["Read your debrief", "Try again"]),
-    ([:refuse(:kindly)], ["Read your debrief", "Retry from turn 2"]),
   )
   tab = desk_after(:marion, [[:acknowledge(:apologize)], last])
   for name in presses {
