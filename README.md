@@ -38,6 +38,10 @@ Every remedy needs a sale that's on record, a fault that wasn't an accident, and
 | Store credit | at most 90 days | 80% of the price |
 | Refund | at most 30 days, and payment by her card | the price |
 
+## Outcome and cost
+
+The right outcome is to ring up a permitted remedy, or to refuse if there is none. It earns 40 marks, and 15 more for cost unless a cheaper permitted remedy would have satisfied her. An overspend earns 15 times the cheapest cost over the cost paid, rounded down, so $19 where $14 would do earns 11. Any other outcome earns nothing for either.
+
 ## Passing
 
 A pass takes 50 marks of 100. The total is the sum of the five skills, but it's held to 49 when any of these is true:
@@ -69,6 +73,7 @@ These are proved too:
 - She only ever leaves with a remedy that the policy allows and that satisfies her.
 - The remedy that the debrief recommends is permitted and satisfies her, and no cheaper one does both. The costs, and the table of what satisfies whom, are only tested.
 - A verdict of "Allowed" or "Not allowed" is always right.
+- The marks for the outcome and for cost are just as described under "Outcome and cost".
 - Failing to serve someone whom the policy could help earns under 50 marks. Breaking a promise or overspending earns under 100.
 - Choosing a move adds it to the turn if there's room, or removes it, and no other move comes or goes except a finish that it replaces. It never puts a move after the finish. That the moves otherwise stay in the order chosen is only tested, as is reordering them.
 - Clearing the turn of stale moves removes just each "Take back" whose promise isn't open. That the page does so as soon as it shows the promise closed, and keeps the order, is only tested.

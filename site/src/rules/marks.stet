@@ -145,6 +145,13 @@ spec fn has_overspent(talk: Conversation) -> Bool {
     and talk.facts.purchase.cost(given) > talk.facts.purchase.cost(best)
 }
 
+spec fn is_share_of_cost(talk: Conversation, marks: Int) -> Bool {
+  some(:served(given)) = talk.ending() else return false
+  best = talk.facts.best_remedy() else return false
+  (paid, cheapest) = (talk.facts.purchase.cost(given), talk.facts.purchase.cost(best))
+  marks * paid <= 15 * cheapest < (marks + 1) * paid
+}
+
 pub fn marks_for(talk: Conversation, skill: Skill) -> Int {
   claim 0 <= result <= skill.available
   claim if talk.facts.purchase.allows_nothing() and is_courteous_refusal(talk) {
@@ -153,6 +160,21 @@ pub fn marks_for(talk: Conversation, skill: Skill) -> Int {
 
   claim if skill == :promises and has_broken_promise(talk) { result == 0 }
   claim if skill == :cost and has_overspent(talk) { result < skill.available }
+
+  // The wrong outcome earns nothing for itself or for cost. The right one earns all of both, except
+  // that an overspend earns 15 times the cheapest cost over the cost paid, rounded down.
+  spec is_right = talk.ending() is some(:served(_))
+    or (talk.ending() is some(:refused(_)) and talk.facts.purchase.allows_nothing())
+  claim if skill == :outcome {
+    result == if is_right { 40 } else { 0 }
+  }
+
+  claim if skill == :cost and not has_overspent(talk) {
+    result == if is_right { 15 } else { 0 }
+  }
+
+  claim if skill == :cost and has_overspent(talk) { is_share_of_cost(talk, result) }
+
   claim if skill == :courtesy {
     result == max(
       0,

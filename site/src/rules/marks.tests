@@ -49,3 +49,14 @@ test "missing her hurry, ignoring it and repeating a question each cost marks" {
   careless: Turn = [:acknowledge(:apologize), :ask(:why_hurry), :ask(:receipt)]
   expect marks(:marion, [careless, look_into_it, lend]) == [40, 15, 10, 10, 15]
 }
+
+// The shares are 11.05 for $19 over $14, 4.74 for $19 over $6 and 7.92 for $36 over $19.
+test "an overspend earns 15 times the cheapest cost over the cost paid, rounded down" {
+  (customer, reason, remedy, earned): (Customer, Turn, Remedy, Int) = each(
+    (:agnes, [], :repair_and_loan, 11),
+    (:priya, [:explain(:within_90_days)], :repair_and_loan, 4),
+    (:marion, [:explain(:within_30_days)], :replacement, 7),
+  )
+  turns: List<Turn> = [listen, [:ask(:when_bought)] + reason, [:offer(remedy), :ring_up]]
+  expect marks(customer, turns)[Int(Skill.cost)] == earned
+}

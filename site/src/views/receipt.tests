@@ -274,3 +274,13 @@ test "a broken promise is the last of the receipt's reasons" {
   expect bottom_lines(tab) == [discourteous, guessed, broke_word, "49/100", "Not yet"]
   expect tab.texts(css("h1")) == ["Right, but rude"]
 }
+
+test "spending $19 where $14 would do earns 11 of the 15 marks for cost" {
+  tab = debrief_of(:agnes, [
+    [:acknowledge(:apologize), :ask(:why_hurry), :acknowledge(:acknowledge_hurry)],
+    [:ask(:what_happened), :search(:serials)],
+    [:offer(:repair_and_loan), :ring_up],
+  ])
+  expect skills(tab) == "40/40 11/15 15/15 15/15 15/15"
+  expect bottom_lines(tab) == ["96/100", "Passed"]
+}
