@@ -75,6 +75,7 @@ These are proved too:
 - A verdict of "Allowed" or "Not allowed" is always right.
 - The marks for the outcome and for cost are just as described under "Outcome and cost".
 - Failing to serve someone whom the policy could help earns under 50 marks. Breaking a promise or overspending earns under 100.
+- A rule that she follows is praised just when it rules out what she asked for, or an offer already made.
 - Choosing a move adds it to the turn if there's room, or removes it, and no other move comes or goes except a finish that it replaces. It never puts a move after the finish. That the moves otherwise stay in the order chosen is only tested, as is reordering them.
 - Clearing the turn of stale moves removes just each "Take back" whose promise isn't open. That the page does so as soon as it shows the promise closed, and keeps the order, is only tested.
 - She walks out just when her patience runs out. How much each reaction changes it is only tested.
@@ -90,7 +91,7 @@ To check those tests, slow/plant_mistakes.py plants each of 60 mistakes in a cop
 - **A chosen "Take back"** leaves the turn as soon as the page shows that its promise isn't open, as when another tab starts over. The other moves stay, in order. It goes by what was promised, so it stays if another tab closes that promise and makes it again in one turn.
 - **The focus** goes to the next step after "Say it", and to the same place after "Start over" is confirmed.
 - **A courteous refusal** is one that explains the rule that leaves no remedy and then refuses kindly, with no rudeness, repeated question, offer or broken promise on the way. It doesn't have to uncover her hurry.
-- **A reason** is praised in the transcript only if it rules out what she asked for, or something that you had offered. She follows any other rule that her kettle fails, but its note says that it's beside the point.
+- **A reason** is praised in the transcript only if it rules out what she asked for, or something that you had already offered. She follows any other rule that her kettle fails, but its note says that it's beside the point.
 - **A question is repeated** if she has already answered it. Asking for the receipt always is, since she said that she had none. Asking again after she dodged isn't.
 - **A fact is learned** from her answer or from a look-up. She gives her hurry only after an apology, and her need only after her hurry. The right record shows whether there was a sale, and if there was, the age and the payment. The bench shows the cause and the broken part, and the shelf shows the stock.
 - **A rude move** is accusing her, asking her to calm down, lecturing her about receipts or refusing flatly.

@@ -1,9 +1,10 @@
-// What the page makes of a trainee who has been rude or broken a promise, however politely the
-// conversation ends.
+// What the debrief praises, and what it doesn't however politely the conversation ends.
 import ../rules/conversation { Conversation }
 import ../rules/marks { has_broken_promise }
-import ../words/annotations { headline }
+import ../rules/policy { Condition, Remedy, depends_on }
+import ../words/annotations { headline, notes_on }
 import ../words/replies { current_mood }
+import ./learning { was_made }
 import ./slips { is_rude, slips_are_marked }
 
 pub proof fn rudeness_is_not_forgotten(talk: Conversation, at: Size) {
@@ -22,4 +23,17 @@ pub proof fn a_broken_promise_is_not_forgotten(talk: Conversation) {
   claim if talk.ending() is some(:refused(manner)) {
     headline(talk, :refused(manner)).tone != :success
   }
+}
+
+// A rule that she follows is praised just when it rules out what she asked for, or an offer that
+// had already been made.
+pub proof fn a_reason_must_bear_on_her_case(talk: Conversation, at: Size, rule: Condition) {
+  require at < talk.lines.size and talk.lines[at].reaction == :understood(rule)
+
+  spec is_reason = any remedy: Remedy {
+    depends_on(remedy, rule)
+      and (remedy == talk.facts.asks_for or was_made(talk, :offer(remedy), at))
+  }
+
+  claim notes_on(talk, at).any(note => note.tone == :success) == is_reason
 }

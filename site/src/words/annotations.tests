@@ -169,6 +169,42 @@ test "a rule is a reason for going back on an offer too" {
   expect margin(:marion, turns).last() == "Gave a reason. This rule really does stand in her way."
 }
 
+test "an offer doesn't make a reason of a rule that was explained before it" {
+  expect margin(:tamsin, [
+    [:acknowledge(:apologize), :check(:bench), :explain(:base_failed)],
+    [:offer(:spare_base), :refuse(:kindly)],
+  ]).first()
+    == "Beside the point. This rule has no bearing on a refund, which is what she asked for."
+}
+
+test "an offer doesn't make a reason of a rule that it doesn't depend on" {
+  expect margin(:tamsin, [[:offer(:repair), :check(:bench), :explain(:base_failed)]]).last()
+    == "Beside the point. This rule has no bearing on a refund, which is what she asked for."
+}
+
+fn notes_but_promises(talk: Conversation, at: Size) -> List<Note> {
+  notes_on(talk, at).filter(note => not note.title.starts_with("Promise "))
+}
+
+test "no later move changes the notes on a line, except what became of its promise" (
+  customer: Customer,
+  earlier: Turn,
+  later: Turn,
+) {
+  // With these look-ups, she follows most of the rules that her kettle fails.
+  inquiry: Turn = [:acknowledge(:apologize), :ask(:when_bought), :check(:bench)]
+  for rule in Condition.all {
+    before = replay(customer.facts(), [inquiry + [:explain(rule)] + earlier])
+    for remedy in Remedy.all {
+      var after = copy before
+      after.take_turn([Move.offer(remedy)] + later)
+      for at in 0..before.lines.size {
+        expect notes_but_promises(after, at) == notes_but_promises(before, at)
+      }
+    }
+  }
+}
+
 test "before any offer, a rule is praised just when it's the reason that she was waiting for" (
   drawn: Facts,
   condition: Condition,
