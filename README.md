@@ -13,18 +13,6 @@ It's written in Stet, whose pages are experimental, and has been tried only in C
 
 There's no server. Host site/dist at the top of a site that answers unknown paths with index.html.
 
-## Questions for the owner
-
-The brief doesn't settle these, and each can teach a trainee the wrong thing. Each gives what the page does today, and then the alternative.
-
-1. **Should serving on a guess pass?** Offer Tamsin a refund and ring it up, having asked and checked nothing: 70, "Passed". It could be held to 49, as refusing on a guess is.
-2. **Should a broken promise pass?** Promise Dot a replacement, ask what happened, explain the rule and refuse kindly without taking the promise back: 85, "Passed", headed "A kind no". It could be held to 49.
-3. **Should taking a promise back be free?** It costs patience but no marks. So you can promise Dot to put it right, take that back and earn 100. You can also take back a promise to be quick and make it again in the same turn, which restarts its deadline, and the new one is listed as kept. A withdrawal could cost marks, or the first deadline could stand.
-4. **Should store credit suit Inês?** She can't come back, and turns it down. But credit counts as a kettle today for Marion, who spends it on the spot. It could suit Inês too, and her cheapest remedy would be the same.
-5. **Is asking again after a dodge a repeated question?** Today it costs patience and gets the note "Too soon", but loses no marks. It could count as a repeat while nothing has changed.
-6. **May she hint at what you haven't learned?** She fidgets, turns down offers that don't meet her need, and holds out for a reason only when she can't have what she asked for. None of that fills in your notes. Hiding it would leave her little to respond with.
-7. **Should more of the trainee's work be kept?** "Try again" and "Retry from turn" erase the later turns without asking, though "Start over" asks, and a half-built turn is lost on a reload. Best marks are always kept. The page could ask first, and save the half-built turn.
-
 ## The store's policy
 
 Every remedy needs a sale that's on record, a fault that wasn't an accident, and a kettle that's at most 365 days old.
@@ -88,16 +76,20 @@ To check those tests, slow/plant_mistakes.py plants each of 60 mistakes in a cop
 
 - **A promise** is an offer that she accepts, or an assurance that she takes: to be quick, to find the sale or to put it right. It shows as open until it's settled. An offer that she turns down isn't a promise, though it's still checked against the policy. Nor is repeating an open promise, or promising to find a sale that's been found.
 - Agreeing on a second remedy withdraws the first. A promise to be quick allows three more turns. It's broken if they run out or she walks out, and its note says which came first.
+- **Taking a promise back** costs patience but no marks, since owning up is what we teach. A new promise to be quick has its own deadline.
 - **A chosen "Take back"** leaves the turn as soon as the page shows that its promise isn't open, as when another tab starts over. The other moves stay, in order. It goes by what was promised, so it stays if another tab closes that promise and makes it again in one turn.
-- **The focus** goes to the next step after "Say it", and to the same place after "Start over" is confirmed.
 - **A courteous refusal** is one that explains the rule that leaves no remedy and then refuses kindly, with no rudeness, repeated question, offer or broken promise on the way. It doesn't have to uncover her hurry.
 - **A reason** is praised in the transcript only if it rules out what she asked for, or something that you had already offered. She follows any other rule that her kettle fails, but its note says that it's beside the point.
-- **A question is repeated** if she has already answered it. Asking for the receipt always is, since she said that she had none. Asking again after she dodged isn't.
+- **A question is repeated** if she has already answered it. Asking for the receipt always is, since she said that she had none. Asking again after a dodge isn't a repeated question.
 - **A fact is learned** from her answer or from a look-up. She gives her hurry only after an apology, and her need only after her hurry. The right record shows whether there was a sale, and if there was, the age and the payment. The bench shows the cause and the broken part, and the shelf shows the stock.
+- **Her reactions may hint** at what hasn't been learned, as when she fidgets or turns down an offer. None of that fills in your notes.
+- **Store credit doesn't suit Inês,** who wants nothing more to do with our shops.
 - **A rude move** is accusing her, asking her to calm down, lecturing her about receipts or refusing flatly.
 - **Her own farewell** is for a trainee who has heard her hurry and hasn't been rude. Anyone else gets a plain goodbye, or a cool one.
 - At the desk she takes your word that a spare base will mend her kettle. The debrief says that one suits her only if the fault is really in the base.
 - You can offer what the policy forbids, but the till won't ring it up. An offer that you hadn't checked loses marks even if it turns out to be allowed.
+- **"Try again" and "Retry from turn"** don't ask first, and a half-built turn isn't saved.
+- **The focus** goes to the next step after "Say it", and to the same place after "Start over" is confirmed.
 
 ## The code
 
