@@ -1,9 +1,10 @@
 // What a trainee who passes can't have done, whatever the marks and the limits on the total are.
-import ../rules/clues { clue_for }
+import ../rules/clues { clue_for, verdict }
 import ../rules/conversation { Conversation }
 import ../rules/marks { total_marks }
 import ../rules/moves { Pledge }
 import ../rules/policy { Condition, Remedy, depends_on }
+import ../rules/transcript { known_clues }
 import ./learning { learned_when_shown, was_shown }
 
 // Before the till approved it or turned it down, a move had shown each fact that the remedy needs.
@@ -20,6 +21,10 @@ pub proof fn nobody_passes_on_a_lucky_guess(
   claim if is_rung_up and total_marks(talk) >= 50 { was_shown(talk, clue_for(condition), at) }
 
   learned_when_shown(talk, clue_for(condition), at)
+  if is_rung_up and total_marks(talk) >= 50 {
+    prove talk.ending() == :served(remedy)
+    prove verdict(talk.facts.purchase, known_clues(talk.lines[..at]), remedy) == :allowed
+  }
 }
 
 // Once she was promised help, she left with it, or the trainee took it back or agreed on another.
