@@ -68,9 +68,9 @@ These are proved too:
 - Clearing the turn of stale moves removes just each "Take back" whose promise isn't open. That the page does so as soon as it shows the promise closed, and keeps the order, is only tested.
 - She walks out just when her patience runs out. How much each reaction changes it is only tested.
 
-The other marks, the annotations, saving and everything that's drawn are only tested. That includes keeping each offer's name and verdict inside its button, and each chosen move clear of "Say it", in windows from 360 pixels wide.
+The other marks and annotations, saving and everything that's drawn are only tested. That includes keeping each offer's name and verdict inside its button, and each chosen move clear of "Say it", in windows from 360 pixels wide.
 
-To check those tests, slow/plant_mistakes.py plants each of 60 mistakes in a copy of the views or the wording, and fails unless a test catches it. They're listed in slow/mistakes.txt, and none is in a style sheet or the portraits' artwork. It needs Python 3 and takes up to half an hour, so the gate doesn't run it. After you change a view or its tests, run just its mistakes, as in `slow/plant_mistakes.py views/receipt`.
+To check those tests, slow/plant_mistakes.py plants each of 68 mistakes in a copy of the views or the wording, and fails unless a test catches it. They're listed in slow/mistakes.txt, and none is in a style sheet or the portraits' artwork. It needs Python 3 and takes about an hour, so the gate doesn't run it. After you change a view or its tests, run just its mistakes, as in `slow/plant_mistakes.py views/receipt`.
 
 ## Where the brief was silent
 

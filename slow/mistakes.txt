@@ -237,3 +237,35 @@ words/annotations.stet: a rude move has no note
 words/annotations.stet: a flat refusal is praised as kind
 - if manner == :flatly {
 + if manner == :flatly and not gave_real_reason(talk) {
+
+words/annotations.stet: a later offer makes a reason of a rule
+- talk.lines[..at].any(
++ talk.lines.any(
+
+words/annotations.stet: a guess at the till doesn't head the debrief
+- served_guess_note(talk) else ending_note(talk, ending)
++ ending_note(talk, ending)
+
+words/annotations.stet: a guess at the till names only its first gap
+- gaps.join(", ")
++ gaps[0]
+
+words/annotations.stet: a wrong refusal is called a lucky guess
+- talk.facts.purchase.allows_nothing() and is_guessed_refusal(talk)
++ is_guessed_refusal(talk)
+
+words/annotations.stet: a promise that was taken back spoils a kind no
+- promise => promise.status == :broken
++ promise => promise.status != :kept
+
+views/composer.stet: a stale "Take back" clears the whole turn
+- @chosen = without_stale_withdrawals(@chosen, talk.lines)
++ if without_stale_withdrawals(@chosen, talk.lines) != @chosen { @chosen = [] }
+
+views/composer.stet: a "Take back" goes stale only by starting over
+- restart on talk.lines
++ restart on talk.lines.is_empty()
+
+views/desk.stet: the focus goes nowhere after a turn or a fresh start
+- Window.focus("next-step")
++ Window.focus("next")
