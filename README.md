@@ -41,6 +41,24 @@ A pass takes 50 marks of 100. The total is the sum of the five skills, but it's 
 
 What was learned earlier in the same turn counts as known. When the total is lowered, the receipt gives each reason just above it, in this order. The stamp and any new best mark go by the held total. A best mark that's already saved is never lowered.
 
+## Shifts
+
+A shift is the assessed part: one try each at six strangers, and then a report for the trainer. "Work a shift" takes a code of 1 to 12 letters (A to Z) or digits, whatever their case and the spaces around them. A trainer can share the code, or its address, such as /shift/MONDAY1.
+
+The code alone decides the six, in any browser. Policy allows no remedy for one or two. Each of the others has a permitted remedy that would satisfy her, and they have at least three different cheapest ones between them. At least one kettle is 30, 31, 90, 91, 365 or 366 days old, and patience runs from 4 to 9. No two share a name, a portrait or a reason for hurrying, and none is one of the nine.
+
+They come in order, with the same moves, patience and marks as the nine. Each turn is saved and can't be unsaid, and there are no marks or debriefs until all six have left. Several shifts can be under way, and none changes what's saved about the nine.
+
+| The report's | Is |
+|-|-|
+| Average | the mean of the six totals, rounded down |
+| Verdict | "Ready for the desk" if the average is at least 75 and no total is under 50. Otherwise "Not yet", with each reason |
+| Overspend | the cost paid less the cheapest that would have done, added up over those who were served |
+| Promises | how many were kept, withdrawn and broken |
+| Habits | each slip or hold that's printed on two or more receipts, the most frequent first, and ties in the receipt's order |
+
+**The limit of "one try":** a shift is saved only in the browser where it's worked. Another browser, or cleared storage, allows a fresh try at the same six.
+
 ## The rules that it keeps
 
 The proofs are for any facts and any turns, and cover calls that return. They stop short of the views, so only tests show that the page draws what the rules work out. No rule relies on a check at run time.
