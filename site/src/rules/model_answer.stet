@@ -22,12 +22,19 @@ fn refusing(inquiry: List<Turn>, lead_in: Turn, reason: Condition) -> List<Turn>
 }
 
 fn serving(facts: Facts, remedy: Remedy) -> List<Turn> {
-  var checks: Turn = [search_for(facts.purchase)]
-  if satisfies(:spare_base, facts.goal) { checks.push(:check(:bench)) }
-  if remedy == :replacement { checks.push(:check(:shelf)) }
+  purchase = facts.purchase
+  obstacle = purchase.obstacle(facts.asks_for)
+
+  // The shelf matters if a replacement is the answer, or would be if there were one.
+  restocked = Facts { ..facts, purchase: Purchase { ..purchase, is_in_stock: true } }
+  var checks: Turn = [search_for(purchase)]
+  if satisfies(:spare_base, facts.goal) or obstacle == :base_failed { checks.push(:check(:bench)) }
+  if restocked.best_remedy() == :replacement or obstacle == :in_stock {
+    checks.push(:check(:shelf))
+  }
 
   var proposal: Turn = []
-  if facts.purchase.obstacle(facts.asks_for) is some(reason) { proposal.push(:explain(reason)) }
+  if obstacle is some(reason) { proposal.push(:explain(reason)) }
   proposal.push(:offer(remedy))
 
   [greeting, [sympathy, :ask(:what_needed), :ask(:how_paid)], checks, proposal, [thanks, :ring_up]]
