@@ -4,7 +4,8 @@ import ../rules/customers { Customer }
 pub data Script {
   name: Text,
   kettle: Text,
-  first_impression: Text,
+  // Only the queue shows this, so a stranger has none.
+  first_impression: Text = "",
   opening: Text,
   what_happened: Text,
   when_bought: Text,

@@ -15,7 +15,7 @@ test "what each customer says agrees with her facts" {
 
 // These tables have the phrases from which a reader would infer each fact. A line needs one for
 // her own fact, and none for any other. If you reword a line, read it and add its phrase here.
-table cause_phrases(cause: Cause) -> List<Text> {
+pub table cause_phrases(cause: Cause) -> List<Text> {
   :accident => ["drop", "fell", "the floor"]
   :defect   => [
     "by itself", "nothing happened to it", "never had so much as a knock", "like an egg",
@@ -32,7 +32,7 @@ table request_phrases(remedy: Remedy) -> List<Text> {
   :refund          => ["refund", "money back"]
 }
 
-table goal_phrases(goal: Goal) -> List<Text> {
+pub table goal_phrases(goal: Goal) -> List<Text> {
   :boil_today  => ["this morning", "by noon", "this afternoon", "by six", "boils today"]
   :one_visit   => ["can't come back", "no second trip"]
   :own_kettle  => ["this one to work", "this very kettle"]
@@ -40,13 +40,13 @@ table goal_phrases(goal: Goal) -> List<Text> {
   :money       => ["the money"]
 }
 
-table payment_phrases(payment: Payment) -> List<Text> {
+pub table payment_phrases(payment: Payment) -> List<Text> {
   :card => ["by card", "on my card", "debit card"]
   :cash => ["cash"]
   :gift => ["gift", "gave me"]
 }
 
-fn says(line: Str, phrases: [Text]) -> Bool {
+pub fn says(line: Str, phrases: [Text]) -> Bool {
   phrases.any(phrase => line.lower_ascii().contains(phrase))
 }
 
@@ -81,7 +81,7 @@ test "in every mood, her answers give her own facts and no others" {
 }
 
 // These can be heard by a trainee who has asked about nothing but her hurry.
-fn talk_of_hurry(lines: Script) -> Text {
+pub fn talk_of_hurry(lines: Script) -> Text {
   "{lines.hurry} {lines.sympathy} {lines.relief} {lines.farewell}"
 }
 
@@ -96,7 +96,7 @@ test "no line names the cause or the payment, except the answer that's noted as 
 }
 
 // Short words are mostly "the" and "with", which tell nothing.
-fn long_words(line: Str) -> List<Text> {
+pub fn long_words(line: Str) -> List<Text> {
   letters = line.lower_ascii().bytes.map(byte => if byte is 'a'..='z' { byte } else { ' ' })
   letters.words().list().filter(word => word.size >= 5).map(word => word.utf8_lossy())
 }

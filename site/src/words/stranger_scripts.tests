@@ -1,0 +1,107 @@
+import ../rules/conversation { replay }
+import ../rules/customers { Customer }
+import ../rules/facts { Facts, Goal, Patience }
+import ../rules/model_answer { model_turns }
+import ../rules/moves { Question, Turn }
+import ../rules/policy { Cause, Payment, Remedy }
+import ../rules/strangers { Hurry, Voice, numbered_shifts }
+import ./replies { exchange }
+import ./scripts {
+  cause_phrases, goal_phrases, long_words, payment_phrases, says, script, talk_of_hurry,
+}
+
+fn strangers() -> List<Stranger> { numbered_shifts(200).flat_map(six => six) }
+
+// Her words at the desk, if she arrived with this much patience and is ready for the question.
+fn reply(stranger: Stranger, patience: Patience, question: Question) -> Text {
+  var turn: Turn = [:acknowledge(:apologize)]
+  if question == :what_needed { turn.push(:ask(:why_hurry)) }
+  turn.push(:ask(question))
+  talk = replay(Facts { ..stranger.facts, patience }, [turn])
+  exchange(talk, stranger_script(stranger), turn.size - 1).customer
+}
+
+test "these strangers have every voice with every hurry, cause and payment" {
+  everyone = strangers()
+  expect Set.of(everyone.map(it => (it.voice, it.hurry))).size == Voice.all.size * Hurry.all.size
+  expect Set.of(everyone.map(it => (it.voice, it.facts.purchase.cause))).size == Voice.all.size * 2
+  expect Set.of(everyone.map(it => (it.voice, it.facts.purchase.payment))).size
+    == Voice.all.size * 3
+}
+
+test "she opens with no receipt, and asks for her own remedy" {
+  for stranger in strangers() {
+    opening = stranger_script(stranger).opening
+    named = Remedy.all.filter(it => opening.contains(it.phrase))
+
+    // "A repair with a loan kettle" begins with "a repair".
+    expect named.max_by(it => it.phrase.size) == stranger.facts.asks_for
+    expect named.size == if stranger.facts.asks_for == :repair_and_loan { 2 } else { 1 }
+    expect opening.contains("receipt")
+  }
+}
+
+test "calm or fuming, her answers give her own facts and no others" {
+  patience = each(1, 7)
+  for stranger in strangers() {
+    purchase = stranger.facts.purchase
+
+    cause = reply(stranger, patience, :what_happened)
+    expect Cause.all.filter(it => says(cause, cause_phrases(it))) == [purchase.cause]
+    payment = reply(stranger, patience, :how_paid)
+    expect Payment.all.filter(it => says(payment, payment_phrases(it))) == [purchase.payment]
+    need = reply(stranger, patience, :what_needed)
+    expect Goal.all.filter(it => says(need, goal_phrases(it))) == [stranger.facts.goal]
+    age = reply(stranger, patience, :when_bought)
+    expect age.split(' ').list().filter_map(word => word.to_int()) == [Int(purchase.days_old)]
+  }
+}
+
+test "no line names the cause or the payment, except the answer that's noted as such" {
+  for lines in strangers().map(stranger_script) {
+    elsewhere = "{lines.opening} {lines.when_bought} {lines.need} {talk_of_hurry(lines)}"
+    expect Cause.all.filter(it => says("{elsewhere} {lines.how_paid}", cause_phrases(it))) == []
+    expect Payment.all.filter(it => says("{elsewhere} {lines.what_happened}", payment_phrases(it)))
+      == []
+  }
+}
+
+test "her need disowns her request just when that wouldn't meet it" {
+  for stranger in strangers() {
+    declines =
+      replay(stranger.facts, [[:offer(stranger.facts.asks_for)]]).lines[0].reaction is :declined(_)
+    expect stranger_script(stranger).need.contains("I asked for") == declines
+  }
+}
+
+// The desk says that credit lets her pick a kettle in the store, which sounds like one visit.
+test "whoever can't come back says that credit won't do" {
+  for hurry in Hurry.all.filter(it => it.goal == :one_visit) {
+    expect predicament(hurry).need.contains("credit")
+  }
+}
+
+test "the trainee's sympathy borrows nothing from a need that may not have been given" {
+  for plight in Hurry.all.map(predicament) {
+    (heard, unheard) = (long_words("{plight.hurry} kettle"), long_words(plight.need))
+    expect long_words(plight.sympathy).filter(word => unheard.has(word) and not heard.has(word))
+      == []
+  }
+}
+
+test "her farewell is glad just when she is served" {
+  for stranger in strangers() {
+    talk = replay(stranger.facts, model_turns(stranger.facts))
+    last_words = exchange(talk, stranger_script(stranger), talk.lines.size - 1).customer
+    plight = predicament(stranger.hurry)
+    expect last_words
+      == if talk.ending() is some(:served(_)) { plight.if_served } else { plight.if_refused }
+  }
+}
+
+test "no stranger has the name or the hurry of one of the nine, and no two hurries are alike" {
+  nine = Customer.all.map(script)
+  expect strangers().all(stranger => nine.all(it => it.name != stranger.name))
+  notes = Hurry.all.map(it => predicament(it).note) + nine.map(it => it.hurry_note)
+  expect Set.of(notes).size == Hurry.all.size + 9
+}
