@@ -71,12 +71,12 @@ views/desk.stet: the nameplate gives the kettle's age as its price
 + purchase.days_old
 
 views/desk.stet: the nameplate gives away what she needs
-- <PatienceMeter talk={@talk}/>
-+ <PatienceMeter talk={@talk}/> <i>{@talk.facts.goal.label}</i>
+- <PatienceMeter talk={talk}/>
++ <PatienceMeter talk={talk}/> <i>{talk.facts.goal.label}</i>
 
 views/desk.stet: everyone has Marion's face
-- <Portrait customer={customer}
-+ <Portrait customer={Customer.marion}
+- looks_of(customer)
++ looks_of(:marion)
 
 views/patience.stet: the meter is one pip short
 - pip <= patience
@@ -139,12 +139,12 @@ views/debrief.stet: the next customer is always Priya
 + Customer.all.get(1)
 
 views/debrief.stet: everyone's hurry is Marion's
-- script(customer).hurry_note
+- story.hurry_note
 + script(:marion).hurry_note
 
 views/debrief.stet: the old hand's turns can be retried
-- can_retry={@version == :own}
-+ can_retry={true}
+- can_retry and @version == :own
++ can_retry
 
 views/receipt.stet: lines are counted as turns
 - talk.turns_taken()

@@ -4,15 +4,16 @@ import widgets/tabs
 import ../rehearsals
 import ../rules/conversation { Conversation, replay }
 import ../rules/customers { Customer }
+import ../rules/facts { Facts }
 import ../rules/model_answer { model_turns }
 import ../rules/transcript { Ending }
 import ../words/annotations { best_remedy_sentence, headline }
 import ../words/replies { current_mood }
-import ../words/scripts { script }
+import ../words/scripts { Script, script }
 import ./annotated { Annotated }
 import ./panels { Promises }
 import ./patience { PatienceChart }
-import ./portrait { Portrait }
+import ./portrait { Looks, Portrait, looks_of }
 import ./receipt { Receipt }
 import ./remedies { Remedies }
 
@@ -30,18 +31,20 @@ pub view Debrief(customer: Customer) {
   live talk = rehearsals.conversation_with(customer)
 
   if @talk.ending() is some(ending) {
-    <main class="debrief">
-      <Headline customer={customer} talk={@talk} ending={ending}/>
-      <div class="column">
-        <Receipt talk={@talk}/>
-        <Promises talk={@talk}/>
-        <PatienceChart talk={@talk}/>
-      </div>
-      <div class="column">
-        <Truth customer={customer}/>
-        <Transcripts customer={customer} talk={@talk}/>
-      </div>
-    </main>
+    <Review
+      talk={@talk}
+      ending={ending}
+      story={script(customer)}
+      looks={looks_of(customer)}
+      can_retry={true}
+      on.retry={retry(customer, value)}
+    >
+      if Customer.all.get(Int(customer) + 1) is some(next) {
+        <a class="button primary" href="/desk/{next.name}">"Next customer"</a>
+      }
+      <button on.click={retry(customer, 1)}>"Try again"</button>
+      <a class="button ghost" href="/">"Back to the queue"</a>
+    </Review>
   } else {
     <main class="stack">
       <h1>"No debrief yet"</h1>
@@ -50,34 +53,46 @@ pub view Debrief(customer: Customer) {
   }
 }
 
-view Headline(customer: Customer, talk: Conversation, ending: Ending) {
+// The debrief, for any customer. Its children are the buttons under the headline.
+pub view Review(
+  talk: Conversation,
+  ending: Ending,
+  story: Script,
+  looks: Looks,
+  can_retry: Bool,
+  children: view(),
+  on.retry: Int,
+) {
   summary = headline(talk, ending)
 
-  <header class="headline panel">
-    <Portrait customer={customer} mood={current_mood(talk)}/>
-    <div class="summary">
-      <p class="caption">"Debrief: {script(customer).name}"</p>
-      <h1>{summary.title}</h1>
-      <p class="outcome">{summary.detail}</p>
-      <div class="row">
-        if Customer.all.get(Int(customer) + 1) is some(next) {
-          <a class="button primary" href="/desk/{next.name}">"Next customer"</a>
-        }
-        <button on.click={retry(customer, 1)}>"Try again"</button>
-        <a class="button ghost" href="/">"Back to the queue"</a>
+  <main class="debrief">
+    <header class="headline panel">
+      <Portrait looks={looks} mood={current_mood(talk)}/>
+      <div class="summary">
+        <p class="caption">"Debrief: {story.name}"</p>
+        <h1>{summary.title}</h1>
+        <p class="outcome">{summary.detail}</p>
+        <div class="row">children()</div>
       </div>
+    </header>
+    <div class="column">
+      <Receipt talk={talk}/>
+      <Promises talk={talk}/>
+      <PatienceChart talk={talk}/>
     </div>
-  </header>
+    <div class="column">
+      <Truth facts={talk.facts} story={story}/>
+      <Transcripts talk={talk} story={story} can_retry={can_retry} on.retry={on.retry(value)}/>
+    </div>
+  </main>
 }
 
-view Truth(customer: Customer) {
-  facts = customer.facts()
-
+view Truth(facts: Facts, story: Script) {
   <section class="panel">
     <h2 class="caption">"What was really going on"</h2>
     <dl class="secrets">
       <div><dt>"She asked for"</dt> <dd>{facts.asks_for.label}</dd></div>
-      <div><dt>"Her hurry"</dt> <dd>{script(customer).hurry_note}</dd></div>
+      <div><dt>"Her hurry"</dt> <dd>{story.hurry_note}</dd></div>
       <div><dt>"She needed"</dt> <dd>{facts.goal.label}</dd></div>
     </dl>
     <p class="answer">{best_remedy_sentence(facts)}</p>
@@ -85,7 +100,7 @@ view Truth(customer: Customer) {
   </section>
 }
 
-view Transcripts(customer: Customer, talk: Conversation) {
+view Transcripts(talk: Conversation, story: Script, can_retry: Bool, on.retry: Int) {
   var version = Version.own
   live shown = if @version == :own { talk } else { replay(talk.facts, model_turns(talk.facts)) }
 
@@ -104,9 +119,9 @@ view Transcripts(customer: Customer, talk: Conversation) {
       <Annotated
         key={@version}
         talk={@shown}
-        story={script(customer)}
-        can_retry={@version == :own}
-        on.retry={retry(customer, value)}
+        story={story}
+        can_retry={can_retry and @version == :own}
+        on.retry={on.retry(value)}
       />
     </tabs.Panel>
   </section>

@@ -11,21 +11,13 @@ import ./composer { Composer }
 import ./dialogue { Opening, Spoken }
 import ./panels { Learned, Policy, Promises }
 import ./patience { PatienceMeter }
-import ./portrait { Portrait }
+import ./portrait { Looks, Portrait, looks_of }
 
 pub view Desk(customer: Customer) {
   // The composer is keyed by this, so that starting over clears a half-built turn.
   var restarts = 0
   live talk = rehearsals.conversation_with(customer)
   live story = script(customer)
-
-  // The button that had the focus is about to be disabled or removed.
-  fn focus_next_step() { Window.focus("next-step") }
-
-  fn say_turn(turn: Turn) {
-    rehearsals.add_turn(customer, turn)
-    focus_next_step()
-  }
 
   action start_over() {
     skip if running
@@ -38,41 +30,72 @@ pub view Desk(customer: Customer) {
     }
   }
 
+  <Counter
+    talk={@talk}
+    story={@story}
+    looks={looks_of(customer)}
+    restarts={@restarts}
+    on.say={rehearsals.add_turn(customer, value)}
+  >
+    view way_on() {
+      <a id="next-step" class="button primary" href="/debrief/{customer.name}">
+        "Read your debrief"
+      </a>
+    }
+    view tools() {
+      <button class="ghost small end" disabled={@talk.lines.is_empty()} on.click={start_over()}>
+        <Icon name={icons.rotate_ccw}/>
+        "Start over"
+      </button>
+    }
+  </Counter>
+}
+
+// The button that had the focus is about to be disabled or removed.
+fn focus_next_step() { Window.focus("next-step") }
+
+// The desk, for any customer. `way_on` is drawn once she has left, and needs the id "next-step".
+pub view Counter(
+  talk: Conversation,
+  story: Script,
+  looks: Looks,
+  way_on: view(),
+  tools: view() = view() {},
+  restarts: Int = 0,
+  on.say: Turn,
+) {
+  fn say_turn(turn: Turn) {
+    on.say(turn)
+    focus_next_step()
+  }
+
   <main class="desk">
     <section class="who panel">
-      <Portrait customer={customer} mood={current_mood(@talk)}/>
+      <Portrait looks={looks} mood={current_mood(talk)}/>
       <div class="nameplate">
-        <h1>{@story.name}</h1>
-        <p class="muted">"{@story.kettle} kettle, ${@talk.facts.purchase.price}"</p>
-        <PatienceMeter talk={@talk}/>
+        <h1>{story.name}</h1>
+        <p class="muted">"{story.kettle} kettle, ${talk.facts.purchase.price}"</p>
+        <PatienceMeter talk={talk}/>
       </div>
     </section>
     <div class="talk panel">
-      <Chat talk={@talk} story={@story}/>
-      if @talk.is_over() {
-        <div class="over">
-          <p>"{@story.name} has left the desk."</p>
-          <a id="next-step" class="button primary" href="/debrief/{customer.name}">
-            "Read your debrief"
-          </a>
-        </div>
+      <Chat talk={talk} story={story}/>
+      if talk.is_over() {
+        <div class="over"><p>"{story.name} has left the desk."</p> way_on()</div>
       } else {
         <div id="next-step" tabindex="-1">
-          <Composer key={@restarts} talk={@talk} on.say={say_turn(value)}/>
+          <Composer key={restarts} talk={talk} on.say={say_turn(value)}/>
         </div>
       }
     </div>
     <div class="notes sidebar">
-      <Learned talk={@talk} story={@story}/>
+      <Learned talk={talk} story={story}/>
       <div class="row">
         <a class="button ghost small" href="/"><Icon name={icons.arrow_left}/> "The queue"</a>
-        <button class="ghost small end" disabled={@talk.lines.is_empty()} on.click={start_over()}>
-          <Icon name={icons.rotate_ccw}/>
-          "Start over"
-        </button>
+        tools()
       </div>
     </div>
-    <div class="policy sidebar"><Promises talk={@talk}/> <Policy talk={@talk}/></div>
+    <div class="policy sidebar"><Promises talk={talk}/> <Policy talk={talk}/></div>
   </main>
 }
 

@@ -2,7 +2,7 @@
 import ../rules/customers { Customer }
 import ../words/replies { Mood }
 
-table Hair | back: Literal                                         | front: Literal {
+pub table Hair | back: Literal                                         | front: Literal {
   curls    | "M78 98a17 17 0 0 1-5-30a20 20 0 0 1 17-30a22 22 0 0 1 30-9a22 22 0 0 1 30 9a20 20 0 0 1 17 30a17 17 0 0 1-5 30z" | "M86 74q0-34 34-34t34 34q-10-17-34-17t-34 17z"
   long     | "M81 80q0-44 39-44t39 44l6 66h-90z"                   | "M85 82q-2-42 35-42t35 42q-8-21-35-31q-27 10-35 31z"
   bob      | "M80 80q0-44 40-44t40 44v36q-40 12-80 0z"             | "M85 70q2-30 35-30t35 30q-35-11-70 0z"
@@ -11,19 +11,21 @@ table Hair | back: Literal                                         | front: Lite
   swept    | "M82 98q-16-22-4-44q8-28 44-26q36 0 42 28q8 22-6 42z" | "M86 74q-2-34 34-34t34 34q-8-14-20-21q-24 12-40 8z"
 }
 
-type Accessory = scarf | earrings | glasses | hard_hat | lanyard | pearls
+pub type Accessory = scarf | earrings | glasses | hard_hat | lanyard | pearls
 
-// Her colors are in portrait.css.
-table looks(customer: Customer) -> (Hair, Accessory) {
-  :marion  => (:curls, :scarf)
-  :priya   => (:long, :earrings)
-  :dot     => (:bob, :earrings)
-  :ines    => (:ponytail, :scarf)
-  :agnes   => (:bun, :glasses)
-  :tamsin  => (:long, :glasses)
-  :jo      => (:ponytail, :hard_hat)
-  :wen     => (:bob, :lanyard)
-  :beatrix => (:swept, :pearls)
+// `colors` is her class in portrait.css.
+pub data Looks { colors: Literal, hair: Hair, accessory: Accessory }
+
+pub table looks_of(customer: Customer) -> Looks {
+  :marion => Looks { colors: "marion", hair: :curls, accessory: :scarf }
+  :priya => Looks { colors: "priya", hair: :long, accessory: :earrings }
+  :dot => Looks { colors: "dot", hair: :bob, accessory: :earrings }
+  :ines => Looks { colors: "ines", hair: :ponytail, accessory: :scarf }
+  :agnes => Looks { colors: "agnes", hair: :bun, accessory: :glasses }
+  :tamsin => Looks { colors: "tamsin", hair: :long, accessory: :glasses }
+  :jo => Looks { colors: "jo", hair: :ponytail, accessory: :hard_hat }
+  :wen => Looks { colors: "wen", hair: :bob, accessory: :lanyard }
+  :beatrix => Looks { colors: "beatrix", hair: :swept, accessory: :pearls }
 }
 
 table brows(mood: Mood) -> Literal {
@@ -40,23 +42,21 @@ table mouth(mood: Mood) -> Literal {
   :fuming    => "M108 109q12-13 24 0"
 }
 
-pub view Portrait(customer: Customer, mood: Mood) {
-  (hair, accessory) = looks(customer)
-
-  <svg class="portrait {customer.name} {mood.name}" viewBox="0 0 320 200" aria-hidden="true">
+pub view Portrait(looks: Looks, mood: Mood) {
+  <svg class="portrait {looks.colors} {mood.name}" viewBox="0 0 320 200" aria-hidden="true">
     <Backdrop/>
-    <path class="hair" d={hair.back}/>
+    <path class="hair" d={looks.hair.back}/>
     <path class="coat" d="M56 182q0-48 48-53h32q48 5 48 53z"/>
     <path class="neck" d="M108 110h24v20q-12 16-24 0z"/>
     <ellipse class="skin" cx="120" cy="82" rx="33" ry="39"/>
     <circle class="cheek" cx="99" cy="96" r="7"/>
     <circle class="cheek" cx="141" cy="96" r="7"/>
-    <path class="hair" d={hair.front}/>
+    <path class="hair" d={looks.hair.front}/>
     <g class="eyes"><circle cx="107" cy="84" r="3.2"/><circle cx="133" cy="84" r="3.2"/></g>
     <path class="nose" d="M121 86q4 8-3 9"/>
     <path class="feature" d={brows(mood)}/>
     <path class="feature" d={mouth(mood)}/>
-    <Worn accessory={accessory}/>
+    <Worn accessory={looks.accessory}/>
     <rect class="counter" y="176" width="320" height="24"/>
     <rect class="counter-top" y="172" width="320" height="9"/>
     <Kettle/>

@@ -4,7 +4,7 @@ import ../rules/customers { Customer }
 import ../rules/marks { full_marks }
 import ../words/replies { current_mood }
 import ../words/scripts { script }
-import ./portrait { Portrait }
+import ./portrait { Portrait, looks_of }
 
 pub view Queue() {
   <main>
@@ -39,7 +39,7 @@ view Ticket(customer: Customer) {
   talk = rehearsals.conversation_with(customer)
 
   <li class="ticket panel">
-    <Portrait customer={customer} mood={current_mood(talk)}/>
+    <Portrait looks={looks_of(customer)} mood={current_mood(talk)}/>
     <span class="place">"No. {Int(customer) + 1}"</span>
     <div class="about">
       <h2><a href="/desk/{customer.name}">{story.name}</a></h2>
