@@ -1,11 +1,13 @@
 import calls { CallError }
 import widgets/dialog
 import ./rules/customers { Customer }
+import ./rules/shift_code { read_code }
 import ./views/debrief { Debrief }
 import ./views/desk { Desk }
 import ./words/scripts { script }
 import ./views/help { Help }
 import ./views/queue { Queue }
+import ./views/shift_desk { BadCode, ShiftStage }
 
 view Layout(children: view()) {
   <header class="masthead">
@@ -31,6 +33,12 @@ view DebriefScreen(customer: Customer) at "/debrief/{customer}" in Layout {
   <title>"Debrief: {script(customer).name}"</title>
   <Debrief customer={customer}/>
 }
+
+view ShiftScreen(typed: Text) at "/shift/{typed}" in Layout {
+  if read_code(typed) is some(code) { <ShiftStage code={code}/> } else { <BadCode/> }
+}
+
+view EmptyCode() at "/shift" in Layout { <BadCode/> }
 
 view NotFound(error: CallError) at else in Layout {
   <title>"Not found"</title>

@@ -12,7 +12,7 @@ pub type Place = Int where 0 <= it < shift_size
 // `turns` has a list for each place. `moved_on` counts the customers whose last words have been
 // dismissed, by "Next customer" or "Read your report".
 pub type Shift { pub readonly code: Code, turns: [List<Turn>; 6], moved_on: Int }
-Shift is Json
+pub Shift is Json
 
 pub data Visit { stranger: Stranger, talk: Conversation }
 
@@ -50,7 +50,7 @@ fn Shift.move_on(edit self, place: Place) {
 
 // The shifts with a turn said, in the order of their first turns.
 pub type Logbook { pub readonly shifts: List<Shift> = [] }
-Logbook is Json
+pub Logbook is Json
 
 pub fn Logbook.new() -> Logbook { Logbook {} }
 

@@ -60,6 +60,7 @@ pub view Counter(
   story: Script,
   looks: Looks,
   way_on: view(),
+  banner: view() = view() {},
   tools: view() = view() {},
   restarts: Int = 0,
   on.say: Turn,
@@ -71,6 +72,7 @@ pub view Counter(
 
   <main class="desk">
     <section class="who panel">
+      banner()
       <Portrait looks={looks} mood={current_mood(talk)}/>
       <div class="nameplate">
         <h1>{story.name}</h1>

@@ -10,6 +10,19 @@
 .wen { --wall: #f6dfc4; --skin: #ebc298; --hair: #1c1a20; --coat: #3f83b0; --trim: #fbf6ec; --kettle: #e9a7a0 }
 .beatrix { --wall: #c5dbd0; --skin: #f1d0bd; --hair: #9b9aa5; --coat: #7a2639; --trim: #fffaf0; --kettle: #e6c26a }
 
+.moss { --wall: #efe0c0; --skin: #7d4f33; --hair: #1d1614; --coat: #5f7a3f; --trim: #f0c04a; --kettle: #e9e2d4 }
+.plum { --wall: #d6e4d8; --skin: #d9a377; --hair: #2a1c18; --coat: #6d3a62; --trim: #e9b44c; --kettle: #8fb7c9 }
+.rust { --wall: #d3e0e8; --skin: #f5d5be; --hair: #d9b25e; --coat: #ad5230; --trim: #3c3a56; --kettle: #c9cfd2 }
+.navy { --wall: #f1dcc8; --skin: #6b422b; --hair: #c9c6c6; --coat: #28395e; --trim: #eeb94e; --kettle: #d96a55 }
+.teal { --wall: #f2d8d2; --skin: #f0c7a6; --hair: #6b3f22; --coat: #1f7f86; --trim: #f4e6c8; --kettle: #f0d36b }
+.rose { --wall: #dbe4c6; --skin: #b97f55; --hair: #241a1a; --coat: #cf6f86; --trim: #2c2622; --kettle: #86aeca }
+.olive { --wall: #e4d9ec; --skin: #f7d9c4; --hair: #c4622d; --coat: #77762f; --trim: #4a2f28; --kettle: #f3eee2 }
+.slate { --wall: #f4e2b8; --skin: #e6bd92; --hair: #d8d6da; --coat: #566474; --trim: #fffaf0; --kettle: #c9594a }
+.berry { --wall: #cfe0e6; --skin: #8e5b3b; --hair: #19141a; --coat: #962d50; --trim: #fffaf0; --kettle: #a8c9a0 }
+.ochre { --wall: #d2dcef; --skin: #eac29e; --hair: #1e1b22; --coat: #c48f2a; --trim: #b23f3a; --kettle: #7fae9f }
+.sky { --wall: #f3d6c0; --skin: #f4cfb4; --hair: #8a5a34; --coat: #5c9bc7; --trim: #fffaf0; --kettle: #e39b6b }
+.pine { --wall: #ecd9dd; --skin: #cb9468; --hair: #45302a; --coat: #27553f; --trim: #dd7b55; --kettle: #b9a6d1 }
+
 .wall { fill: var(--wall) }
 .shelves { fill: color-mix(in srgb, var(--wall) 88%, #3a2a18) }
 .hair { fill: var(--hair) }

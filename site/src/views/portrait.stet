@@ -1,5 +1,6 @@
 // Draws a customer at the counter with her kettle. Her face follows her mood.
 import ../rules/customers { Customer }
+import ../rules/strangers { Face }
 import ../words/replies { Mood }
 
 pub table Hair | back: Literal                                         | front: Literal {
@@ -26,6 +27,21 @@ pub table looks_of(customer: Customer) -> Looks {
   :jo => Looks { colors: "jo", hair: :ponytail, accessory: :hard_hat }
   :wen => Looks { colors: "wen", hair: :bob, accessory: :lanyard }
   :beatrix => Looks { colors: "beatrix", hair: :swept, accessory: :pearls }
+}
+
+pub table stranger_looks(face: Face) -> Looks {
+  :moss => Looks { colors: "moss", hair: :curls, accessory: :earrings }
+  :plum => Looks { colors: "plum", hair: :bun, accessory: :scarf }
+  :rust => Looks { colors: "rust", hair: :bob, accessory: :glasses }
+  :navy => Looks { colors: "navy", hair: :swept, accessory: :earrings }
+  :teal => Looks { colors: "teal", hair: :long, accessory: :scarf }
+  :rose => Looks { colors: "rose", hair: :ponytail, accessory: :glasses }
+  :olive => Looks { colors: "olive", hair: :curls, accessory: :glasses }
+  :slate => Looks { colors: "slate", hair: :bob, accessory: :pearls }
+  :berry => Looks { colors: "berry", hair: :long, accessory: :pearls }
+  :ochre => Looks { colors: "ochre", hair: :ponytail, accessory: :earrings }
+  :sky => Looks { colors: "sky", hair: :bun, accessory: :pearls }
+  :pine => Looks { colors: "pine", hair: :swept, accessory: :scarf }
 }
 
 table brows(mood: Mood) -> Literal {

@@ -1,9 +1,11 @@
 // Steps that the page tests share.
 import json
-import test_tabs { BrowserTab, open_blank_tab, role }
+import test_tabs { BrowserTab, open_blank_tab, open_tab, role }
 import ../rules/customers { Customer }
 import ../rules/moves { Turn }
 import ../rules/progress { Progress }
+import ../rules/shift { Logbook, work }
+import ../rules/shift_code { Code }
 
 // Opens her desk with these turns already saved, which is quicker than clicking through them.
 pub fn desk_after(customer: Customer, turns: [Turn]) -> BrowserTab {
@@ -22,6 +24,15 @@ pub fn debrief_of(customer: Customer, turns: [Turn]) -> BrowserTab {
 // Replaces all that's saved. An open page takes this as a change from another tab.
 pub fn save_turns(tab: BrowserTab, customer: Customer, turns: [Turn]) {
   tab.store(:local, "rehearsals", json.encode(Map.of([customer], it => (it, Progress { turns }))))
+}
+
+// Opens a shift with these turns already said to each customer in order.
+pub fn shift_after(code: Code, turns_for_each: [List<Turn>]) -> BrowserTab {
+  var book = Logbook()
+  work(edit book, code, turns_for_each)
+  tab = open_tab("/shift/{code}")
+  tab.store(:unsent, "shifts", json.encode(book))
+  tab
 }
 
 // Each move is written as its tab and its label, as in "Ask/What happened?".

@@ -1,0 +1,55 @@
+// The screen at a shift's address: whoever is at the desk, or the report once all have left. Every
+// customer has this one address, so Back can't return to any of them.
+import ../shifts
+import ../rules/shift { Place, Visit }
+import ../rules/shift_code { Code }
+import ../rules/strangers { shift_size }
+import ../words/shift_words { code_rule, progress }
+import ../words/stranger_scripts { stranger_script }
+import ./desk { Counter }
+import ./portrait { stranger_looks }
+
+pub view ShiftStage(code: Code) {
+  live stage = shifts.stage_of(code)
+
+  <title>"Shift {code}"</title>
+  match @stage {
+    // The key drops a half-built turn when another tab moves on.
+    :serving(place, visit) => <ShiftDesk key={place} code={code} place={place} visit={visit}/>
+    :finished(_) => <main><h1 id="shift-top" tabindex="-1">"Shift {code} is over"</h1></main>
+  }
+}
+
+view ShiftDesk(code: Code, place: Place, visit: Visit) {
+  fn move_on() {
+    shifts.move_on(code, place)
+    Window.focus("shift-top")
+  }
+
+  <Counter
+    talk={visit.talk}
+    story={stranger_script(visit.stranger)}
+    looks={stranger_looks(visit.stranger.face)}
+    on.say={shifts.say(code, place, value)}
+  >
+    view banner() {
+      <p id="shift-top" class="banner" tabindex="-1">
+        <span>"Shift " <b>{code}</b></span> <span>{progress(place)}</span>
+      </p>
+    }
+    view way_on() {
+      <button id="next-step" class="primary" on.click={move_on()}>
+        if place + 1 < shift_size { "Next customer" } else { "Read your report" }
+      </button>
+    }
+  </Counter>
+}
+
+pub view BadCode() {
+  <title>"That isn't a shift code"</title>
+  <main class="stack">
+    <h1>"That isn't a shift code"</h1>
+    <p>{code_rule}</p>
+    <a href="/">"Back to the queue"</a>
+  </main>
+}
