@@ -9,6 +9,8 @@ live saved = storage.slot("shifts", Logbook(), area: :unsent)
 
 pub fn stage_of(code: Code) -> Stage { @saved.value.shift(code).stage() }
 
-pub fn say(code: Code, place: Place, turn: Turn) { @saved.change(book => book.say(code, place, turn)) }
+pub fn say(code: Code, place: Place, turn: Turn) {
+  @saved.change(book => book.say(code, place, turn))
+}
 
 pub fn move_on(code: Code, place: Place) { @saved.change(book => book.move_on(code, place)) }

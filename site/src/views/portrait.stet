@@ -4,12 +4,12 @@ import ../rules/strangers { Face }
 import ../words/replies { Mood }
 
 pub table Hair | back: Literal                                         | front: Literal {
-  curls    | "M78 98a17 17 0 0 1-5-30a20 20 0 0 1 17-30a22 22 0 0 1 30-9a22 22 0 0 1 30 9a20 20 0 0 1 17 30a17 17 0 0 1-5 30z" | "M86 74q0-34 34-34t34 34q-10-17-34-17t-34 17z"
-  long     | "M81 80q0-44 39-44t39 44l6 66h-90z"                   | "M85 82q-2-42 35-42t35 42q-8-21-35-31q-27 10-35 31z"
-  bob      | "M80 80q0-44 40-44t40 44v36q-40 12-80 0z"             | "M85 70q2-30 35-30t35 30q-35-11-70 0z"
-  bun      | "M102 34a18 16 0 1 1 36 0a18 16 0 1 1-36 0z"          | "M85 82q-4-43 35-43t35 43q-6-24-35-27q-29 3-35 27z"
-  ponytail | "M140 46q36-6 32 42q-2 26 6 40q-28-6-26-48z"          | "M85 82q-4-43 35-43t35 43q-4-16-16-26q-22 12-47 11z"
-  swept    | "M82 98q-16-22-4-44q8-28 44-26q36 0 42 28q8 22-6 42z" | "M86 74q-2-34 34-34t34 34q-8-14-20-21q-24 12-40 8z"
+  curls        | "M78 98a17 17 0 0 1-5-30a20 20 0 0 1 17-30a22 22 0 0 1 30-9a22 22 0 0 1 30 9a20 20 0 0 1 17 30a17 17 0 0 1-5 30z" | "M86 74q0-34 34-34t34 34q-10-17-34-17t-34 17z"
+  long         | "M81 80q0-44 39-44t39 44l6 66h-90z"                   | "M85 82q-2-42 35-42t35 42q-8-21-35-31q-27 10-35 31z"
+  bob          | "M80 80q0-44 40-44t40 44v36q-40 12-80 0z"             | "M85 70q2-30 35-30t35 30q-35-11-70 0z"
+  bun          | "M102 34a18 16 0 1 1 36 0a18 16 0 1 1-36 0z"          | "M85 82q-4-43 35-43t35 43q-6-24-35-27q-29 3-35 27z"
+  ponytail     | "M140 46q36-6 32 42q-2 26 6 40q-28-6-26-48z"          | "M85 82q-4-43 35-43t35 43q-4-16-16-26q-22 12-47 11z"
+  swept        | "M82 98q-16-22-4-44q8-28 44-26q36 0 42 28q8 22-6 42z" | "M86 74q-2-34 34-34t34 34q-8-14-20-21q-24 12-40 8z"
 }
 
 pub type Accessory = scarf | earrings | glasses | hard_hat | lanyard | pearls
@@ -18,30 +18,30 @@ pub type Accessory = scarf | earrings | glasses | hard_hat | lanyard | pearls
 pub data Looks { colors: Literal, hair: Hair, accessory: Accessory }
 
 pub table looks_of(customer: Customer) -> Looks {
-  :marion => Looks { colors: "marion", hair: :curls, accessory: :scarf }
-  :priya => Looks { colors: "priya", hair: :long, accessory: :earrings }
-  :dot => Looks { colors: "dot", hair: :bob, accessory: :earrings }
-  :ines => Looks { colors: "ines", hair: :ponytail, accessory: :scarf }
-  :agnes => Looks { colors: "agnes", hair: :bun, accessory: :glasses }
-  :tamsin => Looks { colors: "tamsin", hair: :long, accessory: :glasses }
-  :jo => Looks { colors: "jo", hair: :ponytail, accessory: :hard_hat }
-  :wen => Looks { colors: "wen", hair: :bob, accessory: :lanyard }
+  :marion  => Looks { colors: "marion", hair: :curls, accessory: :scarf }
+  :priya   => Looks { colors: "priya", hair: :long, accessory: :earrings }
+  :dot     => Looks { colors: "dot", hair: :bob, accessory: :earrings }
+  :ines    => Looks { colors: "ines", hair: :ponytail, accessory: :scarf }
+  :agnes   => Looks { colors: "agnes", hair: :bun, accessory: :glasses }
+  :tamsin  => Looks { colors: "tamsin", hair: :long, accessory: :glasses }
+  :jo      => Looks { colors: "jo", hair: :ponytail, accessory: :hard_hat }
+  :wen     => Looks { colors: "wen", hair: :bob, accessory: :lanyard }
   :beatrix => Looks { colors: "beatrix", hair: :swept, accessory: :pearls }
 }
 
 pub table stranger_looks(face: Face) -> Looks {
-  :moss => Looks { colors: "moss", hair: :curls, accessory: :earrings }
-  :plum => Looks { colors: "plum", hair: :bun, accessory: :scarf }
-  :rust => Looks { colors: "rust", hair: :bob, accessory: :glasses }
-  :navy => Looks { colors: "navy", hair: :swept, accessory: :earrings }
-  :teal => Looks { colors: "teal", hair: :long, accessory: :scarf }
-  :rose => Looks { colors: "rose", hair: :ponytail, accessory: :glasses }
+  :moss  => Looks { colors: "moss", hair: :curls, accessory: :earrings }
+  :plum  => Looks { colors: "plum", hair: :bun, accessory: :scarf }
+  :rust  => Looks { colors: "rust", hair: :bob, accessory: :glasses }
+  :navy  => Looks { colors: "navy", hair: :swept, accessory: :earrings }
+  :teal  => Looks { colors: "teal", hair: :long, accessory: :scarf }
+  :rose  => Looks { colors: "rose", hair: :ponytail, accessory: :glasses }
   :olive => Looks { colors: "olive", hair: :curls, accessory: :glasses }
   :slate => Looks { colors: "slate", hair: :bob, accessory: :pearls }
   :berry => Looks { colors: "berry", hair: :long, accessory: :pearls }
   :ochre => Looks { colors: "ochre", hair: :ponytail, accessory: :earrings }
-  :sky => Looks { colors: "sky", hair: :bun, accessory: :pearls }
-  :pine => Looks { colors: "pine", hair: :swept, accessory: :scarf }
+  :sky   => Looks { colors: "sky", hair: :bun, accessory: :pearls }
+  :pine  => Looks { colors: "pine", hair: :swept, accessory: :scarf }
 }
 
 table brows(mood: Mood) -> Literal {
