@@ -2,12 +2,14 @@ import calls { CallError }
 import widgets/dialog
 import ./rules/customers { Customer }
 import ./rules/shift_code { read_code }
+import ./rules/strangers { shift_size }
 import ./views/debrief { Debrief }
 import ./views/desk { Desk }
 import ./words/scripts { script }
 import ./views/help { Help }
 import ./views/queue { Queue }
 import ./views/shift_desk { BadCode, ShiftStage }
+import ./views/shift_report { ShiftDebrief }
 
 view Layout(children: view()) {
   <header class="masthead">
@@ -36,6 +38,19 @@ view DebriefScreen(customer: Customer) at "/debrief/{customer}" in Layout {
 
 view ShiftScreen(typed: Text) at "/shift/{typed}" in Layout {
   if read_code(typed) is some(code) { <ShiftStage code={code}/> } else { <BadCode/> }
+}
+
+type CustomerNumber = Int where 1 <= it <= shift_size
+
+view ShiftDebriefScreen(
+  typed: Text,
+  number: CustomerNumber,
+) at "/shift/{typed}/debrief/{number}" in Layout {
+  if read_code(typed) is some(code) {
+    <ShiftDebrief code={code} place={number - 1}/>
+  } else {
+    <BadCode/>
+  }
 }
 
 view EmptyCode() at "/shift" in Layout { <BadCode/> }

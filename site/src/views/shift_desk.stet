@@ -8,6 +8,7 @@ import ../words/shift_words { code_rule, progress }
 import ../words/stranger_scripts { stranger_script }
 import ./desk { Counter }
 import ./portrait { stranger_looks }
+import ./shift_report { ShiftReport }
 
 pub view ShiftStage(code: Code) {
   live stage = shifts.stage_of(code)
@@ -16,7 +17,7 @@ pub view ShiftStage(code: Code) {
   match @stage {
     // The key drops a half-built turn when another tab moves on.
     :serving(place, visit) => <ShiftDesk key={place} code={code} place={place} visit={visit}/>
-    :finished(_) => <main><h1 id="shift-top" tabindex="-1">"Shift {code} is over"</h1></main>
+    :finished(visits) => <ShiftReport code={code} visits={visits}/>
   }
 }
 
