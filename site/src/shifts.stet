@@ -7,6 +7,9 @@ import ./rules/shift_code { Code }
 // This area outlasts a browser that's killed, which would otherwise be a way to unsay a turn.
 live saved = storage.slot("shifts", Logbook(), area: :unsent)
 
+// The shifts with a turn said, the last begun first.
+pub live begun = @saved.value.shifts.reversed()
+
 pub fn stage_of(code: Code) -> Stage { @saved.value.shift(code).stage() }
 
 pub fn say(code: Code, place: Place, turn: Turn) {

@@ -5,6 +5,7 @@ import ../rules/marks { full_marks }
 import ../words/replies { current_mood }
 import ../words/scripts { script }
 import ./portrait { Portrait, looks_of }
+import ./shift_list { ShiftList }
 
 pub view Queue() {
   <main>
@@ -28,6 +29,7 @@ pub view Queue() {
         </li>
       </ol>
     </header>
+    <ShiftList/>
     <ul class="queue bare" aria-label="Customers">
       for customer in Customer.all { <Ticket customer={customer}/> }
     </ul>
