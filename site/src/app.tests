@@ -1,5 +1,5 @@
 import test_tabs { css, open_tab }
-import ./views/steps { serve_marion }
+import ./views/steps { serve_marion, shift_after, take_turn }
 
 with test_tabs
 
@@ -53,4 +53,32 @@ test "a ticket gives her place in the queue and a first impression, and nothing 
   expect tab.texts(css(".place")) == List.filled_by(9, at => "No. {at + 1}")
   expect tab.texts(css(".ticket:last-child .about > *"))
     == ["Beatrix", "Has already rung the bell twice."]
+}
+
+test "the help explains shifts" {
+  tab = open_tab("/")
+  tab.click("How it works")
+  expect tab.has_text(css("dialog"), "A shift is one try each at six strangers")
+  expect tab.has_text(css("dialog"), "if you average at least 75, with no total under 50.")
+}
+
+test "each screen of a shift fits a phone, even with the widest code" {
+  set_time_limit(120s)
+
+  tab = shift_after("WWWWWWWWWWWW", List.filled(5, [[:refuse(:flatly)]]))
+  tab.resize(360, 740)
+  expect not tab.overflows_horizontally(css("html"))
+  expect not tab.overflows_horizontally(css(".who"))
+  take_turn(tab, ["Finish/Refuse kindly"])
+  for step in [
+    "The queue", "Work a shift", "WWWWWWWWWWWW", "Read your report", "Copy report", "Rosalind",
+  ] {
+    tab.click(step)
+    expect not tab.overflows_horizontally(css("html"))
+  }
+}
+
+test "clicking at random never breaks a shift or its report" {
+  set_time_limit(120s)
+  shift_after("7", List.filled(each(0, 6), [[:refuse(:kindly)]])).run_random_steps(80)
 }

@@ -2,6 +2,7 @@
 import widgets/dialog
 import ../rules/draft { moves_per_turn }
 import ../rules/marks { Skill, Slip, held_total, pass_mark }
+import ../rules/report { ready_average }
 
 pub view Help() {
   var is_open = false
@@ -33,6 +34,15 @@ pub view Help() {
       </p>
       <p>
         "When policy allows no remedy, give her the real reason and refuse kindly. With no slips, that earns full marks."
+      </p>
+      <h3>"Shifts"</h3>
+      <p>
+        "A shift is one try each at six strangers, and its code decides who they are. "
+        "Every turn is saved and can't be unsaid. Open the code again to go on where you stopped."
+      </p>
+      <p>
+        "Your marks and debriefs wait until all six have left. Then you get a report to copy for your trainer. "
+        "You're ready for the desk if you average at least {ready_average}, with no total under {pass_mark}."
       </p>
       <button class="primary" on.click={@is_open = false}>"Got it"</button>
     </dialog.Dialog>
