@@ -63,6 +63,7 @@ pub view Counter(
   banner: view() = view() {},
   tools: view() = view() {},
   restarts: Int = 0,
+  shows_last_words: Bool = false,
   on.say: Turn,
 ) {
   fn say_turn(turn: Turn) {
@@ -81,7 +82,7 @@ pub view Counter(
       </div>
     </section>
     <div class="talk panel">
-      <Chat talk={talk} story={story}/>
+      <Chat talk={talk} story={story} shows_last_words={shows_last_words}/>
       if talk.is_over() {
         <div class="over"><p>"{story.name} has left the desk."</p> way_on()</div>
       } else {
@@ -101,12 +102,13 @@ pub view Counter(
   </main>
 }
 
-view Chat(talk: Conversation, story: Script) {
+view Chat(talk: Conversation, story: Script, shows_last_words: Bool) {
   // A turn's replies may not all fit, so show them from their start and not from their end.
   task show_latest_turn {
     restart on talk.turns_taken()
 
     if talk.turns_taken() > 0 { Window.scroll_to("turn-{talk.turns_taken()}") }
+    if shows_last_words and talk.is_over() { Window.scroll_into_view("line-{talk.lines.size - 1}") }
   }
 
   <div class="chat" role="log" aria-label="Conversation" tabindex="0">
@@ -120,7 +122,7 @@ view Chat(talk: Conversation, story: Script) {
       if talk.starts_turn(at) {
         <p id="turn-{line.turn}" class="divider caption">"Turn {line.turn}"</p>
       }
-      <div class="line"><Spoken talk={talk} script={story} at={at}/></div>
+      <div id="line-{at}" class="line"><Spoken talk={talk} script={story} at={at}/></div>
     }
   </div>
 }

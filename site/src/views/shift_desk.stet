@@ -31,6 +31,7 @@ view ShiftDesk(code: Code, place: Place, visit: Visit) {
     talk={visit.talk}
     story={stranger_script(visit.stranger)}
     looks={stranger_looks(visit.stranger.face)}
+    shows_last_words={true}
     on.say={shifts.say(code, place, value)}
   >
     view banner() {

@@ -1,4 +1,5 @@
 import test_tabs { BrowserTab, css, open_tab, wait }
+import ../guarantees/careful { careful_turns }
 import ../rules/customers { Customer }
 import ../rules/moves { Turn }
 import ../rules/strangers { Face, deal }
@@ -142,4 +143,30 @@ test "if nothing can be saved, leaving the desk still unsays nothing" {
 test "every stranger's portrait has its own colors, and none is one of the nine's" {
   everyone = Face.all.map(stranger_looks) + Customer.all.map(looks_of)
   expect Set.of(everyone.map(it => "{it.colors}")).size == everyone.size
+}
+
+fn expect_last_words_in_sight(tab: BrowserTab, height: Int) {
+  wait(1s)
+  (words, chat) =
+    (tab.bounding_box(css(".line:last-child .customer")), tab.bounding_box(css(".chat")))
+  expect max(chat.y, 0.0) <= words.y
+  expect words.y + words.height <= min(chat.y + chat.height, F64(height))
+}
+
+test "a long last turn doesn't push her last words out of sight, nor does a double click" {
+  set_time_limit(120s)
+
+  (width, height) = each((360, 640), (1280, 600))
+  tab = shift_after("53", [careful_turns(deal("53")[0].facts)[..3]])
+  tab.resize(width, height)
+  pick(tab, ["Explain/A new base won't fix it", "Offer/Offer repair and loan", "Finish/Ring it up"])
+  tab.double_click("Say it")
+  expect banner(tab)[1] == "Customer 1 of 6"
+  expect_last_words_in_sight(tab, height)
+  tab.reload()
+  expect_last_words_in_sight(tab, height)
+
+  tab.click("Next customer")
+  wait(1s)
+  expect tab.bounding_box(css(".banner")).y >= 0.0
 }
