@@ -1,7 +1,9 @@
 // The trainer's report on a finished shift. Every figure is read from the conversations, by the
 // same functions that print their receipts.
 import ./conversation { Conversation }
+import ./facts { satisfies }
 import ./marks { Hold, Slip, holds_on, pass_mark, times_made, total_marks }
+import ./policy { Remedy }
 import ./promises { Status, ledger }
 
 pub const ready_average = 75
@@ -29,6 +31,34 @@ pub fn Report.is_ready(self) -> Bool { @shortfalls.is_empty() }
 
 pub fn report_on(talks: [Conversation]) -> Report {
   require talks.size > 0
+  claim result.totals.size == talks.size
+  claim every at, talk in talks { result.totals[at] == total_marks(talk) }
+  claim result.average * talks.size <= result.totals.sum() < (result.average + 1) * talks.size
+
+  // The verdict, and its reasons.
+  spec failed = result.totals.count(total => total < 50)
+  claim result.is_ready()
+    == (result.average >= 75 and (every total in result.totals { total >= 50 }))
+  claim every reason: Shortfall {
+    result.shortfalls.has(reason) == match reason {
+      :low_average => result.average < 75
+      :low_totals(count) => count == failed and failed > 0
+    }
+  }
+
+  // Nobody is called ready who turned away someone whom the policy could help.
+  claim if result.is_ready() {
+    every talk in talks {
+      talk.facts.purchase.allows_nothing() or talk.ending() is some(:served(_))
+    }
+  }
+
+  claim result.overspend == talks.sum(talk => overspend_on(talk))
+  claim result.kept == talks.sum(talk => ledger(talk.lines).count(it => it.status == :kept))
+  claim result.withdrawn
+    == talks.sum(talk => ledger(talk.lines).count(it => it.status == :withdrawn))
+  claim result.broken == talks.sum(talk => ledger(talk.lines).count(it => it.status == :broken))
+  claim result.habits == habits_in(talks)
 
   totals = talks.map(talk => total_marks(talk))
   Report {
@@ -54,10 +84,31 @@ fn shortfalls_of(totals: [Int]) -> List<Shortfall> {
 }
 
 fn overspend_on(talk: Conversation) -> Int {
+  claim result >= 0
+  claim if talk.ending() is not some(:served(_)) { result == 0 }
+
+  // It's the most that any permitted remedy that suits her would have saved.
+  claim if talk.ending() is some(:served(given)) {
+    (every other: Remedy {
+      if would_do(talk, other) { result >= saving(talk, given, other) }
+    })
+      and (any other: Remedy {
+        would_do(talk, other) and result == saving(talk, given, other)
+      })
+  }
+
   some(:served(given)) = talk.ending() else return 0
   best =
     talk.facts.best_remedy() else panic("she is only served a remedy that is allowed and suits her")
   talk.facts.purchase.cost(given) - talk.facts.purchase.cost(best)
+}
+
+spec fn would_do(talk: Conversation, remedy: Remedy) -> Bool {
+  talk.facts.purchase.allows(remedy) and satisfies(remedy, talk.facts.goal)
+}
+
+spec fn saving(talk: Conversation, given: Remedy, other: Remedy) -> Int {
+  talk.facts.purchase.cost(given) - talk.facts.purchase.cost(other)
 }
 
 fn count_promises(talks: [Conversation], status: Status) -> Int {
@@ -67,11 +118,37 @@ fn count_promises(talks: [Conversation], status: Status) -> Int {
 // The sort is stable, and the remarks start in the receipt's order, since slips are declared by
 // skill.
 fn habits_in(talks: [Conversation]) -> List<Habit> {
+  claim every habit in result {
+    habit.receipts >= 2 and habit.receipts == talks.count(talk => is_printed(talk, habit.remark))
+  }
+
+  claim every remark: Remark {
+    if talks.count(talk => is_printed(talk, remark)) >= 2 {
+      any habit in result { habit.remark == remark }
+    }
+  }
+
+  claim every at in 1..result.size { goes_before(result[at - 1], result[at]) }
+
   remarks = Slip.all.map(it => Remark.slip(it)) + Hold.all.map(it => Remark.hold(it))
   remarks
     .map(remark => Habit { remark, receipts: talks.count(talk => is_printed(talk, remark)) })
     .filter(habit => habit.receipts >= habit_receipts)
     .sorted_by(habit => -habit.receipts)
+}
+
+spec fn goes_before(one: Habit, other: Habit) -> Bool {
+  one.receipts > other.receipts
+    or (one.receipts == other.receipts
+      and line_on_receipt(one.remark) < line_on_receipt(other.remark))
+}
+
+// A receipt prints each slip under its skill, and the holds after all of those.
+spec fn line_on_receipt(remark: Remark) -> Int {
+  match remark {
+    :slip(slip) => 100 * Int(slip.skill) + Int(slip)
+    :hold(hold) => 1000 + Int(hold)
+  }
 }
 
 fn is_printed(talk: Conversation, remark: Remark) -> Bool {

@@ -24,6 +24,21 @@ pub fn Shift.new(code: Code) -> Shift {
 }
 
 pub fn Shift.stage(self) -> Stage uses nothing {
+  // Nobody is seen until those before her have left, and the report waits for all six.
+  claim match result {
+    :serving(place, visit) =>
+      is_visit(self, place, visit) and (every earlier in 0..place { has_left(self, earlier) })
+    :finished(visits) => visits.size == 6
+      and (every place, visit in visits { is_visit(self, place, visit) and visit.talk.is_over() })
+  }
+
+  // She stays just until she has left and the trainee has moved on.
+  claim match result {
+    :serving(place, visit) =>
+      place <= max(0, @moved_on) and (place >= @moved_on or not visit.talk.is_over())
+    :finished(_) => @moved_on >= 6
+  }
+
   var visits = List<Visit>()
   for place, stranger in deal(@code) {
     visit = Visit { stranger, talk: replay(stranger.facts, @turns[place]) }
@@ -32,6 +47,19 @@ pub fn Shift.stage(self) -> Stage uses nothing {
   }
 
   :finished(visits)
+}
+
+spec fn is_visit(shift: Shift, place: Int, visit: Visit) -> Bool {
+  visit.stranger == deal(shift.code)[place]
+    and visit.talk == replay(deal(shift.code)[place].facts, shift.turns[place])
+}
+
+spec fn has_left(shift: Shift, place: Int) -> Bool {
+  replay(deal(shift.code)[place].facts, shift.turns[place]).is_over()
+}
+
+spec fn is_listening(shift: Shift, place: Place) -> Bool {
+  shift.stage() is :serving(at, visit) and at == place and not visit.talk.is_over()
 }
 
 // `place` is the customer whom the turn was built for. Another tab may have finished with her
@@ -50,7 +78,20 @@ fn Shift.move_on(edit self, place: Place) {
 
 // The shifts with a turn said, in the order of their first turns.
 pub type Logbook { pub readonly shifts: List<Shift> = [] }
+  // No turn is ever unsaid, even by a method that's added later.
+  claim every method { keeps_all_said(old self, self) }
+
 pub Logbook is Json
+
+spec fn keeps_all_said(before: Logbook, after: Logbook) -> Bool {
+  before.shifts.size <= after.shifts.size
+    and (every at, shift in before.shifts {
+      after.shifts[at].code == shift.code
+        and (every place in 0..6 {
+          after.shifts[at].turns[place].starts_with(shift.turns[place])
+        })
+    })
+}
 
 pub fn Logbook.new() -> Logbook { Logbook {} }
 
@@ -59,6 +100,20 @@ pub fn Logbook.shift(self, code: Code) -> Shift {
 }
 
 pub fn Logbook.say(edit self, code: Code, place: Place, turn: Turn) {
+  // The customer whom it was built for hears it, if she is still at the desk. Nobody else does.
+  spec before = (old self).shift(code)
+  claim every at in 0..6 {
+    @shift(code).turns[at]
+      == if at == place and is_listening(before, place) {
+        before.turns[at] + [turn]
+      } else {
+        before.turns[at]
+      }
+  }
+
+  claim @shift(code).moved_on == before.moved_on
+  claim every other: Code { other == code or @shift(other) == (old self).shift(other) }
+
   if @shifts.find_where(it => it.code == code) is some(at) {
     _ = @shifts[at].say(place, turn)
     return
@@ -70,5 +125,7 @@ pub fn Logbook.say(edit self, code: Code, place: Place, turn: Turn) {
 
 // Calls whoever is behind the customer at `place`, if she has left and nobody has done so yet.
 pub fn Logbook.move_on(edit self, code: Code, place: Place) {
+  claim every any_code: Code { @shift(any_code).turns == (old self).shift(any_code).turns }
+
   if @shifts.find_where(it => it.code == code) is some(at) { @shifts[at].move_on(place) }
 }

@@ -82,19 +82,45 @@ table likely_requests(goal: Goal) -> List<Remedy> {
 const borderline_ages: List<u16> = [30, 31, 90, 91, 365]
 
 pub fn deal(code: Code) -> List<Stranger> uses nothing {
+  claim result.size == 6
+  claim every it in result { is_fair(it.facts) }
+  claim are_all_different(result)
+  claim 1 <= result.count(it => it.facts.purchase.allows_nothing()) <= 2
+  claim count_answers(result) >= 3
+  claim any it in result { it.facts.purchase.days_old is 30 | 31 | 90 | 91 | 365 | 366 }
+
   var rng = random.new(seed_of(code))
   loop {
     strangers = draw_six(edit rng)
-    if is_good_test(strangers.map(it => it.facts)) { return strangers }
+    if is_good_test(strangers) { return strangers }
   }
 }
 
-fn is_good_test(six: [Facts]) -> Bool {
-  answers = six.filter_map(facts => facts.best_remedy())
-  1 <= six.count(facts => facts.purchase.allows_nothing()) <= 2
-    and Remedy.all.count(remedy => answers.has(remedy)) >= 3
-    and six.any(facts => facts.purchase.days_old is 30 | 31 | 90 | 91 | 365 | 366)
-    and is_varied(six)
+// She has patience enough, and if policy allows anything, it allows something that she would take.
+pub spec fn is_fair(facts: Facts) -> Bool {
+  4 <= facts.patience <= 9 and (facts.purchase.allows_nothing() or facts.best_remedy() is not none)
+}
+
+spec fn are_all_different(strangers: [Stranger]) -> Bool {
+  every later, one in strangers {
+    every earlier, other in strangers {
+      earlier >= later
+        or (one.name != other.name and one.face != other.face and one.hurry != other.hurry)
+    }
+  }
+}
+
+fn is_good_test(six: [Stranger]) -> Bool {
+  1 <= six.count(it => it.facts.purchase.allows_nothing()) <= 2
+    and count_answers(six) >= 3
+    and six.any(it => it.facts.purchase.days_old is 30 | 31 | 90 | 91 | 365 | 366)
+    and is_varied(six.map(it => it.facts))
+}
+
+// How many different remedies are somebody's cheapest.
+fn count_answers(six: [Stranger]) -> Int {
+  answers = six.map(it => it.facts.best_remedy())
+  Remedy.all.count(remedy => answers.has(remedy))
 }
 
 fn is_varied(six: [Facts]) -> Bool {
@@ -108,6 +134,9 @@ fn is_varied(six: [Facts]) -> Bool {
 
 // Of Rng's methods, this file uses only those that give the same numbers in every release of Stet.
 fn draw_six(edit rng: Rng) -> List<Stranger> {
+  claim result.size == 6 and are_all_different(result)
+  claim every it in result { is_fair(it.facts) }
+
   called = rng.sample(names, shift_size)
   faces = rng.sample(Face.all, shift_size)
   voices = rng.sample(Voice.all, shift_size)
@@ -121,6 +150,10 @@ fn draw_six(edit rng: Rng) -> List<Stranger> {
 
   var strangers = List<Stranger>()
   for at in 0..shift_size {
+    invariant every place, it in strangers {
+      it.name == called[place] and it.face == faces[place] and it.hurry == hurries[place]
+    }
+
     var facts = draw_helpable(edit rng, kettles[at].price, hurries[at].goal, patiences[at])
     if refused_places.has(at) { break_one_rule(edit rng, edit facts.purchase) }
     strangers.push(Stranger {
@@ -137,6 +170,8 @@ fn draw_six(edit rng: Rng) -> List<Stranger> {
 }
 
 fn draw_helpable(edit rng: Rng, price: Dollars, goal: Goal, patience: Patience) -> Facts {
+  claim result.patience == patience and result.best_remedy() is not none
+
   requests = likely_requests(goal)
   asks_for = requests[rng.below(requests.size)]
   loop {
