@@ -1,17 +1,140 @@
 // The careful way: four turns that earn full marks, and go only by what the desk shows.
-import ../rules/clues { Clue, finding, verdict }
-import ../rules/conversation { replay }
+import ../rules/clues { Clue, clue_for, finding, verdict }
+import ../rules/conversation { Conversation }
 import ../rules/facts { Facts, satisfies }
+import ../rules/marks {
+  Skill, Slip, marks_for, total_marks, times_made, offer_verdict, has_broken_promise,
+}
 import ../rules/moves { Move, Turn }
 import ../rules/policy { Condition, Payment, Remedy, depends_on }
+import ../rules/promises { ledger, agreed_remedy, is_open }
+import ../rules/reactions { is_owed_reason }
+import ../rules/strangers { is_fair }
+import ../rules/transcript { Line, Reaction, has_reaction, known_clues }
 
-pub fn careful_turns(facts: Facts) -> List<Turn> {
-  inquiry: List<Turn> = [
-    [:acknowledge(:apologize), :ask(:why_hurry), :acknowledge(:acknowledge_hurry)],
-    [:ask(:what_needed), :ask(:how_paid), :acknowledge(:thank)],
-    [search_for(facts.purchase.payment), :check(:bench), :check(:shelf)],
-  ]
-  inquiry + [last_turn(facts, replay(facts, inquiry).known())]
+// Everyone that a code can bring `is_fair`.
+pub fn careful_way(facts: Facts) -> Conversation {
+  require is_fair(facts)
+  claim result.facts == facts and total_marks(result) == 100
+
+  var talk = Conversation(facts)
+  greet(edit talk)
+  ask_her(edit talk)
+  look_up(edit talk)
+
+  // From here on it reads the policy panel's crosses, verdicts and costs, and her request and need.
+  known = talk.known()
+
+  // A repair has only the conditions that every remedy has.
+  if first_cross(facts, known, :repair) is some(reason) {
+    refuse(edit talk, reason)
+    return talk
+  }
+
+  serve(edit talk, first_cross(facts, known, facts.asks_for), cheapest_allowed(facts, known))
+  talk
+}
+
+fn first_cross(facts: Facts, known: [Clue], remedy: Remedy) -> Condition? {
+  if verdict(facts.purchase, known, remedy) is :forbidden(reason) { reason } else { none }
+}
+
+fn cheapest_allowed(facts: Facts, known: [Clue]) -> Remedy {
+  proved require known.has(:goal)
+  proved require any remedy: Remedy {
+    verdict(facts.purchase, known, remedy) == :allowed and satisfies(remedy, facts.goal)
+  }
+
+  Remedy.all
+      .filter(it => verdict(facts.purchase, known, it) == :allowed and satisfies(it, facts.goal))
+      .min_by(it => facts.purchase.cost(it))
+    else panic("one of them suits her")
+}
+
+// So far she has only been soothed, questioned and kept waiting.
+spec fn is_smooth(lines: [Line]) -> Bool {
+  every line in lines {
+    line.move is not some(:offer(_))
+      and line.reaction is :soothed(_)
+        | :answered(_)
+        | :waiting_for(_)
+        | :sale_found
+        | :never_sold
+        | :checked(_)
+  }
+}
+
+spec fn was_greeted(lines: [Line]) -> Bool {
+  lines.size >= 4
+    and lines[0].reaction == :soothed(:apologize)
+    and lines[1].reaction == :answered(:why_hurry)
+    and lines[2].reaction == :soothed(:acknowledge_hurry)
+}
+
+fn greet(edit talk: Conversation) {
+  proved require talk.lines.is_empty() and talk.facts.patience >= 4
+  claim talk.facts == old talk.facts and was_greeted(talk.lines) and is_smooth(talk.lines)
+  claim talk.lines.size == 4 and talk.lines[3].reaction is :waiting_for(_) and talk.patience() >= 7
+  claim every line in talk.lines { line.move is not some(:search(_) | :check(_)) }
+
+  talk.take_turn([:acknowledge(:apologize), :ask(:why_hurry), :acknowledge(:acknowledge_hurry)])
+  prove went(talk, 0, :acknowledge(:apologize), :soothed(:apologize), 6)
+  prove talk.lines[..1][0] == talk.lines[0]
+  prove went(talk, 1, :ask(:why_hurry), :answered(:why_hurry), 6)
+  prove talk.lines[..2][1] == talk.lines[1]
+  prove went(talk, 2, :acknowledge(:acknowledge_hurry), :soothed(:acknowledge_hurry), 8)
+  prove talk.lines[..3][0] == talk.lines[0]
+  prove waited(talk, 3, 7)
+  prove talk.lines.size == 4
+}
+
+fn ask_her(edit talk: Conversation) {
+  proved require was_greeted(talk.lines) and is_smooth(talk.lines)
+  proved require talk.lines.size == 4
+    and talk.lines[3].reaction is :waiting_for(_)
+    and talk.patience() >= 7
+  proved require every line in talk.lines { line.move is not some(:search(_) | :check(_)) }
+  claim talk.facts == old talk.facts and was_greeted(talk.lines) and is_smooth(talk.lines)
+  claim talk.lines.size == 8 and talk.patience() >= 7
+  claim every line in talk.lines { line.move is not some(:search(_) | :check(_)) }
+  claim talk.known().has(:goal) and talk.known().has(:payment)
+
+  spec before = talk.lines
+  talk.take_turn([:ask(:what_needed), :ask(:how_paid), :acknowledge(:thank)])
+  prove every at in 0..4 { talk.lines[at] == before[at] }
+  prove talk.lines[..4][1] == talk.lines[1]
+  prove went(talk, 4, :ask(:what_needed), :answered(:what_needed), 7)
+  prove went(talk, 5, :ask(:how_paid), :answered(:how_paid), 7)
+  prove went(talk, 6, :acknowledge(:thank), :soothed(:thank), 8)
+  prove talk.lines[..7][0] == talk.lines[0]
+  prove waited(talk, 7, 7)
+  prove talk.lines.size == 8
+}
+
+fn look_up(edit talk: Conversation) {
+  proved require talk.known().has(:payment)
+  proved require was_greeted(talk.lines) and is_smooth(talk.lines)
+  proved require talk.lines.size == 8 and talk.patience() >= 7
+  proved require every line in talk.lines { line.move is not some(:search(_) | :check(_)) }
+  claim talk.facts == old talk.facts and is_ready(talk)
+  claim talk.lines.starts_with(old talk.lines)
+
+  spec before = talk.lines
+  search = search_for(talk.facts.purchase.payment)
+  talk.take_turn([search, :check(:bench), :check(:shelf)])
+  prove every at in 0..8 { talk.lines[at] == before[at] }
+  prove went(
+    talk,
+    8,
+    search,
+    if talk.facts.purchase.is_on_record { :sale_found } else { :never_sold },
+    6,
+  )
+  prove went(talk, 9, :check(:bench), :checked(:bench), 5)
+  prove went(talk, 10, :check(:shelf), :checked(:shelf), 4)
+  prove talk.lines[..11][0] == talk.lines[0]
+  prove waited(talk, 11, 3)
+  prove talk.lines.size == 12
 }
 
 table search_for(payment: Payment) -> Move {
@@ -20,19 +143,125 @@ table search_for(payment: Payment) -> Move {
   :gift => :search(:serials)
 }
 
-// This reads the policy panel's crosses, verdicts and costs, and the notes on her request and need.
-fn last_turn(facts: Facts, known: [Clue]) -> Turn {
-  purchase = facts.purchase
-  crosses = Condition.all.filter(it => finding(purchase, known, it) == false)
-  if crosses.first_where(it => it.is_essential()) is some(reason) {
-    return [:explain(reason), :refuse(:kindly)]
+// All that the policy turns on has been learned, and she has patience left for an answer.
+spec fn is_ready(talk: Conversation) -> Bool {
+  was_greeted(talk.lines)
+    and is_smooth(talk.lines)
+    and talk.lines.size == 12
+    and talk.patience() >= 3
+    and known_clues(talk.lines).has(:sale)
+    and (every condition: Condition {
+      if talk.facts.purchase.is_on_record { known_clues(talk.lines).has(clue_for(condition)) }
+    })
+}
+
+fn refuse(edit talk: Conversation, reason: Condition) {
+  proved require is_ready(talk) and reason.is_essential()
+  proved require finding(talk.facts.purchase, talk.known(), reason) == false
+  claim talk.facts == old talk.facts and total_marks(talk) == 100
+
+  spec before = talk.lines
+  talk.take_turn([:explain(reason), :refuse(:kindly)])
+  prove talk.lines[..12] == before
+  prove went(talk, 12, :explain(reason), :understood(reason), 3)
+  prove went(talk, 13, :refuse(:kindly), :left(:refused(:kindly)), 3)
+  prove talk.lines.size == 14
+  prove every line in talk.lines { line.reaction is not :promised(_) }
+}
+
+fn serve(edit talk: Conversation, reason: Condition?, remedy: Remedy) {
+  proved require is_ready(talk)
+    and talk.facts.purchase.allows(remedy)
+    and satisfies(remedy, talk.facts.goal)
+  proved require talk.facts.best_remedy() is some(best)
+    and talk.facts.purchase.cost(remedy) <= talk.facts.purchase.cost(best)
+  proved require match reason {
+    some(rule) => depends_on(talk.facts.asks_for, rule) and not talk.facts.purchase.meets(rule)
+    none => talk.facts.purchase.allows(talk.facts.asks_for)
   }
 
-  suitable =
-    Remedy.all.filter(it => verdict(purchase, known, it) == :allowed and satisfies(it, facts.goal))
-  remedy = suitable.min_by(it => purchase.cost(it)) else panic("nothing that's allowed suits her")
-  match crosses.first_where(it => depends_on(facts.asks_for, it)) {
-    some(reason) => [:explain(reason), :offer(remedy), :ring_up]
-    none => [:offer(remedy), :ring_up]
+  claim talk.facts == old talk.facts and total_marks(talk) == 100
+
+  spec before = talk.lines
+  spec at = if reason is none { 12 } else { 13 }
+  if reason is some(rule) {
+    talk.take_turn([:explain(rule), :offer(remedy), :ring_up])
+    prove talk.lines[..12] == before
+    prove went(talk, 12, :explain(rule), :understood(rule), 3)
+    prove talk.lines[..13][12] == talk.lines[12]
+    prove not is_owed_reason(talk.facts, talk.lines[..13])
+    prove not is_open(talk.lines[..13], :remedy(remedy))
+    prove went(talk, 13, :offer(remedy), :promised(:remedy(remedy)), 3)
+    prove talk.lines.size > 14 and talk.lines[14].move == :ring_up
+  } else {
+    talk.take_turn([:offer(remedy), :ring_up])
+    prove talk.lines[..12] == before
+    prove not is_open(talk.lines[..12], :remedy(remedy))
+    prove went(talk, 12, :offer(remedy), :promised(:remedy(remedy)), 3)
+    prove talk.lines.size > 13 and talk.lines[13].move == :ring_up
   }
+
+  prove talk.lines[..at + 1][at] == talk.lines[at]
+  prove agreed_remedy(talk.lines[..at + 1]) == remedy
+  prove went(talk, at + 1, :ring_up, :left(:served(remedy)), 3)
+  prove talk.lines.size == at + 2
+  prove every early in 0..12 { talk.lines[early] == before[early] }
+  prove every early, line in talk.lines {
+    early == at or (line.reaction is not :promised(_) and line.move is not some(:offer(_)))
+  }
+
+  prove talk.lines[..12] == before
+  proof serving_earns_full_marks(talk, at, remedy)
+}
+
+// The offer at `at` is the only one, and all had been checked by then.
+proof fn serving_earns_full_marks(talk: Conversation, at: Size, remedy: Remedy) {
+  require 12 <= at and talk.lines.size == at + 2 and was_greeted(talk.lines)
+  require every condition: Condition { known_clues(talk.lines[..12]).has(clue_for(condition)) }
+  require talk.lines[at].move == :offer(remedy)
+    and talk.lines[at].reaction == :promised(:remedy(remedy))
+  require talk.lines[at + 1].reaction == :left(:served(remedy))
+  require every other, line in talk.lines {
+    other == at
+      or (line.move is not some(:offer(_))
+        and line.reaction is not :promised(_) | :repeated(_) | :offended(_))
+  }
+
+  require talk.facts.best_remedy() is some(best)
+    and talk.facts.purchase.cost(remedy) <= talk.facts.purchase.cost(best)
+  claim total_marks(talk) == 100
+
+  stays_known(talk.lines, 12, at)
+  stays_known(talk.lines, 12, at + 1)
+  prove offer_verdict(talk, at) == :allowed
+  prove not has_broken_promise(talk)
+  prove times_made(talk, :rash_offer) == 0
+  prove times_made(talk, :broken_promise) == 0
+  prove times_made(talk, :rudeness) == 0
+  prove times_made(talk, :repeat) == 0
+  prove every slip: Slip { times_made(talk, slip) == 0 } by { cases slip }
+  prove verdict(talk.facts.purchase, known_clues(talk.lines[..at + 1]), remedy) == :allowed
+  prove every skill: Skill { marks_for(talk, skill) == skill.available } by { cases skill }
+}
+
+proof fn stays_known(lines: [Line], early: Size, late: Size) {
+  require early <= late <= lines.size
+  claim every clue in known_clues(lines[..early]) { known_clues(lines[..late]).has(clue) }
+
+  prove every at in 0..early { lines[..late][at] == lines[..early][at] }
+}
+
+// This line has this move and reaction, and leaves her at least this much patience.
+spec fn went(talk: Conversation, at: Int, move: Move, reaction: Reaction, patience: Int) -> Bool {
+  at < talk.lines.size
+    and talk.lines[at].move == move
+    and talk.lines[at].reaction == reaction
+    and talk.lines[at].patience >= patience
+}
+
+spec fn waited(talk: Conversation, at: Int, patience: Int) -> Bool {
+  at < talk.lines.size
+    and talk.lines[at].move is none
+    and talk.lines[at].reaction is :waiting_for(_)
+    and talk.lines[at].patience >= patience
 }

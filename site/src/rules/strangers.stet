@@ -97,7 +97,7 @@ pub fn deal(code: Code) -> List<Stranger> uses nothing {
 }
 
 // She has patience enough, and if policy allows anything, it allows something that she would take.
-pub spec fn is_fair(facts: Facts) -> Bool {
+pub fn is_fair(facts: Facts) -> Bool {
   4 <= facts.patience <= 9 and (facts.purchase.allows_nothing() or facts.best_remedy() is not none)
 }
 
