@@ -2,7 +2,7 @@
 
 Nine customers are queueing at a returns desk. Each has a broken kettle, no receipt, and a reason for hurrying that she hasn't mentioned. You talk her through the return, while the page tracks what you learned, what you promised and what store policy allows.
 
-Pick a customer, and build each turn from up to three moves: ask, acknowledge, look up, explain, offer or finish. When she has left, the debrief gives your marks and an annotated transcript, with repeated questions, promises that couldn't be kept and the cheapest permitted remedy that would have satisfied her. From there you can retry from any turn, or read how an old hand would do it. Your conversations and best marks are saved in the browser.
+Pick a customer, and build each turn from up to three moves: ask, acknowledge, look up, explain, offer or finish. When she has left, the debrief gives your marks and an annotated transcript, with repeated questions, promises that couldn't be kept and the cheapest permitted remedy that would have satisfied her. From there you can retry from any turn, or read how an old hand would do it. Your conversations and best marks are saved in the browser. When you know the nine, work a shift of strangers, and get a report for your trainer.
 
 It's written in Stet, whose pages are experimental, and has been tried only in Chromium. These need Node 22.15 or later, and the tests need Chromium.
 
@@ -57,11 +57,11 @@ They come in order, with the same moves, patience and marks as the nine. Each tu
 | Promises | how many were kept, withdrawn and broken |
 | Habits | each slip or hold that's printed on two or more receipts, the most frequent first, and ties in the receipt's order |
 
-**The limit of "one try":** a shift is saved only in the browser where it's worked. Another browser, or cleared storage, allows a fresh try at the same six.
+**The limit of "one try":** a shift is saved only in the browser where it's worked. Another browser, or cleared storage, allows a fresh try at the same six. If the browser's storage is full, the page says that it couldn't save, and a reload loses the turns since. The copied report is plain text, which anyone could edit.
 
 ## The rules that it keeps
 
-The proofs are for any facts and any turns, and cover calls that return. They stop short of the views, so only tests show that the page draws what the rules work out. No rule relies on a check at run time.
+The proofs are for any facts and any turns, and cover calls that return. They stop short of the views, so only tests show that the page draws what the rules work out. Only the mix of a shift's customers relies on a check at run time.
 
 - **Her facts never change during a conversation.** Proved. That her written lines agree with those facts is only tested: the age, the payment, the cause, what she asks for, what she needs, her hurry and the look-ups. The test looks for known phrases, so a reworded line still needs a reader.
 - **The same turns always bring the same replies.** A conversation is replayed from its turns, and the compiler checks that neither the replay nor its wording can reach a clock, a random number or storage. It's proved that the transcript has just your moves, in order, until she leaves, and that a turn never alters her earlier reactions. That their wording stays the same too is tested.
@@ -73,6 +73,11 @@ The proofs are for any facts and any turns, and cover calls that return. They st
 - **A fact counts as learned just when a move has shown it.** Proved, at every line of the transcript, and for the list of facts that the desk's panels go by.
 - **The desk shows no fact that hasn't been learned.** It's proved that your notes and the policy's ticks and verdicts don't depend on such a fact, and nor does the wording of any given reaction. Which reaction you get can be a hint, as when a search finds no match or she turns down an offer, and so can her fidgeting. The proof doesn't read her written lines. Tests look through them for known phrases that name the cause or the payment, but a line can still hint at a fact, as her hurry does at her need. Another test reads back the panels, and searches the screen for unlearned notes, for each customer and each way of finding something out.
 - **The total differs from the sum of the skills only when the receipt says why.** It's proved that the total is as described under "Passing", and that there's a reason to give just when it isn't the sum. Which reasons the receipt prints, and their order, are only tested.
+- **A trainee who goes only by what the desk shows can earn 100 with every customer of every code.** It's proved that each stranger has 4 to 9 patience, and either no remedy or a permitted one that suits her. It's proved too that four careful turns earn 100 with any such customer. They're chosen by the policy's verdicts and costs, her request, and the payment and need that she has given, and they take it that the trainee knows which remedies meet that need. That the screen alone is enough is only tested, on two whole shifts. That the old hand earns 100 with a stranger is only tested, on the codes 1 to 1000.
+- **A code always brings the same six.** The compiler checks that neither the deal nor her script can reach a clock, storage or a random number that the code didn't seed. A test pins the deal of 1,002 codes, so that a later edit can't change it unnoticed. It's proved that no two of the six share a name, a face or a hurry. The number to be refused, the three different remedies and the borderline age are checked on every deal, which is made again until they hold. That a deal ends, that nothing about her looks or place gives away the answer, that none is one of the nine and that her lines agree with her facts are only tested.
+- **Nothing on the page can unsay a turn said in a shift.** It's proved that no method of the saved logbook removes or alters a turn. It's also proved that a turn is added just for the customer it names, if she is still at the desk, and to no other shift. That the page names the customer it drew, and drops a half-built turn when she goes, is only tested. A browser has no lock on its storage, so if two tabs save within a few milliseconds, one save can be lost.
+- **No marks until all six have left, and no customer before her turn.** It's proved that what a shift gives the page is one customer, all those before whom have left, or else six finished conversations. That no address shows more is only tested.
+- **The report always agrees with its six receipts.** Its totals, average, verdict, reasons, overspend, counts of promises and habits, with their order, are proved from the functions that the receipts print. It's proved too that nobody is "Ready for the desk" who failed to serve someone whom the policy could help. Which slips and holds count as printed is only tested, as are the headlines, what's drawn and the copied text.
 
 These are proved too:
 
@@ -88,7 +93,7 @@ These are proved too:
 
 The other marks and annotations, saving and everything that's drawn are only tested. That includes keeping each offer's name and verdict inside its button, and each chosen move clear of "Say it", in windows from 360 pixels wide.
 
-To check those tests, slow/plant_mistakes.py plants each of 68 mistakes in a copy of the views or the wording, and fails unless a test catches it. They're listed in slow/mistakes.txt, and none is in a style sheet or the portraits' artwork. It needs Python 3 and takes about an hour, so the gate doesn't run it. After you change a view or its tests, run just its mistakes, as in `slow/plant_mistakes.py views/receipt`.
+To check those tests, slow/plant_mistakes.py plants each of 81 mistakes in a copy of the views or the wording, and fails unless a test catches it. They're listed in slow/mistakes.txt, and none is in a style sheet or the portraits' artwork. It needs Python 3 and takes over an hour, so the gate doesn't run it. After you change a view or its tests, run just its mistakes, as in `slow/plant_mistakes.py views/receipt`.
 
 ## Where the brief was silent
 
@@ -108,12 +113,17 @@ To check those tests, slow/plant_mistakes.py plants each of 68 mistakes in a cop
 - You can offer what the policy forbids, but the till won't ring it up. An offer that you hadn't checked loses marks even if it turns out to be allowed.
 - **"Try again" and "Retry from turn"** don't ask first, and a half-built turn isn't saved.
 - **The focus** goes to the next step after "Say it", and to the same place after "Start over" is confirmed.
+- **A shift is begun** by its first turn, which fixes its position in the list. Opening a code saves nothing.
+- **"Next customer" and "Read your report" are saved,** so her last words are still there after a reload, and other tabs move on too. Until "Read your report" is pressed, the shift is listed as "Customer 6 of 6", and its debriefs stay shut. Either press puts the focus at the top of what comes next.
+- **Strangers vary** within each shift in price, age, payment, broken part, stock, request and need, and have one each of patience 4 to 9. Whoever has to be refused fails just one of the three rules that every remedy needs, so the cause and the record vary only from shift to shift.
+- **Across shifts,** the 26 names, 12 faces, 8 voices and 20 hurries come round again, with other facts.
+- **If the browser won't copy the report,** the page shows the text to copy by hand. No test covers that, since a test's browser always copies.
 
 ## The code
 
-- site/src/rules has the policy, the conversation, the promises and the marks, with no vars or views.
+- site/src/rules has the policy, the conversation, the promises, the marks, the deal of a shift and its report, with no vars or views.
 - site/src/words turns those into dialogue and notes.
 - site/src/guarantees has the lemmas that state the rules by the trainee's moves. The page doesn't run them.
-- site/src/views draws them, and site/src/rehearsals.stet holds the saved state.
+- site/src/views draws them, and site/src/rehearsals.stet and shifts.stet hold the saved state.
 
-The page uses Stet's look, icons, tabs, dialog, extra/sortable and extra/data_table. It leaves out widgets/tooltips, since its hints have to be in sight on a touch screen, and widgets/toasts, since every result appears in the conversation. It leaves out widgets/shortcuts too, since the moves are too many to give keys to, and Tab and the arrows reach them all. The policy panel and the receipt are lists and not data tables, since their entries have no columns in common beyond a name and a figure.
+The page uses Stet's look, icons, tabs, dialog, extra/sortable and extra/data_table. It leaves out widgets/tooltips, since its hints have to be in sight on a touch screen, and widgets/toasts, since every result appears in the conversation. It leaves out widgets/shortcuts too, since the moves are too many to give keys to, and Tab and the arrows reach them all. The policy panel, the receipt, the habits and the shifts on the first screen are lists and not data tables, since their entries have no columns in common beyond a name and a figure.
