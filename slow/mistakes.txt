@@ -269,3 +269,55 @@ views/composer.stet: a "Take back" goes stale only by starting over
 views/desk.stet: the focus goes nowhere after a turn or a fresh start
 - Window.focus("next-step")
 + Window.focus("next")
+
+views/shift_desk.stet: a half-built turn is handed on to the next customer
+- key={place} code
++ code
+
+views/shift_desk.stet: the sixth customer is followed by a seventh
+- place + 1 < shift_size
++ place < shift_size
+
+views/shift_desk.stet: her last words can be scrolled out of sight
+- shows_last_words={true}
++ shows_last_words={false}
+
+views/shift_desk.stet: every stranger has the same face
+- stranger_looks(visit.stranger.face)
++ stranger_looks(:moss)
+
+views/shift_list.stet: every verdict is green
+- class.success={report.is_ready()}
++ class.success={true}
+
+views/shift_list.stet: the address has the code as it was typed
+- router.push("/shift/{code}")
++ router.push("/shift/{@typed}")
+
+views/shift_report.stet: every name leads to the first debrief
+- debrief/{row.number}
++ debrief/1
+
+views/shift_report.stet: the totals are beside the wrong names
+- total: totals[at]
++ total: totals[5 - at]
+
+views/shift_report.stet: withdrawn promises are counted as broken
+- "{report.broken}"
++ "{report.withdrawn}"
+
+views/shift_report.stet: a shift's debrief can be retried
+- can_retry={false}
++ can_retry={true}
+
+words/shift_words.stet: the copy leaves out the reasons
+- in report.shortfalls {
++ in report.shortfalls[..0] {
+
+words/stranger_scripts.stet: a stranger who is refused is delighted
+- if purchase.allows_nothing() {
++ if not purchase.is_on_record {
+
+words/voices.stet: a stranger denies dropping her kettle
+- I dropped it. They ought to make them tougher.
++ It packed up by itself.
