@@ -26,6 +26,12 @@ Every remedy needs a sale that's on record, a fault that wasn't an accident, and
 | Store credit | at most 90 days | 80% of the price |
 | Refund | at most 30 days, and payment by her card | the price |
 
+## The forecast
+
+While a move is chosen, a forecast by "Say it" gives her patience now and after the turn, as in "Patience 9 → 10". It counts the moves in order, the limit of 12, her wait and a promise to be quick that runs out. If the turn finishes the conversation, it gives what she leaves with. If she would walk out it says so, and "Say it" still works. It's never wrong, and building a turn changes nothing in the conversation or in what's saved.
+
+**It gives a range where one figure would give away a fact that hasn't been learned.** The ticket asks for one figure, but "The desk shows no fact that hasn't been learned" comes first. Otherwise a trainee could choose each search or offer without saying it, and read off how she paid or what she needs, even in a shift. So before Marion has said how she paid, every search reads "Patience 9 → 5 to 6", with "Depends on what you haven't learned". If only some of the range is a walkout, it warns "She might walk out". Like the policy's verdicts, it goes by your notes as they stand, and not by her hints or by what the turn itself would find out.
+
 ## Outcome and cost
 
 The right outcome is to ring up a permitted remedy, or to refuse if there is none. It earns 40 marks, and 15 more for cost unless a cheaper permitted remedy would have satisfied her. An overspend earns 15 times the cheapest cost over the cost paid, rounded down, so $19 where $14 would do earns 11. Any other outcome earns nothing for either.
