@@ -135,17 +135,39 @@ fn Conversation.add(edit self, turn: Int, move: Move?, reaction: Reaction) {
 
   claim if move is none { moves_in(@lines) == moves_in(old @lines) }
 
-  if @is_over() { return }
+  add_line(@facts, edit @lines, turn, move, reaction)
+}
 
-  patience = (@patience() + patience_change(reaction)).clamp(0, max_patience)
-  @lines.push(Line { turn, move, reaction, patience })
+fn add_line(facts: Facts, edit lines: List<Line>, turn: Int, move: Move?, reaction: Reaction) {
+  if ending_of(lines) is not none { return }
+
+  patience = (patience_left(facts, lines) + patience_change(reaction)).clamp(0, max_patience)
+  lines.push(Line { turn, move, reaction, patience })
   if patience == 0 and reaction is not :left(_) {
-    @lines.push(Line { turn, move: none, reaction: :left(:walked_out), patience })
+    lines.push(Line { turn, move: none, reaction: :left(:walked_out), patience })
   }
 }
 
+fn patience_left(facts: Facts, lines: [Line]) -> Patience {
+  lines.last()?.patience else facts.patience
+}
+
+// What `take_turn` would leave her with, if her facts were these. They needn't fit her earlier
+// reactions, so it works on bare lines and not on a Conversation.
+pub fn patience_after(facts: Facts, earlier: [Line], moves: [Move]) -> Patience {
+  turn = (earlier.last()?.turn else 0) + 1
+  var lines: List<Line> = earlier
+  for move in moves {
+    add_line(facts, edit lines, turn, move, react(facts, lines, move))
+  }
+
+  if is_overdue(lines, turn) { add_line(facts, edit lines, turn, none, :overdue) }
+  add_line(facts, edit lines, turn, none, :waiting_for(unmet_need(facts, lines)))
+  patience_left(facts, lines)
+}
+
 pub fn Conversation.turns_taken(self) -> Int { @lines.last()?.turn else 0 }
-pub fn Conversation.patience(self) -> Patience { @lines.last()?.patience else @facts.patience }
+pub fn Conversation.patience(self) -> Patience { patience_left(@facts, @lines) }
 pub fn Conversation.known(self) -> List<Clue> { known_clues(@lines) }
 pub fn Conversation.ending(self) -> Ending? { ending_of(@lines) }
 pub fn Conversation.is_over(self) -> Bool { @ending() is not none }
