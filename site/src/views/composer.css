@@ -27,11 +27,14 @@
 .choice :global(.badge) { flex: none; font-size: 0.68rem }
 .choice[aria-pressed="true"] { border-color: #1d5c57; background: #1d5c57; color: #fff }
 
+/* There's always room for the forecast, so that the choices stay put when the first is picked. */
 .tray {
   display: flex;
+  flex-wrap: wrap;
+  align-content: center;
   align-items: center;
-  gap: 0.6rem;
-  min-height: 3.25rem;
+  gap: 0.2rem 0.6rem;
+  min-height: 5.15rem;
   margin-top: 0.6rem;
   padding: 0.4rem 0.5rem;
   border-radius: 10px;
@@ -42,6 +45,7 @@
 .draft :global(ul) { gap: 0.3rem }
 .draft :global(li) { gap: 0; padding: 0; background: var(--paper) }
 .count { white-space: nowrap }
+.outlook { flex: 100%; order: -1 }
 
 /* Six tabs don't fit across a phone, and nothing would show that the last was there. */
 @media (max-width: 30rem) {
@@ -51,6 +55,7 @@
 
 /* Nor does a long move fit beside the count and the button, so those go below the turn. */
 @media (max-width: 30rem) {
-  .tray { flex-wrap: wrap; justify-content: end; row-gap: 0.4rem }
+  .tray { justify-content: end; row-gap: 0.4rem }
   .draft { flex: 100% }
+  .outlook { order: 0 }
 }

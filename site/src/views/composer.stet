@@ -9,6 +9,7 @@ import ../rules/moves { Assurance, Check, Courtesy, Move, Question, Record, Turn
 import ../rules/policy { Condition, Remedy }
 import ../rules/promises { open_promises }
 import ../words/trainee { move_label }
+import ./forecast { TurnForecast }
 import ./panels { VerdictBadge }
 
 table Group   | label: Str    | advice: Str {
@@ -69,6 +70,7 @@ pub view Composer(talk: Conversation, on.say: Turn) {
     </tabs.Panel>
     <div class="tray">
       <Draft chosen={edit @chosen}/>
+      <div class="outlook"><TurnForecast talk={talk} turn={@chosen}/></div>
       <span class="count muted">"{@chosen.size} of {moves_per_turn}"</span>
       <button class="primary" disabled={@chosen.is_empty()} on.click={say_turn()}>"Say it"</button>
     </div>
