@@ -55,6 +55,14 @@ test "a ticket gives her place in the queue and a first impression, and nothing 
     == ["Beatrix", "Has already rung the bell twice."]
 }
 
+test "the help explains the forecast" {
+  tab = open_tab("/")
+  tab.click("How it works")
+  expect tab.is_visible(
+    "The forecast by “Say it” shows her patience now and after your turn, and warns if she would walk out. It gives a range if that depends on something you haven't learned."
+  )
+}
+
 test "the help explains shifts" {
   tab = open_tab("/")
   tab.click("How it works")

@@ -17,6 +17,10 @@ pub view Help() {
         "At 0 she walks out."
       </p>
       <p>
+        "The forecast by “Say it” shows her patience now and after your turn, and warns if she would walk out. "
+        "It gives a range if that depends on something you haven't learned."
+      </p>
+      <p>
         "A promise buys patience, or her agreement. If you can't keep one, take it back in time. "
         "That costs patience, but no marks."
       </p>
