@@ -13,6 +13,8 @@ pub fn conversation_with(customer: Customer) -> Conversation {
   replay(customer.facts(), progress_with(customer).turns)
 }
 
+pub fn catch_up() { @saved.read_again() }
+
 pub fn add_turn(customer: Customer, turn: Turn) {
   @saved.change(all => all.get_or_insert(customer, Progress {}).take_turn(customer.facts(), turn))
 }

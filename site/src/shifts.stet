@@ -12,6 +12,8 @@ pub live begun = @saved.value.shifts.reversed()
 
 pub fn stage_of(code: Code) -> Stage { @saved.value.shift(code).stage() }
 
+pub fn catch_up() { @saved.read_again() }
+
 pub fn say(code: Code, place: Place, turn: Turn) {
   @saved.change(book => book.say(code, place, turn))
 }

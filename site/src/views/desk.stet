@@ -1,5 +1,6 @@
 // The screen on which a conversation is held.
 import icons { Icon }
+import tab
 import widgets/dialog
 import ../rehearsals
 import ../rules/conversation { Conversation }
@@ -18,6 +19,13 @@ pub view Desk(customer: Customer) {
   var restarts = 0
   live talk = rehearsals.conversation_with(customer)
   live story = script(customer)
+
+  // A tab that was frozen has missed the others' turns, and would forecast without them.
+  task catch_up {
+    run while tab.visible
+
+    rehearsals.catch_up()
+  }
 
   action start_over() {
     skip if running

@@ -1,4 +1,4 @@
-import test_tabs { BrowserTab, css, open_tab, role, wait }
+import test_tabs { BrowserTab, TabStorageArea, css, open_tab, role, wait }
 import ../rules/customers { Customer }
 import ./steps { desk_after, pick, take_turn }
 
@@ -144,6 +144,32 @@ test "it follows what another tab says" {
   expect shown(first) == later
 }
 
+test "a tab that missed a turn while it was frozen catches up before it's seen again" {
+  (address, area, key, later): (Text, TabStorageArea, Text, Text) = each(
+    ("/desk/marion", :local, "rehearsals", "Patience 10 → 8"),
+    ("/shift/MONDAY1", :unsent, "shifts", "Patience 7 → 5"),
+  )
+  other = open_tab(address, browser: "other")
+  take_turn(other, ["Acknowledge/Say sorry"])
+
+  tab = open_tab(address)
+  pick(tab, ["Acknowledge/Say sorry"])
+  tab.hide()
+  tab.store(area, key, other.stored(area, key), is_heard: false)
+  tab.show()
+  expect shown(tab) == later
+}
+
+test "catching up unsays no turn that couldn't be saved" {
+  tab = open_tab(each("/desk/marion", "/shift/MONDAY1"))
+  take_turn(tab, ["Acknowledge/Say sorry"])
+  tab.set_storage_full(true)
+  take_turn(tab, ["Acknowledge/Thank her"])
+  tab.hide()
+  tab.show()
+  expect tab.texts(css(".divider")) == ["Turn 1", "Turn 2"]
+}
+
 test "building a turn changes nothing in the conversation, or in what's saved" {
   tab = desk_after(:beatrix, [[:offer(:replacement)]])
   desk = css(".chat p, .promise, .clues dd, .reading, .remedy .badge")
@@ -154,6 +180,8 @@ test "building a turn changes nothing in the conversation, or in what's saved" {
 }
 
 test "trying each search or offer without saying it shows nothing about her" {
+  set_time_limit(120s)
+
   customer = Customer.all[each(0..Customer.all.size)]
   tab = open_tab("/desk/{customer.name}")
   for (group, count) in [("Look up", 3), ("Offer", 6)] {

@@ -1,5 +1,6 @@
 // The screen at a shift's address: whoever is at the desk, or the report once all have left. Every
 // customer has this one address, so Back can't return to any of them.
+import tab
 import ../shifts
 import ../rules/shift { Place, Visit }
 import ../rules/shift_code { Code }
@@ -12,6 +13,13 @@ import ./shift_report { ShiftReport }
 
 pub view ShiftStage(code: Code) {
   live stage = shifts.stage_of(code)
+
+  // A tab that was frozen has missed the others' turns, and would forecast without them.
+  task catch_up {
+    run while tab.visible
+
+    shifts.catch_up()
+  }
 
   <title>"Shift {code}"</title>
   match @stage {
