@@ -3,6 +3,8 @@
 import ../rules/clues { Clue, finding, verdict }
 import ../rules/conversation { Conversation }
 import ../rules/facts { Facts }
+import ../rules/forecast { forecast }
+import ../rules/moves { Move }
 import ../rules/policy { Condition, Remedy }
 import ../rules/transcript { has_reaction, known_clues }
 import ../words/handbook { noted }
@@ -32,6 +34,17 @@ pub proof fn notes_give_nothing_away(
   }
 
   claim every clue: Clue { noted(one, script, clue) == noted(other, other_script, clue) }
+}
+
+// So trying moves without saying them is no way to find anything out.
+pub proof fn forecast_gives_nothing_away(one: Conversation, other: Conversation, moves: [Move]) {
+  require one.lines == other.lines and one.facts.patience == other.facts.patience
+  require one.facts.asks_for == other.facts.asks_for
+  require one.facts.purchase.price == other.facts.purchase.price
+  require every clue in one.known() { facts_agree(one.facts, other.facts, clue) }
+  claim if forecast(one, moves) returns told and forecast(other, moves) returns other_told {
+    told == other_told
+  }
 }
 
 // How she reacts can be a hint, as when she turns down an offer, and so can her fidgeting. But

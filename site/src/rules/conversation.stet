@@ -100,9 +100,15 @@ pub fn Conversation.take_turn(edit self, moves: [Move]) {
   // A promise to be quick doesn't outlast its deadline.
   claim not has_run_out(@lines, @turns_taken())
 
+  // The forecast relies on this.
+  claim if patience_after(@facts, old @lines, moves) returns left { @patience() == left }
+
   turn = @turns_taken() + 1
   for at, move in moves {
     invariant @is_over() or @lines.size == start + at
+    invariant if patience_after.given(@facts, old @lines, moves).reaches(at) {
+      @lines == patience_after.given(@facts, old @lines, moves).after(at).lines
+    }
 
     @add(turn, move, react(@facts, @lines, move))
   }
