@@ -8,7 +8,7 @@ import ../rules/marks {
 import ../rules/moves { Move, Turn }
 import ../rules/policy { Condition, Payment, Remedy, depends_on }
 import ../rules/promises { ledger, agreed_remedy, is_open }
-import ../rules/reactions { is_owed_reason }
+import ../rules/reactions { is_owed_reason, react }
 import ../rules/strangers { is_fair }
 import ../rules/transcript { Line, Reaction, has_reaction, known_clues }
 
@@ -161,6 +161,9 @@ fn refuse(edit talk: Conversation, reason: Condition) {
   claim talk.facts == old talk.facts and total_marks(talk) == 100
 
   spec before = talk.lines
+
+  // The proof is slow without this step.
+  prove react(talk.facts, before, :explain(reason)) == :understood(reason)
   talk.take_turn([:explain(reason), :refuse(:kindly)])
   prove talk.lines[..12] == before
   prove went(talk, 12, :explain(reason), :understood(reason), 3)

@@ -176,8 +176,6 @@ proof fn one_more_varied(
   prove every other: Facts { after.has(other) == is_lookalike(facts, rest, other) } by {
     prove every it in before {
       if is_variation(it, clue, other) { is_lookalike(facts, rest, other) }
-    } by {
-      prove before.has(it)
     }
 
     prove if is_lookalike(facts, rest, other) {
