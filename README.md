@@ -77,7 +77,9 @@ The proofs are for any facts and any turns, and cover calls that return. They st
 - **Nobody passes by breaking a promise of a remedy or to put it right.** It's proved that whoever passes had delivered each such promise, taken it back or agreed on another remedy in its place. It's proved too that a refusal is never praised after any broken promise. The headline's wording is only tested.
 - **Every rude move, repeated question and unchecked or forbidden offer is marked as one, and nothing else is.** Proved, as are the marks for courtesy and promises that result. One such slip rules out full marks, and two rude moves rule out a pass. It's proved too that after a rude move she never leaves at ease, and a refusal is never praised. The notes on each slip, and her last words, are only tested.
 - **A fact counts as learned just when a move has shown it.** Proved, at every line of the transcript, and for the list of facts that the desk's panels go by.
-- **The desk shows no fact that hasn't been learned.** It's proved that your notes and the policy's ticks and verdicts don't depend on such a fact, and nor does the wording of any given reaction. Which reaction you get can be a hint, as when a search finds no match or she turns down an offer, and so can her fidgeting. The proof doesn't read her written lines. Tests look through them for known phrases that name the cause or the payment, but a line can still hint at a fact, as her hurry does at her need. Another test reads back the panels, and searches the screen for unlearned notes, for each customer and each way of finding something out.
+- **The desk shows no fact that hasn't been learned.** It's proved that your notes, the policy's ticks and verdicts and the forecast don't depend on such a fact, and nor does the wording of any given reaction. Which reaction you get can be a hint, as when a search finds no match or she turns down an offer, and so can her fidgeting. The proof doesn't read her written lines. Tests look through them for known phrases that name the cause or the payment, but a line can still hint at a fact, as her hurry does at her need. Another test reads back the panels, and searches the screen for unlearned notes, for each customer and each way of finding something out.
+- **The forecast is never wrong.** It's proved that saying the turn leaves her with the forecast's figure, or within its range, that she never walks out without a warning, and that she always does after "She would walk out". It's proved too that each end of a range would come true for some customer who fits your notes, so there's one figure whenever they settle it. That the page shows the forecast for the turn and conversation on the screen is only tested, as is its catching up with other tabs. A turn that another tab saves within a few milliseconds of "Say it" isn't counted.
+- **Building a turn changes nothing.** The compiler checks that working out the forecast can't alter the conversation or reach storage. That choosing moves saves nothing is only tested.
 - **The total differs from the sum of the skills only when the receipt says why.** It's proved that the total is as described under "Passing", and that there's a reason to give just when it isn't the sum. Which reasons the receipt prints, and their order, are only tested.
 - **A trainee who goes only by what the desk shows can earn 100 with every customer of every code.** It's proved that each stranger has 4 to 9 patience, and either no remedy or a permitted one that suits her. It's proved too that four careful turns earn 100 with any such customer. They're chosen by the policy's verdicts and costs, her request, and the payment and need that she has given, and they take it that the trainee knows which remedies meet that need. That the screen alone is enough is only tested, on two whole shifts. That the old hand earns 100 with a stranger is only tested, on the codes 1 to 1000.
 - **A code always brings the same six.** The compiler checks that neither the deal nor her script can reach a clock, storage or a random number that the code didn't seed. A test pins the deal of 1,002 codes, so that a later edit can't change it unnoticed. It's proved that no two of the six share a name, a face or a hurry. The number to be refused, the three different remedies and the borderline age are checked on every deal, which is made again until they hold. That a deal ends, that nothing about her looks or place gives away the answer, that none is one of the nine and that her lines agree with her facts are only tested.
@@ -97,9 +99,9 @@ These are proved too:
 - Clearing the turn of stale moves removes just each "Take back" whose promise isn't open. That the page does so as soon as it shows the promise closed, and keeps the order, is only tested.
 - She walks out just when her patience runs out. How much each reaction changes it is only tested.
 
-The other marks and annotations, saving and everything that's drawn are only tested. That includes keeping each offer's name and verdict inside its button, and each chosen move clear of "Say it", in windows from 360 pixels wide.
+The other marks and annotations, saving and everything that's drawn are only tested. That includes keeping each offer's name and verdict inside its button, and each chosen move and the forecast clear of "Say it" and of each other, in windows from 360 pixels wide.
 
-To check those tests, slow/plant_mistakes.py plants each of 81 mistakes in a copy of the views or the wording, and fails unless a test catches it. They're listed in slow/mistakes.txt, and none is in a style sheet or the portraits' artwork. It needs Python 3 and takes over an hour, so the gate doesn't run it. After you change a view or its tests, run just its mistakes, as in `slow/plant_mistakes.py views/receipt`.
+To check those tests, slow/plant_mistakes.py plants each of 88 mistakes in a copy of the views or the wording, and fails unless a test catches it. They're listed in slow/mistakes.txt, and none is in a style sheet or the portraits' artwork. It needs Python 3 and takes over an hour, so the gate doesn't run it. After you change a view or its tests, run just its mistakes, as in `slow/plant_mistakes.py views/receipt`.
 
 ## Where the brief was silent
 
@@ -118,6 +120,8 @@ To check those tests, slow/plant_mistakes.py plants each of 81 mistakes in a cop
 - At the desk she takes your word that a spare base will mend her kettle. The debrief says that one suits her only if the fault is really in the base.
 - You can offer what the policy forbids, but the till won't ring it up. An offer that you hadn't checked loses marks even if it turns out to be allowed.
 - **"Try again" and "Retry from turn"** don't ask first, and a half-built turn isn't saved.
+- **A screen reader** is told each new forecast, as a status, and nothing when the forecast goes. The tests check the markup, and no real screen reader has been tried.
+- **A desk reads what's saved again** whenever its tab is shown, since a frozen tab misses the others' turns.
 - **The focus** goes to the next step after "Say it", and to the same place after "Start over" is confirmed.
 - **A shift is begun** by its first turn, which fixes its position in the list. Opening a code saves nothing.
 - **"Next customer" and "Read your report" are saved,** so her last words are still there after a reload, and other tabs move on too. Until "Read your report" is pressed, the shift is listed as "Customer 6 of 6", and its debriefs stay shut. Either press puts the focus at the top of what comes next.
@@ -127,7 +131,7 @@ To check those tests, slow/plant_mistakes.py plants each of 81 mistakes in a cop
 
 ## The code
 
-- site/src/rules has the policy, the conversation, the promises, the marks, the deal of a shift and its report, with no vars or views.
+- site/src/rules has the policy, the conversation, the forecast, the promises, the marks, the deal of a shift and its report, with no vars or views.
 - site/src/words turns those into dialogue and notes.
 - site/src/guarantees has the lemmas that state the rules by the trainee's moves. The page doesn't run them.
 - site/src/views draws them, and site/src/rehearsals.stet and shifts.stet hold the saved state.

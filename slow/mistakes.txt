@@ -321,3 +321,31 @@ words/stranger_scripts.stet: a stranger who is refused is delighted
 words/voices.stet: a stranger denies dropping her kettle
 - I dropped it. They ought to make them tougher.
 + It packed up by itself.
+
+views/forecast.stet: there's a forecast with no move chosen
+- if not turn.is_empty() {
++ if turn.size < 4 {
+
+views/forecast.stet: the forecast leaves out the last of three moves
+- forecast(talk, turn)
++ forecast(talk, turn[..min(turn.size, 2)])
+
+views/forecast.stet: a range shows only its lower end
+- told.least < told.most
++ told.least + 1 < told.most
+
+views/forecast.stet: a walkout that's only possible gets no warning
+- "She might walk out"
++ none
+
+views/forecast.stet: a screen reader isn't told of the forecast
+- role="status"
++ role="note"
+
+views/desk.stet: a frozen tab forecasts without the turns that it missed
+- run while tab.visible
++ run while tab.visible or customer == :marion
+
+views/shift_desk.stet: a frozen shift forecasts without the turns that it missed
+- run while tab.visible
++ run while tab.visible or code.size > 0
