@@ -67,41 +67,57 @@ They come in order, with the same moves, patience and marks as the nine. Each tu
 
 ## The rules that it keeps
 
-The proofs are for any facts and any turns, and cover calls that return. They stop short of the views, so only tests show that the page draws what the rules work out. Only the mix of a shift's customers relies on a check at run time.
+The proofs hold for any customer and any turns. These limits apply to them all:
 
-- **Her facts never change during a conversation.** Proved. That her written lines agree with those facts is only tested: the age, the payment, the cause, what she asks for, what she needs, her hurry and the look-ups. The test looks for known phrases, so a reworded line still needs a reader.
-- **The same turns always bring the same replies.** A conversation is replayed from its turns, and the compiler checks that neither the replay nor its wording can reach a clock, a random number or storage. It's proved that the transcript has just your moves, in order, until she leaves, and that a turn never alters her earlier reactions. That their wording stays the same too is tested.
-- **Every promise is listed as kept, withdrawn or broken.** It's proved which moves make a promise, and which keep, withdraw or break it, and that a promise to be quick allows just three more turns. It's also proved that each promise is listed once, that none is still open when she has left, that a settled one never changes, that two remedies are never open at once, and that a remedy is kept only if she left with it. The notes on why one was broken are only tested.
-- **A courteous refusal earns full marks when the policy allows no remedy.** Proved from your moves, with "courteous" as defined below. She always accepts a rule that a move has shown to stand in her way. It's also proved that two turns can earn those marks, whatever her facts and her patience. That each of the nine customers can be served for full marks by the old hand's turns is tested.
-- **Nobody passes with no marks for courtesy, by refusing on a guess, or by ringing up a remedy that they hadn't checked.** It's proved that the total is then at most 49, that whoever passes by refusing had learned something that rules out every remedy, and that whoever passes by ringing one up had been shown every fact that it depends on. The stamp, the headline and the notes on a guess are only tested.
-- **Nobody passes by breaking a promise of a remedy or to put it right.** It's proved that whoever passes had delivered each such promise, taken it back or agreed on another remedy in its place. It's proved too that a refusal is never praised after any broken promise. The headline's wording is only tested.
-- **Every rude move, repeated question and unchecked or forbidden offer is marked as one, and nothing else is.** Proved, as are the marks for courtesy and promises that result. One such slip rules out full marks, and two rude moves rule out a pass. It's proved too that after a rude move she never leaves at ease, and a refusal is never praised. The notes on each slip, and her last words, are only tested.
-- **A fact counts as learned just when a move has shown it.** Proved, at every line of the transcript, and for the list of facts that the desk's panels go by.
-- **The desk shows no fact that hasn't been learned.** It's proved that your notes, the policy's ticks and verdicts and the forecast don't depend on such a fact, and nor does the wording of any given reaction. Which reaction you get can be a hint, as when a search finds no match or she turns down an offer, and so can her fidgeting. The proof doesn't read her written lines. Tests look through them for known phrases that name the cause or the payment, but a line can still hint at a fact, as her hurry does at her need. Another test reads back the panels, and searches the screen for unlearned notes, for each customer and each way of finding something out.
-- **The forecast is never wrong.** It's proved that saying the turn leaves her with the forecast's figure, or within its range, that she never walks out without a warning, and that she always does after "She would walk out". It's proved too that each end of a range would come true for some customer who fits your notes, so there's one figure whenever they settle it. That the page shows the forecast for the turn and conversation on the screen is only tested, as is its catching up with other tabs. A turn that another tab saves within a few milliseconds of "Say it" isn't counted.
-- **Building a turn changes nothing.** The compiler checks that working out the forecast can't alter the conversation or reach storage. That choosing moves saves nothing is only tested.
-- **The total differs from the sum of the skills only when the receipt says why.** It's proved that the total is as described under "Passing", and that there's a reason to give just when it isn't the sum. Which reasons the receipt prints, and their order, are only tested.
-- **A trainee who goes only by what the desk shows can earn 100 with every customer of every code.** It's proved that each stranger has 4 to 9 patience, and either no remedy or a permitted one that suits her. It's proved too that four careful turns earn 100 with any such customer. They're chosen by the policy's verdicts and costs, her request, and the payment and need that she has given, and they take it that the trainee knows which remedies meet that need. That the screen alone is enough is only tested, on two whole shifts. That the old hand earns 100 with a stranger is only tested, on the codes 1 to 1000.
-- **A code always brings the same six.** The compiler checks that neither the deal nor her script can reach a clock, storage or a random number that the code didn't seed. A test pins the deal of 1,002 codes, so that a later edit can't change it unnoticed. It's proved that no two of the six share a name, a face or a hurry. The number to be refused, the three different remedies and the borderline age are checked on every deal, which is made again until they hold. That a deal ends, that nothing about her looks or place gives away the answer, that none is one of the nine and that her lines agree with her facts are only tested.
-- **Nothing on the page can unsay a turn said in a shift.** It's proved that no method of the saved logbook removes or alters a turn. It's also proved that a turn is added just for the customer it names, if she is still at the desk, and to no other shift. That the page names the customer it drew, and drops a half-built turn when she goes, is only tested. A browser has no lock on its storage, so if two tabs save within a few milliseconds, one save can be lost.
-- **No marks until all six have left, and no customer before her turn.** It's proved that what a shift gives the page is one customer, all those before whom have left, or else six finished conversations. That no address shows more is only tested.
-- **The report always agrees with its six receipts.** Its totals, average, verdict, reasons, overspend, counts of promises and habits, with their order, are proved from the functions that the receipts print. It's proved too that nobody is "Ready for the desk" who failed to serve someone whom the policy could help. Which slips and holds count as printed is only tested, as are the headlines, what's drawn and the copied text.
+- **What's drawn and saved is only tested.** The proofs cover the rules, and not the page that shows their answers. They don't rule out a panic or a hang.
+- **A save can be lost, and its turns with it.** That can happen once the browser's storage has been full, or if two tabs save within a few milliseconds. A browser that's killed can also lose the last minute of work on the nine.
+- **No proof reads the written lines and notes.** Tests look through them for known phrases, so a reworded line still needs a reader.
 
-These are proved too:
+### The conversation
 
-- She only ever leaves with a remedy that the policy allows and that satisfies her.
-- The remedy that the debrief recommends is permitted and satisfies her, and no cheaper one does both. The costs, and the table of what satisfies whom, are only tested.
-- A verdict of "Allowed" or "Not allowed" is always right.
-- The marks for the outcome and for cost are just as described under "Outcome and cost".
-- Failing to serve someone whom the policy could help earns under 50 marks. Breaking a promise or overspending earns under 100.
-- A rule that she follows is praised just when it rules out what she asked for, or an offer already made.
-- Choosing a move adds it to the turn if there's room, or removes it, and no other move comes or goes except a finish that it replaces. It never puts a move after the finish. That the moves otherwise stay in the order chosen is only tested, as is reordering them.
-- Clearing the turn of stale moves removes just each "Take back" whose promise isn't open. That the page does so as soon as it shows the promise closed, and keeps the order, is only tested.
-- She walks out just when her patience runs out. How much each reaction changes it is only tested.
+- **Her facts never change during a conversation.** Proved. That her lines agree with them is only tested.
+- **The same turns always bring the same replies.** The compiler checks that her replies can't depend on a clock, a random number or storage. It's proved that the transcript has just your moves, in order, until she leaves, and that a turn never alters her earlier reactions. That their wording stays the same too is only tested.
+- **She walks out just when her patience runs out.** Proved. How much each reaction changes it is only tested.
+- **She only ever leaves with a remedy that the policy allows and that satisfies her.** Proved. The table of what satisfies whom is only tested.
+- **A fact counts as learned just when a move has shown it.** Proved.
+- **A verdict of "Allowed" or "Not allowed" is always right.** Proved.
+- **The desk shows no fact that hasn't been learned.** It's proved that your notes, the policy's ticks and verdicts and the forecast don't depend on such a fact, and that none is put into the wording of a reaction. But she can still hint: a search finds no match, she turns down an offer, or her hurry suggests her need.
+- **Every promise is listed as kept, withdrawn or broken.** It's proved which moves make, keep, withdraw and break a promise, that each is listed once, that a settled one never changes, and that none is open once she has left. It's proved too that a promise to be quick allows just three more turns, that two remedies are never open at once, and that a remedy counts as kept only if she left with it.
 
-The other marks and annotations, saving and everything that's drawn are only tested. That includes keeping each offer's name and verdict inside its button, and each chosen move and the forecast clear of "Say it" and of each other, in windows from 360 pixels wide.
+### Building a turn
 
-To check those tests, slow/plant_mistakes.py plants each of 88 mistakes in a copy of the views or the wording, and fails unless a test catches it. They're listed in slow/mistakes.txt, and none is in a style sheet or the portraits' artwork. It needs Python 3 and takes over an hour, so the gate doesn't run it. After you change a view or its tests, run just its mistakes, as in `slow/plant_mistakes.py views/receipt`.
+- **The forecast is never wrong.** It's proved that saying the turn leaves her at its figure, or within its range. She never walks out without a warning, and always does after "She would walk out". That it keeps up with other tabs is only tested, and it misses a turn that one saves within a few milliseconds of "Say it".
+- **The forecast gives one figure whenever your notes settle it.** Proved. It ignores her hints, so a range can include a result that she has already ruled out.
+- **Building a turn changes nothing.** The compiler checks that the forecast can't alter the conversation or reach storage. That choosing moves saves nothing is only tested.
+- **Choosing a move adds it if there's room, or removes it.** It's proved that no other move comes or goes, except that one finish replaces another, and that no move is put after the finish. The order of the others is only tested, as is reordering them.
+- **A chosen "Take back" is dropped once its promise isn't open.** It's proved that just those moves are dropped. That this happens at once is only tested.
+
+### The marks
+
+- **A courteous refusal earns full marks when the policy allows no remedy.** Proved, with "courteous" as defined below: you have to learn the fact before you explain the rule. It's proved too that two turns can earn those marks, however little patience she has. That the old hand earns 100 with each of the nine is only tested.
+- **Nobody passes with no marks for courtesy, or by refusing or serving on a guess.** Proved. Whoever passes by refusing had learned something that rules out every remedy, and whoever passes by serving had learned every fact that the remedy depends on.
+- **Nobody passes by breaking a promise of a remedy or to put it right.** Proved. Whoever passes had delivered each such promise, taken it back or agreed on another remedy in its place.
+- **Nobody passes who fails to serve someone whom the policy could help.** Proved.
+- **Every rude move, repeated question and unchecked or forbidden offer is marked as one, and nothing else is.** Proved. So is that any such slip, broken promise or overspend rules out full marks, and that two rude moves rule out a pass.
+- **The marks for outcome and cost are as described above.** Proved, as are those for courtesy and promises. The marks for understanding, and what each remedy costs, are only tested.
+- **The total differs from the sum of the skills only when the receipt says why.** It's proved that the total is as described under "Passing", and that there's a reason to give just when it isn't the sum. Which reasons are given, and their order, are only tested.
+- **The debrief recommends the cheapest permitted remedy that would satisfy her.** Proved.
+- **Praise has to be earned.** It's proved that a refusal's headline is never praise after a rude move or a broken promise, and that she never leaves at ease after a rude move. A rule that she accepts is praised just when it rules out what she asked for, or an offer already made. The other notes and headlines are only tested.
+
+### Shifts and their reports
+
+- **A trainee who goes only by what the desk shows can earn 100 with every customer of every code.** Each stranger is drawn again until she has either no permitted remedy or one that suits her. It's proved that four careful turns then earn 100, if the trainee knows which remedies meet her need. That the screen gives all that those turns need is only tested, on two whole shifts. That the old hand earns 100 is only tested, on the codes 1 to 1000.
+- **A code always brings the same six.** The compiler checks that they and their lines depend on nothing but the code. A test pins the six of 1,002 codes, so that a later edit can't change them unnoticed.
+- **The six are mixed as described under "Shifts".** It's proved that each has 4 to 9 patience, and that no two share a name, a face or a hurry. The number to be refused, the three different remedies and the borderline age are checked on every deal, which is made again until they hold. It's only tested that a deal ends, that none is one of the nine, and that her looks and place don't give away the answer.
+- **Nothing on the page can unsay a turn said in a shift.** It's proved that no change to a shift removes or alters a turn, though a lost save still can. It's proved too that a turn goes only to the customer it names, and only while she is at the desk. That the page names the one on the screen, and drops a half-built turn when she goes, is only tested.
+- **No marks until all six have left, and no customer before her turn.** It's proved that a customer comes only once those before her have left, and the report only once all six have. That no address shows more is only tested.
+- **The report always agrees with its six receipts.** Proved for the totals, the average, the verdict and its reasons, the overspend, the promises, and the habits and their order. So is that nobody is "Ready for the desk" who failed to serve someone whom the policy could help. It's only tested that the habits count just the lines that the receipts print, and that the copied text matches.
+
+### Testing what's drawn
+
+In windows from 360 pixels wide, tests check that each offer's name and verdict stay inside its button, and that the chosen moves, the forecast and "Say it" are clear of each other.
+
+To check the page's tests, slow/plant_mistakes.py plants each of 88 mistakes in a copy of the views or the wording, and fails unless a test catches it. They're listed in slow/mistakes.txt, and none is in a style sheet or the portraits' artwork. It needs Python 3 and takes over an hour, so the gate doesn't run it. After you change a view or its tests, run just its mistakes, as in `slow/plant_mistakes.py views/receipt`.
 
 ## Where the brief was silent
 
@@ -109,7 +125,7 @@ To check those tests, slow/plant_mistakes.py plants each of 88 mistakes in a cop
 - Agreeing on a second remedy withdraws the first. A promise to be quick allows three more turns. It's broken if they run out or she walks out, and its note says which came first.
 - **Taking a promise back** costs patience but no marks, since owning up is what we teach. A new promise to be quick has its own deadline.
 - **A chosen "Take back"** leaves the turn as soon as the page shows that its promise isn't open, as when another tab starts over. The other moves stay, in order. It goes by what was promised, so it stays if another tab closes that promise and makes it again in one turn.
-- **A courteous refusal** is one that explains the rule that leaves no remedy and then refuses kindly, with no rudeness, repeated question, offer or broken promise on the way. It doesn't have to uncover her hurry.
+- **A courteous refusal** is one that learns a fact that leaves no remedy, then explains that rule, and then refuses kindly, with no rudeness, repeated question, offer of a remedy or broken promise on the way. A rule that's quoted before its fact is learned doesn't count as explained. You don't have to uncover her hurry.
 - **A reason** is praised in the transcript only if it rules out what she asked for, or something that you had already offered. She follows any other rule that her kettle fails, but its note says that it's beside the point.
 - **A question is repeated** if she has already answered it. Asking for the receipt always is, since she said that she had none. Asking again after a dodge isn't a repeated question.
 - **A fact is learned** from her answer or from a look-up. She gives her hurry only after an apology, and her need only after her hurry. The right record shows whether there was a sale, and if there was, the age and the payment. The bench shows the cause and the broken part, and the shelf shows the stock.
