@@ -93,6 +93,47 @@ test "one flat refusal is “Not yet” for just that reason" {
   expect tab.copied()?.ends_with("No habits: no slip or hold is on two or more receipts.") == true
 }
 
+// The careful way, except that the first `count` are refused flatly or told to calm down.
+fn rude_to(count: Int) -> List<List<Turn>> {
+  var shift = careful("MONDAY1")
+  for edit turns in shift[..count] {
+    if turns[3].has(:refuse(:kindly)) {
+      turns[3][1] = :refuse(:flatly)
+    } else {
+      turns[1][2] = :snap(:calm_down)
+    }
+  }
+
+  shift
+}
+
+test "rudeness to two or more is “Not yet” in the report, its copy and the list of shifts" {
+  (count, average, reasons): (Int, Text, List<Text>) = each(
+    (1, "98/100", []),
+    (2, "96/100", ["Rudeness is on 2 receipts."]),
+    (6, "90/100", ["Rudeness is on 6 receipts."]),
+  )
+  verdict = if count == 1 { "Ready for the desk" } else { "Not yet" }
+  tab = shift_after("MONDAY1", rude_to(count))
+  expect tab.texts(css("td b"))
+    == List.filled_by(6, at => "{if at < count { 90 } else { 100 }}/100")
+  expect tab.texts(css(".figures dd"))[0] == average
+  expect tab.texts(css("h1, .reason")) == [verdict] + reasons
+
+  tab.click("Copy report")
+  copied_reasons = reasons.map(it => "- {it}\n").join("")
+  expect tab.copied()?.contains("Verdict: {verdict}\n{copied_reasons}\n1. Zofia") == true
+  tab.click("Back to the queue")
+  expect tab.texts(css(".begun .badge")) == [verdict]
+}
+
+test "rudeness comes after the other reasons" {
+  tab = shift_after("MONDAY1", List.filled(6, [[:refuse(:flatly)]]))
+  expect tab.texts(css(".figures dd"))[0] == "26/100"
+  expect tab.texts(css(".reason"))
+    == ["The average is under 75.", "6 totals are under 50.", "Rudeness is on 6 receipts."]
+}
+
 // Abena gets $48 where $19 would do, the till turns Imogen down, Vera repeats herself and walks
 // out, Greta gets $19 where $14 would do, and the other two are refused.
 pub fn mixed_shift() -> BrowserTab {
