@@ -4,8 +4,10 @@ import ../rules/conversation { Conversation }
 import ../rules/marks { total_marks }
 import ../rules/moves { Pledge }
 import ../rules/policy { Condition, Remedy, depends_on }
+import ../rules/report { report_on }
 import ../rules/transcript { known_clues }
 import ./learning { learned_when_shown, was_shown }
+import ./slips { is_rude, slips_are_marked }
 
 // Before the till approved it or turned it down, a move had shown each fact that the remedy needs.
 pub proof fn nobody_passes_on_a_lucky_guess(
@@ -41,4 +43,20 @@ pub proof fn nobody_passes_on_a_broken_word(talk: Conversation, at: Size, pledge
       }
     }
   }
+}
+
+// It goes by what the trainee said, whatever that cost in marks and however the shift is judged.
+pub proof fn nobody_is_ready_who_was_rude_to_two(
+  talks: [Conversation],
+  one: Size,
+  other: Size,
+  at: Size,
+  other_at: Size,
+) {
+  require one < other < talks.size
+  require is_rude(talks[one], at) and is_rude(talks[other], other_at)
+  claim if report_on(talks) returns report { not report.is_ready() }
+
+  slips_are_marked(talks[one], at)
+  slips_are_marked(talks[other], other_at)
 }
