@@ -58,7 +58,7 @@ They come in order, with the same moves, patience and marks as the nine. Each tu
 | The report's | Is |
 |-|-|
 | Average | the mean of the six totals, rounded down |
-| Verdict | "Ready for the desk" if the average is at least 75 and no total is under 50. Otherwise "Not yet", with each reason |
+| Verdict | "Ready for the desk" if the average is at least 75, no total is under 50 and "Was rude to her" is on at most one receipt. Otherwise "Not yet", with each reason, in that order |
 | Overspend | the cost paid less the cheapest that would have done, added up over those who were served |
 | Promises | how many were kept, withdrawn and broken |
 | Habits | each slip or hold that's printed on two or more receipts, the most frequent first, and ties in the receipt's order |
@@ -111,7 +111,8 @@ The proofs hold for any customer and any turns. These limits apply to them all:
 - **The six are mixed as described under "Shifts".** It's proved that each has 4 to 9 patience, and that no two share a name, a face or a hurry. The number to be refused, the three different remedies and the borderline age are checked on every deal, which is made again until they hold. It's only tested that a deal ends, that none is one of the nine, and that her looks and place don't give away the answer.
 - **Nothing on the page can unsay a turn said in a shift.** It's proved that no change to a shift removes or alters a turn, though a lost save still can. It's proved too that a turn goes only to the customer it names, and only while she is at the desk. That the page names the one on the screen, and drops a half-built turn when she goes, is only tested.
 - **No marks until all six have left, and no customer before her turn.** It's proved that a customer comes only once those before her have left, and the report only once all six have. That no address shows more is only tested.
-- **The report always agrees with its six receipts.** Proved for the totals, the average, the verdict and its reasons, the overspend, the promises, and the habits and their order. So is that nobody is "Ready for the desk" who failed to serve someone whom the policy could help. It's only tested that the habits count just the lines that the receipts print, and that the copied text matches.
+- **Nobody who was rude to two customers in a shift is "Ready for the desk".** Proved, from the moves that they heard. That the report, its copy and the list of shifts show that verdict is only tested.
+- **The report always agrees with its six receipts.** Proved for the totals, the average, the verdict and which reasons it has, the overspend, the promises, and the habits and their order. So is that nobody is "Ready for the desk" who failed to serve someone whom the policy could help. It's only tested that the reasons are in order, that the habits count just the lines that the receipts print, and that the copied text matches.
 
 ### Testing what's drawn
 

@@ -1,7 +1,7 @@
 // What a trainee who passes can't have done, whatever the marks and the limits on the total are.
 import ../rules/clues { clue_for, verdict }
 import ../rules/conversation { Conversation }
-import ../rules/marks { total_marks }
+import ../rules/marks { times_made, total_marks }
 import ../rules/moves { Pledge }
 import ../rules/policy { Condition, Remedy, depends_on }
 import ../rules/report { report_on }
@@ -59,4 +59,8 @@ pub proof fn nobody_is_ready_who_was_rude_to_two(
 
   slips_are_marked(talks[one], at)
   slips_are_marked(talks[other], other_at)
+  prove times_made(talks[one], :rudeness) > 0 and times_made(talks[other], :rudeness) > 0
+  prove talks[..other].count(talk => times_made(talk, :rudeness) > 0) >= 1
+  prove talks[..other + 1].count(talk => times_made(talk, :rudeness) > 0) >= 2
+  prove talks.count(talk => times_made(talk, :rudeness) > 0) >= 2
 }

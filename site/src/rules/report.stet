@@ -8,13 +8,14 @@ import ./promises { Status, ledger }
 
 pub const ready_average = 75
 pub const habit_receipts = 2
+pub const rude_receipts = 2
 
 // A line that a receipt can print in red.
 pub type Remark = slip(Slip) | hold(Hold)
 pub data Habit { remark: Remark, receipts: Size }
 
 // A reason for "Not yet".
-pub type Shortfall = low_average | low_totals(count: Size)
+pub type Shortfall = low_average | low_totals(count: Size) | rudeness(receipts: Size)
 
 pub data Report {
   totals: List<Int>,
@@ -37,12 +38,14 @@ pub fn report_on(talks: [Conversation]) -> Report {
 
   // The verdict, and its reasons.
   spec failed = result.totals.count(total => total < 50)
+  spec rude = talks.count(talk => times_made(talk, :rudeness) > 0)
   claim result.is_ready()
-    == (result.average >= 75 and (every total in result.totals { total >= 50 }))
+    == (result.average >= 75 and (every total in result.totals { total >= 50 }) and rude < 2)
   claim every reason: Shortfall {
     result.shortfalls.has(reason) == match reason {
       :low_average => result.average < 75
       :low_totals(count) => count == failed and failed > 0
+      :rudeness(receipts) => receipts == rude and rude >= 2
     }
   }
 
@@ -63,7 +66,7 @@ pub fn report_on(talks: [Conversation]) -> Report {
   totals = talks.map(talk => total_marks(talk))
   Report {
     average: average_of(totals),
-    shortfalls: shortfalls_of(totals),
+    shortfalls: shortfalls_of(totals, talks.count(talk => is_printed(talk, :slip(:rudeness)))),
     totals,
     overspend: talks.sum(talk => overspend_on(talk)),
     kept: count_promises(talks, :kept),
@@ -75,11 +78,12 @@ pub fn report_on(talks: [Conversation]) -> Report {
 
 fn average_of(totals: [Int]) -> Int { totals.sum().floor_div(totals.size) }
 
-fn shortfalls_of(totals: [Int]) -> List<Shortfall> {
+fn shortfalls_of(totals: [Int], rude: Size) -> List<Shortfall> {
   var shortfalls = List<Shortfall>()
   if average_of(totals) < ready_average { shortfalls.push(:low_average) }
   failed = totals.count(total => total < pass_mark)
   if failed > 0 { shortfalls.push(:low_totals(failed)) }
+  if rude >= rude_receipts { shortfalls.push(:rudeness(rude)) }
   shortfalls
 }
 

@@ -54,11 +54,14 @@ test "one flat refusal is enough for “Not yet”, whatever the average" {
 }
 
 test shortfalls_of {
-  [100, 100, 100, 50, 50, 50]   => []
-  [75, 75, 75, 75, 75, 75]      => []
-  [75, 75, 75, 75, 75, 74]      => [:low_average]
-  [100, 100, 100, 100, 100, 49] => [:low_totals(1)]
-  [100, 100, 100, 50, 50, 49]   => [:low_average, :low_totals(1)]
+  [100, 100, 100, 50, 50, 50], 0   => []
+  [75, 75, 75, 75, 75, 75], 0      => []
+  [75, 75, 75, 75, 75, 74], 0      => [:low_average]
+  [100, 100, 100, 100, 100, 49], 0 => [:low_totals(1)]
+  [100, 100, 100, 50, 50, 49], 0   => [:low_average, :low_totals(1)]
+  [90, 100, 100, 100, 100, 100], 1 => []
+  [90, 90, 100, 100, 100, 100], 2 => [:rudeness(2)]
+  [90, 90, 90, 50, 50, 49], 3 => [:low_average, :low_totals(1), :rudeness(3)]
 }
 
 expect average_of([75, 75, 75, 75, 75, 74]) == 74
@@ -90,6 +93,13 @@ test "only those who were served add to the overspend, and one receipt doesn't m
   report = report_on(talks)
   expect report.overspend == 34 and report.habits == []
   expect (report.kept, report.withdrawn, report.broken) == (2, 1, 1)
+}
+
+test "rudeness is counted by receipts, and not by rude moves" {
+  twice = talk_with(:dot, [[:snap(:accuse), :refuse(:flatly)]])
+  kind = talk_with(:dot, [[:refuse(:kindly)]])
+  expect report_on([twice, kind]).shortfalls == [:low_average, :low_totals(2)]
+  expect report_on([twice, kind, twice]).shortfalls.last() == :rudeness(2)
 }
 
 test "the most frequent habit comes first, even if it's lower on the receipt" {

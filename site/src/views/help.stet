@@ -2,7 +2,7 @@
 import widgets/dialog
 import ../rules/draft { moves_per_turn }
 import ../rules/marks { Skill, Slip, held_total, pass_mark }
-import ../rules/report { ready_average }
+import ../rules/report { ready_average, rude_receipts }
 
 pub view Help() {
   var is_open = false
@@ -46,7 +46,8 @@ pub view Help() {
       </p>
       <p>
         "Your marks and debriefs wait until all six have left. Then you get a report to copy for your trainer. "
-        "You're ready for the desk if you average at least {ready_average}, with no total under {pass_mark}."
+        "You're ready for the desk if you average at least {ready_average}, with no total under {pass_mark}. "
+        "But it's “Not yet” whenever “{Slip.rudeness.label}” is on {rude_receipts} or more receipts."
       </p>
       <button class="primary" on.click={@is_open = false}>"Got it"</button>
     </dialog.Dialog>

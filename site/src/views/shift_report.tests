@@ -96,11 +96,12 @@ test "one flat refusal is “Not yet” for just that reason" {
 // The careful way, except that the first `count` are refused flatly or told to calm down.
 fn rude_to(count: Int) -> List<List<Turn>> {
   var shift = careful("MONDAY1")
-  for edit turns in shift[..count] {
+  for place, edit turns in shift[..count] {
     if turns[3].has(:refuse(:kindly)) {
       turns[3][1] = :refuse(:flatly)
     } else {
-      turns[1][2] = :snap(:calm_down)
+      // Abena has no patience to spare for the stock check as well, and her remedy doesn't need it.
+      turns[if place == 5 { 2 } else { 1 }][2] = :snap(:calm_down)
     }
   }
 

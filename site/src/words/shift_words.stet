@@ -19,6 +19,7 @@ pub table reason(shortfall: Shortfall) -> Text {
   :low_average       => "The average is under {ready_average}."
   :low_totals(1)     => "One total is under {pass_mark}."
   :low_totals(count) => "{count} totals are under {pass_mark}."
+  :rudeness(receipts) => "Rudeness is on {receipts} receipts."
 }
 
 pub table remark_label(remark: Remark) -> Str {
