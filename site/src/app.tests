@@ -68,7 +68,10 @@ test "the help explains shifts" {
   tab.click("How it works")
   expect tab.has_text(css("dialog"), "A shift is one try each at six strangers")
   expect tab.has_text(css("dialog"), "if you average at least 75, with no total under 50.")
-  expect tab.has_text(css("dialog"), "“Not yet” whenever “Was rude to her” is on 2 or more receipts.")
+  expect tab.has_text(
+    css("dialog"),
+    "“Not yet” whenever “Was rude to her” is on 2 or more receipts.",
+  )
 }
 
 test "each screen of a shift fits a phone, even with the widest code" {

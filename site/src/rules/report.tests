@@ -60,8 +60,8 @@ test shortfalls_of {
   [100, 100, 100, 100, 100, 49], 0 => [:low_totals(1)]
   [100, 100, 100, 50, 50, 49], 0   => [:low_average, :low_totals(1)]
   [90, 100, 100, 100, 100, 100], 1 => []
-  [90, 90, 100, 100, 100, 100], 2 => [:rudeness(2)]
-  [90, 90, 90, 50, 50, 49], 3 => [:low_average, :low_totals(1), :rudeness(3)]
+  [90, 90, 100, 100, 100, 100], 2  => [:rudeness(2)]
+  [90, 90, 90, 50, 50, 49], 3      => [:low_average, :low_totals(1), :rudeness(3)]
 }
 
 expect average_of([75, 75, 75, 75, 75, 74]) == 74

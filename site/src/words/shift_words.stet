@@ -16,9 +16,9 @@ pub fn verdict_label(report: Report) -> Str {
 }
 
 pub table reason(shortfall: Shortfall) -> Text {
-  :low_average       => "The average is under {ready_average}."
-  :low_totals(1)     => "One total is under {pass_mark}."
-  :low_totals(count) => "{count} totals are under {pass_mark}."
+  :low_average        => "The average is under {ready_average}."
+  :low_totals(1)      => "One total is under {pass_mark}."
+  :low_totals(count)  => "{count} totals are under {pass_mark}."
   :rudeness(receipts) => "Rudeness is on {receipts} receipts."
 }
 
