@@ -2,9 +2,10 @@ import ../rules/conversation { replay }
 import ../rules/customers { Customer }
 import ../rules/facts { Facts, Goal, Patience }
 import ../rules/model_answer { model_turns }
-import ../rules/moves { Question, Turn }
+import ../rules/moves { Move, Question, Turn }
 import ../rules/policy { Cause, Payment, Remedy }
-import ../rules/strangers { Hurry, Voice, numbered_shifts }
+import ../rules/shift_code { Code }
+import ../rules/strangers { Hurry, Voice, deal, numbered_shifts }
 import ./replies { exchange }
 import ./scripts {
   cause_phrases, goal_phrases, long_words, payment_phrases, says, script, talk_of_hurry,
@@ -71,6 +72,45 @@ test "her need disowns her request just when that wouldn't meet it" {
     declines =
       replay(stranger.facts, [[:offer(stranger.facts.asks_for)]]).lines[0].reaction is :declined(_)
     expect stranger_script(stranger).need.contains("I asked for") == declines
+  }
+}
+
+fn speaks_of_request(words: Str, facts: Facts) -> Bool {
+  says(words, ["asked for", facts.asks_for.phrase])
+}
+
+fn wants_reason(words: Str) -> Bool { says(words, ["reason"]) }
+
+// Reads all that she says once she has given her need, and compares it with what she would accept.
+fn expect_no_contradiction(facts: Facts, story: Script, turns: [Turn]) {
+  talk = replay(facts, turns)
+  given = talk.lines.find_where(it => it.reaction == :answered(:what_needed)) else return
+  if replay(facts, [[:offer(facts.asks_for)]]).lines[0].reaction is not :declined(_) { return }
+
+  // She would turn down her own request, so she may bring it up only to ask for the reason.
+  need = exchange(talk, story, given).customer
+  for at in given + 1..talk.lines.size {
+    words = exchange(talk, story, at).customer
+    is_waiting = talk.lines[at].reaction is :held_out | :waiting_for(:reason)
+    expect speaks_of_request(words, facts) == is_waiting
+    if is_waiting { expect wants_reason(need) and wants_reason(words) }
+    expect not says(words, ["can i have", "do i get", "but i asked for"])
+  }
+}
+
+test "once she has given her need, she never asks for what she would turn down" (
+  number: u16,
+  before: List<Move>,
+  after: List<Turn>,
+) {
+  confide: Turn = [:acknowledge(:apologize), :ask(:why_hurry), :acknowledge(:acknowledge_hurry)]
+  asked: List<Turn> = [confide + before[..min(before.size, 2)], [:ask(:what_needed)]]
+  everyone = deal(Code("{number}")).map(it => (it.facts, stranger_script(it)))
+    + Customer.all.map(it => (it.facts(), script(it)))
+  for (facts, story) in everyone {
+    for remedy in Remedy.all {
+      expect_no_contradiction(facts, story, asked + [[:offer(remedy)]] + after)
+    }
   }
 }
 
