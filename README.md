@@ -76,6 +76,7 @@ The proofs hold for any customer and any turns. These limits apply to them all:
 ### The conversation
 
 - **Her facts never change during a conversation.** Proved. That her lines agree with them is only tested.
+- **Once she has given her need, nothing that she says contradicts it, or what she'll accept.** Only tested, on drawn codes and turns. Those tests look for her asking for a request that she would turn down, or holding out for a reason that she never said she expects.
 - **The same turns always bring the same replies.** The compiler checks that her replies can't depend on a clock, a random number or storage. It's proved that the transcript has just your moves, in order, until she leaves, and that a turn never alters her earlier reactions. That their wording stays the same too is only tested.
 - **She walks out just when her patience runs out.** Proved. How much each reaction changes it is only tested.
 - **She only ever leaves with a remedy that the policy allows and that satisfies her.** Proved. The table of what satisfies whom is only tested.
@@ -131,6 +132,8 @@ To check the page's tests, slow/plant_mistakes.py plants each of 88 mistakes in 
 - **A question is repeated** if she has already answered it. Asking for the receipt always is, since she said that she had none. Asking again after a dodge isn't a repeated question.
 - **A fact is learned** from her answer or from a look-up. She gives her hurry only after an apology, and her need only after her hurry. The right record shows whether there was a sale, and if there was, the age and the payment. The bench shows the cause and the broken part, and the shelf shows the stock.
 - **Her reactions may hint** at what hasn't been learned, as when she fidgets or turns down an offer. None of that fills in your notes.
+- **Until she has confided her need, she stands by her request,** even if it wouldn't meet that need.
+- **A stranger whose request wouldn't meet her need** says so as she gives it, and that she still expects a reason if she can't have her request. Those words are the same whether or not policy allows it. From then on she may ask for the reason, but never for the thing itself. If she has had the reason already, she adds that she has.
 - **Store credit doesn't suit Inês,** who wants nothing more to do with our shops.
 - **A rude move** is accusing her, asking her to calm down, lecturing her about receipts or refusing flatly.
 - **Her own farewell** is for a trainee who has heard her hurry and hasn't been rude. Anyone else gets a plain goodbye, or a cool one.

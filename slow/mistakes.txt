@@ -207,7 +207,7 @@ words/replies.stet: when she is fuming, she gives the wrong cause
 + :what_happened => if purchase.cause != :accident
 
 words/replies.stet: she holds out for a refund, whatever she asked for
-- I asked for {talk.facts.asks_for.phrase}
+- I asked for {request.phrase}
 + I asked for a refund
 
 words/replies.stet: a failed search gives away the payment

@@ -33,9 +33,11 @@ pub fn unmet_need(facts: Facts, lines: [Line]) -> Need {
 
 // Whether she can't have what she came in asking for, and hasn't yet been told why.
 pub fn is_owed_reason(facts: Facts, lines: [Line]) -> Bool {
-  was_told =
-    Condition.all.any(it => depends_on(facts.asks_for, it) and has_reaction(lines, :understood(it)))
-  not facts.purchase.allows(facts.asks_for) and not was_told
+  not facts.purchase.allows(facts.asks_for) and not was_told_why_not(facts.asks_for, lines)
+}
+
+pub fn was_told_why_not(remedy: Remedy, lines: [Line]) -> Bool {
+  Condition.all.any(it => depends_on(remedy, it) and has_reaction(lines, :understood(it)))
 }
 
 // She confides her hurry only after an apology, and what she needs only after her hurry.

@@ -1,9 +1,10 @@
 // Puts a line of the transcript into words. She is curter when her patience is low.
 import ../rules/conversation { Conversation }
-import ../rules/facts { Patience }
+import ../rules/facts { Patience, satisfies }
 import ../rules/marks { gave_real_reason }
 import ../rules/moves { Question }
 import ../rules/policy { Purchase }
+import ../rules/reactions { was_told_why_not }
 import ../rules/transcript { Ending, Line, Reaction, has_reaction, was_offended }
 import ./scripts { Script }
 import ./trainee { spoken }
@@ -40,6 +41,12 @@ pub fn exchange(talk: Conversation, script: Script, at: Size) -> Exchange uses n
   line = talk.lines[at]
   has_confided = has_reaction(talk.lines[..at], :answered(:why_hurry))
   is_curt = mood(line.patience).is_curt
+
+  // She stands by her request until she gives a need that it wouldn't meet.
+  request = talk.facts.asks_for
+  has_disowned = has_reaction(talk.lines[..at + 1], :answered(:what_needed))
+    and not satisfies(request, talk.facts.goal)
+
   trainee = match line.move {
     _ if line.reaction == :presumed => "I know just how much of a rush you're in."
     some(move) => spoken(move, script)
@@ -50,12 +57,20 @@ pub fn exchange(talk: Conversation, script: Script, at: Size) -> Exchange uses n
     :waiting_for(:hurry_noticed) if not has_confided => return Exchange {
       aside: "{script.name} {script.tell}.",
     }
+    :waiting_for(:reason) if has_disowned => if is_curt {
+      "If I can't have what I asked for, I want the reason."
+    } else {
+      "I'd still like a reason, if I can't have what I asked for."
+    }
+    :answered(:what_needed) if has_disowned and was_told_why_not(request, talk.lines[..at]) =>
+      "{script.need} And you have given me one."
     :answered(question) if mood(line.patience) == :fuming =>
       clipped_answer(question, talk.facts.purchase, script)
     :answered(question) => answer(question, script)
     :soothed(:acknowledge_hurry) => script.relief
     :declined(_) if has_confided => "After what I've told you? No, that doesn't help me."
-    :held_out => "That might do. But I asked for {talk.facts.asks_for.phrase}, and you haven't told me why I can't have that."
+    :held_out if has_disowned => "That might do. But first I want the reason why I can't have {request.phrase}."
+    :held_out => "That might do. But I asked for {request.phrase}, and you haven't told me why I can't have that."
     :left(ending) => parting(ending, gave_real_reason(talk), footing(talk.lines[..at]), script)
     else => stock_reply(line.reaction, is_curt)
   }

@@ -7,12 +7,12 @@ import ./voices
 
 pub fn stranger_script(stranger: Stranger) -> Script uses nothing {
   (facts, voice, plight) = (stranger.facts, stranger.voice, predicament(stranger.hurry))
-  purchase = facts.purchase
+  (purchase, request) = (facts.purchase, facts.asks_for.phrase)
 
   Script {
     name: stranger.name,
     kettle: stranger.kettle.label,
-    opening: voices.opening(voice, facts.asks_for.phrase),
+    opening: voices.opening(voice, request),
     what_happened: voices.what_happened(voice, purchase.cause),
     when_bought: voices.when_bought(voice, purchase.days_old),
     how_paid: voices.how_paid(voice, purchase.payment),
@@ -24,7 +24,7 @@ pub fn stranger_script(stranger: Stranger) -> Script uses nothing {
     need: if satisfies(facts.asks_for, facts.goal) {
       plight.need
     } else {
-      "{voices.second_thought(voice)} {plight.need}"
+      "{voices.second_thought(voice, request)} {plight.need} {voices.still_expects_reason(voice, request)}"
     },
     farewell: if purchase.allows_nothing() { plight.if_refused } else { plight.if_served },
   }

@@ -11,6 +11,8 @@ import ./scripts {
   cause_phrases, goal_phrases, long_words, payment_phrases, says, script, talk_of_hurry,
 }
 
+const confide: Turn = [:acknowledge(:apologize), :ask(:why_hurry), :acknowledge(:acknowledge_hurry)]
+
 fn strangers() -> List<Stranger> { numbered_shifts(200).flat_map(six => six) }
 
 // Her words at the desk, if she arrived with this much patience and is ready for the question.
@@ -71,8 +73,41 @@ test "her need disowns her request just when that wouldn't meet it" {
   for stranger in strangers() {
     declines =
       replay(stranger.facts, [[:offer(stranger.facts.asks_for)]]).lines[0].reaction is :declined(_)
-    expect stranger_script(stranger).need.contains("I asked for") == declines
+    need = stranger_script(stranger).need
+    expect need.contains("I asked for") == declines and wants_reason(need) == declines
   }
+}
+
+test "what she says about her request goes by her voice, and not by what policy allows" {
+  var said = Map<(Voice, Remedy), Text>(), rulings = Set<(Voice, Bool)>()
+  for stranger in strangers().filter(it => not satisfies(it.facts.asks_for, it.facts.goal)) {
+    (voice, request) = (stranger.voice, stranger.facts.asks_for)
+    words = reply(stranger, 7, :what_needed).replace(predicament(stranger.hurry).need, "…")
+    expect said.get_or_insert((voice, request), words) == words
+    expect words.split_text("…").list().map(part => part.contains(request.phrase)) == [true, true]
+    rulings.add((voice, stranger.facts.purchase.allows(request)))
+  }
+
+  expect rulings.size == Voice.all.size * 2 and Set.of(said.values()).size == said.size
+}
+
+fn last_words_of_carmen(turns: [Turn]) -> List<Text> {
+  carmen = deal("41")[0]
+  talk = replay(carmen.facts, [confide] + turns)
+  [2, 1].map(back => exchange(talk, stranger_script(carmen), talk.lines.size - back).customer)
+}
+
+test "until she has given her need, she stands by her request" {
+  expect last_words_of_carmen([[:offer(:refund)]]) == [
+    "That might do. But I asked for a replacement, and you haven't told me why I can't have that.",
+    "Do I get what I asked for, or not?",
+  ]
+}
+
+test "if she has had her reason before she gives her need, she doesn't leave you looking for another" {
+  said = last_words_of_carmen([[:check(:shelf), :explain(:in_stock), :ask(:what_needed)]])
+  expect said[0].ends_with("I still want a reason. And you have given me one.")
+  expect said[1] == "I need an answer."
 }
 
 fn speaks_of_request(words: Str, facts: Facts) -> Bool {
@@ -103,7 +138,6 @@ test "once she has given her need, she never asks for what she would turn down" 
   before: List<Move>,
   after: List<Turn>,
 ) {
-  confide: Turn = [:acknowledge(:apologize), :ask(:why_hurry), :acknowledge(:acknowledge_hurry)]
   asked: List<Turn> = [confide + before[..min(before.size, 2)], [:ask(:what_needed)]]
   everyone = deal(Code("{number}")).map(it => (it.facts, stranger_script(it)))
     + Customer.all.map(it => (it.facts(), script(it)))

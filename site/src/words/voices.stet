@@ -72,15 +72,27 @@ pub table how_paid(voice: Voice, payment: Payment) -> Str {
 }
 
 // How she leads up to her need, if what she asked for wouldn't meet it.
-pub table second_thought(voice: Voice) -> Str {
-  :brisk  => "Forget what I asked for."
-  :timid  => "I think I asked for the wrong thing, sorry."
-  :chatty => "Do you know, now I've said it all out loud, it isn't what I asked for."
-  :formal => "On reflection, it is not what I asked for."
-  :wry    => "Not what I asked for, as it turns out."
-  :weary  => "Not what I asked for. I wasn't thinking."
-  :breezy => "Ooh, scrap what I asked for!"
-  :blunt  => "Never mind what I asked for."
+pub table second_thought(voice: Voice, request: Str) -> Text {
+  :brisk  | _ => "Correction. I asked for {request}, and that won't do."
+  :timid  | _ => "I asked for {request}, I know, but it wouldn't help. Sorry."
+  :chatty | _ => "Do you know, I asked for {request}, and now I've said it all out loud, that's no use to me at all."
+  :formal | _ => "I asked for {request}, but on reflection that would not serve."
+  :wry    | _ => "I asked for {request}, which turns out to be no use to me whatever."
+  :weary  | _ => "Not {request}, though it's what I asked for. That wouldn't help, and I wasn't thinking."
+  :breezy | _ => "Ooh, I asked for {request}, didn't I? That's no good to me!"
+  :blunt  | _ => "I asked for {request}, and I was wrong. It's no use to me."
+}
+
+// And how she goes on after her need, since she will hold out for a reason all the same.
+pub table still_expects_reason(voice: Voice, request: Str) -> Text {
+  :brisk  | _ => "If I can't have {request}, though, I still expect a reason."
+  :timid  | _ => "Only, if I can't have {request}, I'm afraid I do still need a reason."
+  :chatty | _ => "Mind you, I do like to know these things, so if I can't have {request}, I'll still want a reason."
+  :formal | _ => "Nevertheless, if I may not have {request}, I shall still expect a reason."
+  :wry    | _ => "Call me sentimental, but if I can't have {request}, I still expect a reason."
+  :weary  | _ => "But if I can't have {request}, I still want a reason."
+  :breezy | _ => "Fair's fair, though. If I can't have {request}, you still owe me a reason!"
+  :blunt  | _ => "But don't tell me I can't have {request} and leave it at that. I still want a reason."
 }
 
 pub table tell(voice: Voice) -> Str {
