@@ -1,5 +1,6 @@
 // What happens to turns that storage has no room for.
 import test_tabs { BrowserTab, css, open_tab, role, wait }
+import ./views/shift_list { start_shift }
 import ./views/steps { take_turn }
 
 with test_tabs
@@ -89,4 +90,66 @@ test "what another tab saves to the same customer stands, and the first says tha
   take_turn(first, ["Ask/When was it bought?"])
   first.reload()
   expect said(first) == [sorry, what_happened, "You: When was it bought?"]
+}
+
+table Counter | label: Str | is_shift: Bool {
+  monday      | "MONDAY1"  | true
+  other       | "OTHER"    | true
+  marion      | "Marion"   | false
+  dot         | "Dot"      | false
+}
+
+type TabNumber = Int where 0 <= it <= 1
+data Step { speaker: TabNumber, counter: Counter, is_full: Bool }
+type Steps = List<Step> where it.size <= 10
+
+// It follows links, since loading an address would forget what's unsaved.
+fn go_to(tab: BrowserTab, counter: Counter) {
+  tab.click("Harrow & Finch")
+  if counter.is_shift { start_shift(tab, counter.label) } else { tab.click(counter.label) }
+}
+
+fn dismiss_all(tab: BrowserTab) -> List<Text> {
+  shown = notices(tab)
+  for _ in shown { tab.click(css("[role=alert]:first-child button")) }
+  shown
+}
+
+// The model keeps just the trainee's lines, for each counter: those saved, and each tab's others.
+test "whatever two tabs say while storage fills and empties, each turn is saved or owned up to" (
+  steps: Steps,
+) {
+  set_time_limit(120s)
+
+  tabs = [open_tab("/"), open_tab("/")]
+  var saved = List.filled(4, List<Text>()), unsaved = List.filled(2, List.filled(4, List<Text>()))
+  for step in steps {
+    (me, other, at) = (step.speaker, 1 - step.speaker, Int(step.counter))
+    for tab in tabs { go_to(tab, step.counter) }
+    if tabs[me].count(css(".composer")) == 0 { continue }
+
+    tabs[me].set_storage_full(step.is_full)
+    take_turn(tabs[me], [["Acknowledge/Say sorry", "Ask/What happened?"][me]])
+    wait(1s)
+    unsaved[me][at].push([sorry, what_happened][me])
+
+    var lost = List<Text>()
+    for counter in Counter.all.filter(
+      it => not step.is_full and not unsaved[me][Int(it)].is_empty()
+    ) {
+      saved[Int(counter)] += replace(edit unsaved[me][Int(counter)], [])
+      if not replace(edit unsaved[other][Int(counter)], []).is_empty() { lost.push(counter.label) }
+    }
+
+    expect dismiss_all(tabs[me]) == if step.is_full { [not_saved] } else { [] }
+    told = dismiss_all(tabs[other])
+    expect told.size == lost.size and lost.all(label => told.any(it => it.contains(label)))
+    for number, tab in tabs { expect said(tab) == saved[at] + unsaved[number][at] }
+  }
+
+  tabs[0].reload()
+  for counter in Counter.all {
+    go_to(tabs[0], counter)
+    expect said(tabs[0]) == saved[Int(counter)]
+  }
 }
