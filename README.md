@@ -63,14 +63,20 @@ They come in order, with the same moves, patience and marks as the nine. Each tu
 | Promises | how many were kept, withdrawn and broken |
 | Habits | each slip or hold that's printed on two or more receipts, the most frequent first, and ties in the receipt's order |
 
-**The limit of "one try":** a shift is saved only in the browser where it's worked. Another browser, or cleared storage, allows a fresh try at the same six. If the browser's storage is full, the page says that it couldn't save, and a reload loses the turns since. The copied report is plain text, which anyone could edit.
+**The limit of "one try":** a shift is saved only in the browser where it's worked. Another browser, or cleared storage, allows a fresh try at the same six. So does a reload, for turns that storage has had no room for. The copied report is plain text, which anyone could edit.
+
+## When storage is full
+
+Every turn that can't be saved brings up a notice, even if the last was dismissed, and she can still be served meanwhile. Once there's room, the tab's next turn saves all of its turns, with the nine and in every shift, and keeps what other tabs have saved. Until then, reloading or closing the tab loses them.
+
+If another tab has meanwhile changed the same shift, or the same one of the nine, what it saved stands. The first tab shows that, and says how many of its own turns were lost there.
 
 ## The rules that it keeps
 
 The proofs hold for any customer and any turns. These limits apply to them all:
 
 - **What's drawn and saved is only tested.** The proofs cover the rules, and not the page that shows their answers. They don't rule out a panic or a hang.
-- **A save can be lost, and its turns with it.** That can happen once the browser's storage has been full, or if two tabs save within a few milliseconds. A browser that's killed can also lose the last minute of work on the nine.
+- **A save can be lost, and its turns with it.** That can happen with no notice if two tabs save within a few milliseconds. A browser that's killed can also lose the last minute of work on the nine.
 - **No proof reads the written lines and notes.** Tests look through them for known phrases, so a reworded line still needs a reader.
 
 ### The conversation
@@ -115,6 +121,10 @@ The proofs hold for any customer and any turns. These limits apply to them all:
 - **Nobody who was rude to two customers in a shift is "Ready for the desk".** Proved, from the moves that they heard. That the report, its copy and the list of shifts show that verdict is only tested.
 - **The report always agrees with its six receipts.** Proved for the totals, the average, the verdict and which reasons it has, the overspend, the promises, and the habits and their order. So is that nobody is "Ready for the desk" who failed to serve someone whom the policy could help. It's only tested that the reasons are in order, that the habits count just the lines that the receipts print, and that the copied text matches.
 
+### Saving
+
+- **A turn that storage had no room for is saved later, or the page says that it wasn't.** Only tested, partly by comparing two tabs with a plain model while storage fills and empties. It's proved that taking in one shift's unsaved turns changes no other shift, and checked on every call that it unsays none that are saved.
+
 ### Testing what's drawn
 
 In windows from 360 pixels wide, tests check that each offer's name and verdict stay inside its button, and that the chosen moves, the forecast and "Say it" are clear of each other.
@@ -142,8 +152,9 @@ To check the page's tests, slow/plant_mistakes.py plants each of 88 mistakes in 
 - **"Try again" and "Retry from turn"** don't ask first, and a half-built turn isn't saved.
 - **A screen reader** is told each new forecast, as a status, and nothing when the forecast goes. The tests check the markup, and no real screen reader has been tried.
 - **A desk reads what's saved again** whenever its tab is shown, since a frozen tab misses the others' turns.
+- **"Start over", a retry and "Next customer"** wait for room as a turn does, and each of them saves what's waiting if it can. If another tab overtakes one of those alone, no turn was lost and there's no notice. An unsaved best mark is lost with its turns. If storage is cleared, whatever has unsaved turns is saved again whole.
 - **The focus** goes to the next step after "Say it", and to the same place after "Start over" is confirmed.
-- **A shift is begun** by its first turn, which fixes its position in the list. Opening a code saves nothing.
+- **A shift is begun** by its first turn, which fixes its position in the list once it's saved. Opening a code saves nothing.
 - **"Next customer" and "Read your report" are saved,** so her last words are still there after a reload, and other tabs move on too. Until "Read your report" is pressed, the shift is listed as "Customer 6 of 6", and its debriefs stay shut. Either press puts the focus at the top of what comes next.
 - **Strangers vary** within each shift in price, age, payment, broken part, stock, request and need, and have one each of patience 4 to 9. Whoever has to be refused fails just one of the three rules that every remedy needs, so the cause and the record vary only from shift to shift.
 - **Across shifts,** the 26 names, 12 faces, 8 voices and 20 hurries come round again, with other facts.
@@ -154,6 +165,6 @@ To check the page's tests, slow/plant_mistakes.py plants each of 88 mistakes in 
 - site/src/rules has the policy, the conversation, the forecast, the promises, the marks, the deal of a shift and its report, with no vars or views.
 - site/src/words turns those into dialogue and notes.
 - site/src/guarantees has the lemmas that state the rules by the trainee's moves. The page doesn't run them.
-- site/src/views draws them, and site/src/rehearsals.stet and shifts.stet hold the saved state.
+- site/src/views draws them, and site/src/rehearsals.stet and shifts.stet hold the saved state. keeper.stet holds what there has been no room for, and saving.stet the notices about it.
 
-The page uses Stet's look, icons, tabs, dialog, extra/sortable and extra/data_table. It leaves out widgets/tooltips, since its hints have to be in sight on a touch screen, and widgets/toasts, since every result appears in the conversation. It leaves out widgets/shortcuts too, since the moves are too many to give keys to, and Tab and the arrows reach them all. The policy panel, the receipt, the habits and the shifts on the first screen are lists and not data tables, since their entries have no columns in common beyond a name and a figure.
+The page uses Stet's look, icons, tabs, dialog, extra/sortable and extra/data_table. It leaves out widgets/tooltips, since its hints have to be in sight on a touch screen, and widgets/toasts, since every result appears in the conversation. Nor do toasts suit the notices about saving: one with just "Dismiss" can't be taken down once the turns are saved, and another would pile up at each turn. It leaves out widgets/shortcuts too, since the moves are too many to give keys to, and Tab and the arrows reach them all. The policy panel, the receipt, the habits and the shifts on the first screen are lists and not data tables, since their entries have no columns in common beyond a name and a figure.

@@ -8,6 +8,7 @@ import ./views/desk { Desk }
 import ./words/scripts { script }
 import ./views/help { Help }
 import ./views/queue { Queue }
+import ./views/save_notices { SaveNotices }
 import ./views/shift_desk { BadCode, ShiftStage }
 import ./views/shift_report { ShiftDebrief }
 
@@ -17,6 +18,7 @@ view Layout(children: view()) {
     <span class="caption wide-only">"Returns desk"</span>
     <Help/>
   </header>
+  <SaveNotices/>
   children()
   <dialog.ConfirmDialog/>
 }

@@ -1,5 +1,6 @@
 // What happens to turns that storage has no room for.
-import test_tabs { BrowserTab, css, open_tab, role, wait }
+import random
+import test_tabs { BrowserTab, TabStorageArea, css, open_tab, role, wait }
 import ./views/shift_list { start_shift }
 import ./views/steps { take_turn }
 
@@ -92,6 +93,87 @@ test "what another tab saves to the same customer stands, and the first says tha
   expect said(first) == [sorry, what_happened, "You: When was it bought?"]
 }
 
+test "a turn with one of the nine saves a shift's unsaved turns too, and the other way round" {
+  (address, elsewhere) = each(("/shift/MONDAY1", Counter.marion), ("/desk/marion", Counter.monday))
+  tab = tab_with_unsaved_turn(address)
+  tab.set_storage_full(false)
+  go_to(tab, elsewhere)
+  take_turn(tab, ["Acknowledge/Say sorry"])
+  tab.visit(address)
+  expect said(tab).size == 2
+}
+
+test "a tab that missed the other's save owns up when it's shown, or else at its next turn" {
+  (address, area, key): (Text, TabStorageArea, Text) =
+    each(("/shift/MONDAY1", :unsent, "shifts"), ("/desk/marion", :local, "rehearsals"))
+  other = open_tab(address, browser: "other")
+  take_turn(other, ["Acknowledge/Say sorry"])
+  take_turn(other, ["Ask/What happened?"])
+
+  tab = tab_with_unsaved_turn(address)
+  take_turn(tab, ["Ask/How was it paid for?"])
+  tab.set_storage_full(false)
+  tab.store(area, key, other.stored(area, key), is_heard: false)
+  is_shown_again = each(true, false)
+  if is_shown_again {
+    tab.hide()
+    tab.show()
+  } else {
+    take_turn(tab, ["Acknowledge/Say sorry"])
+  }
+
+  expect notices(tab).size == 1 and notices(tab)[0].ends_with("lost 2 unsaved turns there.")
+  own: List<Text> = if is_shown_again { [] } else { [sorry] }
+  expect said(tab)[..2] == [sorry, what_happened] and said(tab)[2..] == own
+}
+
+test "making room by clearing storage loses none of the conversation in hand" {
+  (address, area, key): (Text, TabStorageArea, Text) =
+    each(("/shift/MONDAY1", :unsent, "shifts"), ("/desk/marion", :local, "rehearsals"))
+  tab = tab_with_unsaved_turn(address)
+  tab.set_storage_full(false)
+  tab.store(area, key, none)
+  take_turn(tab, ["Ask/What happened?"])
+  expect notices(tab) == []
+  tab.reload()
+  expect said(tab).size == 3
+}
+
+test "a best mark and a fresh start wait for room too" {
+  tab = tab_with_unsaved_turn("/desk/dot")
+  take_turn(tab, ["Ask/What happened?", "Explain/Accidents aren't covered", "Finish/Refuse kindly"])
+  tab.click("Start over")
+  tab.click("Yes, start over")
+  tab.set_storage_full(false)
+  go_to(tab, :marion)
+  take_turn(tab, ["Acknowledge/Say sorry"])
+  tab.visit("/")
+  expect tab.texts(css(".ticket .badge")) == ["Still waiting", "Best: 100/100"]
+  tab.click("Dot")
+  expect said(tab) == []
+}
+
+test "no turn is said to be lost if only “Next customer” was unsaved" {
+  (first, second) = (open_tab("/shift/MONDAY1"), open_tab("/shift/MONDAY1"))
+  take_turn(first, ["Finish/Refuse kindly"])
+  first.set_storage_full(true)
+  first.click("Next customer")
+  expect notices(first) == [not_saved]
+  first.set_storage_full(false)
+  second.click("Next customer")
+  take_turn(second, ["Acknowledge/Say sorry"])
+  expect notices(first) == [] and said(first) == [sorry]
+}
+
+test "the notice covers no part of building a turn, and leaves the focus somewhere when it goes" {
+  tab = tab_with_unsaved_turn("/shift/MONDAY1")
+  tab.resize(each(360, 1088), 740)
+  take_turn(tab, ["Ask/What happened?"])
+  expect not tab.bounding_box(css(".notice")).overlaps(tab.bounding_box(css(".composer")))
+  tab.press_in("Dismiss", "enter")
+  expect tab.count(css("body :focus")) == 1
+}
+
 table Counter | label: Str | is_shift: Bool {
   monday      | "MONDAY1"  | true
   other       | "OTHER"    | true
@@ -99,9 +181,17 @@ table Counter | label: Str | is_shift: Bool {
   dot         | "Dot"      | false
 }
 
-type TabNumber = Int where 0 <= it <= 1
-data Step { speaker: TabNumber, counter: Counter, is_full: Bool }
-type Steps = List<Step> where it.size <= 10
+data Step { speaker: Int, counter: Counter, is_full: Bool }
+
+// A generated parameter would bring 200 sessions, most of them short, and take several minutes.
+fn draw_steps(seed: Int) -> List<Step> {
+  var rng = random.new(seed)
+  List.filled_by(10, _ => Step {
+    speaker: rng.below(2),
+    counter: Counter.all[rng.below(4)],
+    is_full: rng.below(2) == 0,
+  })
+}
 
 // It follows links, since loading an address would forget what's unsaved.
 fn go_to(tab: BrowserTab, counter: Counter) {
@@ -116,21 +206,20 @@ fn dismiss_all(tab: BrowserTab) -> List<Text> {
 }
 
 // The model keeps just the trainee's lines, for each counter: those saved, and each tab's others.
-test "whatever two tabs say while storage fills and empties, each turn is saved or owned up to" (
-  steps: Steps,
-) {
+test "whatever two tabs say while storage fills and empties, each turn is saved or owned up to" {
   set_time_limit(120s)
 
-  tabs = [open_tab("/"), open_tab("/")]
+  steps = draw_steps(each(0..16))
+  tabs = [open_tab("/desk/marion"), open_tab("/desk/marion")]
+  var showing = [Counter.marion, Counter.marion]
   var saved = List.filled(4, List<Text>()), unsaved = List.filled(2, List.filled(4, List<Text>()))
   for step in steps {
     (me, other, at) = (step.speaker, 1 - step.speaker, Int(step.counter))
-    for tab in tabs { go_to(tab, step.counter) }
+    if replace(edit showing[me], step.counter) != step.counter { go_to(tabs[me], step.counter) }
     if tabs[me].count(css(".composer")) == 0 { continue }
 
     tabs[me].set_storage_full(step.is_full)
     take_turn(tabs[me], [["Acknowledge/Say sorry", "Ask/What happened?"][me]])
-    wait(1s)
     unsaved[me][at].push([sorry, what_happened][me])
 
     var lost = List<Text>()
@@ -144,12 +233,13 @@ test "whatever two tabs say while storage fills and empties, each turn is saved 
     expect dismiss_all(tabs[me]) == if step.is_full { [not_saved] } else { [] }
     told = dismiss_all(tabs[other])
     expect told.size == lost.size and lost.all(label => told.any(it => it.contains(label)))
-    for number, tab in tabs { expect said(tab) == saved[at] + unsaved[number][at] }
+    for number, counter in showing {
+      expect said(tabs[number]) == saved[Int(counter)] + unsaved[number][Int(counter)]
+    }
   }
 
-  tabs[0].reload()
-  for counter in Counter.all {
-    go_to(tabs[0], counter)
+  for counter in Counter.all.filter(it => steps.any(step => step.counter == it)) {
+    tabs[0].visit(if counter.is_shift { "/shift/{counter.label}" } else { "/desk/{counter.name}" })
     expect said(tabs[0]) == saved[Int(counter)]
   }
 }

@@ -129,3 +129,21 @@ pub fn Logbook.move_on(edit self, code: Code, place: Place) {
 
   if @shifts.find_where(it => it.code == code) is some(at) { @shifts[at].move_on(place) }
 }
+
+// Takes in a later state of one shift, which has all of the turns that are logged for it.
+pub fn Logbook.bring_up_to(edit self, later: Shift) {
+  require every place in 0..6 {
+    later.turns[place].starts_with(@shift(later.code).turns[place])
+  }
+
+  claim @shift(later.code) == later
+  claim every other: Code {
+    other == later.code or @shift(other) == (old self).shift(other)
+  }
+
+  if @shifts.find_where(it => it.code == later.code) is some(at) {
+    @shifts[at] = later
+  } else {
+    @shifts.push(later)
+  }
+}

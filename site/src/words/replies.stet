@@ -69,7 +69,8 @@ pub fn exchange(talk: Conversation, script: Script, at: Size) -> Exchange uses n
     :answered(question) => answer(question, script)
     :soothed(:acknowledge_hurry) => script.relief
     :declined(_) if has_confided => "After what I've told you? No, that doesn't help me."
-    :held_out if has_disowned => "That might do. But first I want the reason why I can't have {request.phrase}."
+    :held_out if has_disowned =>
+      "That might do. But first I want the reason why I can't have {request.phrase}."
     :held_out => "That might do. But I asked for {request.phrase}, and you haven't told me why I can't have that."
     :left(ending) => parting(ending, gave_real_reason(talk), footing(talk.lines[..at]), script)
     else => stock_reply(line.reaction, is_curt)
