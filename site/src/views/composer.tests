@@ -104,6 +104,34 @@ test "every move can be chosen, under its own tab" {
   expect choices_under(tab, "Finish") == ["Ring it up", "Refuse kindly", "Refuse flatly"]
 }
 
+// A control's name, and then its description.
+fn read_out(tab: BrowserTab, target: Str) -> Text {
+  name = tab.name_of(target)
+  id = tab.attribute(target, "aria-describedby") else return name
+  "{name}, {tab.texts(css("#{id}")).join(" ")}"
+}
+
+fn offers_read_out(tab: BrowserTab) -> List<Text> {
+  tab.click(role(:tab, "Offer"))
+  List.filled_by(6, at => read_out(tab, css(".choice:nth-child({at + 1})")))
+}
+
+test "each offer's button gives a screen reader its verdict" {
+  tab = open_tab("/desk/priya")
+  take_turn(tab, ["Ask/When was it bought?"])
+  expect offers_read_out(tab) == [
+    "Offer spare base, Unchecked",
+    "Offer repair, Unchecked",
+    "Offer repair and loan, Unchecked",
+    "Offer replacement, Not allowed",
+    "Offer store credit, Not allowed",
+    "Offer refund, Not allowed",
+  ]
+  take_turn(tab, ["Ask/What happened?", "Look up/Search members' cash sales"])
+  expect offers_read_out(tab)[..3]
+    == ["Offer spare base, Unchecked", "Offer repair, Allowed", "Offer repair and loan, Allowed"]
+}
+
 test "just the chosen moves look pressed" {
   tab = open_tab("/desk/marion")
   tab.click("Pressed for time?")
