@@ -1,6 +1,6 @@
 import sim { always }
 import test_tabs { BoundingBox, BrowserTab, css, open_tab, role, wait }
-import ./steps { desk_after, pick, save_turns, take_turn }
+import ./steps { desk_after, pick, save_turns, shift_after, take_turn }
 
 with test_tabs
 
@@ -130,6 +130,40 @@ test "each offer's button gives a screen reader its verdict" {
   take_turn(tab, ["Ask/What happened?", "Look up/Search members' cash sales"])
   expect offers_read_out(tab)[..3]
     == ["Offer spare base, Unchecked", "Offer repair, Allowed", "Offer repair and loan, Allowed"]
+}
+
+// A label takes the place of all that's in a control, so anything else that has one must be an
+// icon.
+fn expect_all_read_out(tab: BrowserTab) {
+  for at, shown in tab.texts(css(".choice")) {
+    choice = css(".choice:nth-child({at + 1})")
+    parts = tab.texts(css(".choice:nth-child({at + 1}) > *"))
+    heard = read_out(tab, choice).lower_ascii()
+    expect (if parts.is_empty() { [shown] } else { parts }).all(
+      it => heard.contains(it.lower_ascii())
+    )
+  }
+
+  labeled = css(":is(a, button):is([aria-label], [aria-labelledby]):not(.choice)")
+  expect tab.texts(labeled).all(it => it == "")
+}
+
+test "no control on any screen shows words that a screen reader isn't given" {
+  set_time_limit(120s)
+
+  tab = desk_after(:marion, [[:search(:cards), :check(:bench), :assure(:put_right)]])
+  pick(tab, ["Ask/What happened?", "Finish/Refuse kindly"])
+  for group in Group.all {
+    tab.click(role(:tab, group.label))
+    expect_all_read_out(tab)
+  }
+
+  for step in ["Say it", "Read your debrief", "Back to the queue", "How it works"] {
+    tab.click(step)
+    expect_all_read_out(tab)
+  }
+
+  expect_all_read_out(shift_after("7", List.filled(6, [[:refuse(:kindly)]])))
 }
 
 test "just the chosen moves look pressed" {
