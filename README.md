@@ -150,7 +150,7 @@ To check the page's tests, slow/plant_mistakes.py plants each of 88 mistakes in 
 - At the desk she takes your word that a spare base will mend her kettle. The debrief says that one suits her only if the fault is really in the base.
 - You can offer what the policy forbids, but the till won't ring it up. An offer that you hadn't checked loses marks even if it turns out to be allowed.
 - **"Try again" and "Retry from turn"** don't ask first, and a half-built turn isn't saved.
-- **A screen reader** is told each new forecast, as a status, and nothing when the forecast goes. The tests check the markup, and no real screen reader has been tried.
+- **A screen reader** is told each new forecast, as a status, and nothing when the forecast goes. An offer's button gives its verdict as its description. The tests check the markup, and no real screen reader has been tried.
 - **A desk reads what's saved again** whenever its tab is shown, since a frozen tab misses the others' turns.
 - **"Start over", a retry and "Next customer"** wait for room as a turn does, and each of them saves what's waiting if it can. If another tab overtakes one of those alone, no turn was lost and there's no notice. An unsaved best mark is lost with its turns. If storage is cleared, whatever has unsaved turns is saved again whole.
 - **The focus** goes to the next step after "Say it", and to the same place after "Start over" is confirmed.

@@ -24,7 +24,8 @@
 }
 /* A name wraps first, and its verdict drops below it only if there's still no room. */
 .name { flex: 1 }
-.choice :global(.badge) { flex: none; font-size: 0.68rem }
+.verdict { display: flex; flex: none }
+.choice :global(.badge) { font-size: 0.68rem }
 .choice[aria-pressed="true"] { border-color: #1d5c57; background: #1d5c57; color: #fff }
 
 /* There's always room for the forecast, so that the choices stay put when the first is picked. */

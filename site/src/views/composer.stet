@@ -78,16 +78,21 @@ pub view Composer(talk: Conversation, on.say: Turn) {
 }
 
 view Choice(talk: Conversation, move: Move, edit chosen: Turn) {
+  verdict_id: HtmlName? = if move is :offer(remedy) { "verdict-{remedy.name}" } else { none }
+
   <button
     class="choice"
     aria-label={move_label(move)}
+    aria-describedby={verdict_id}
     aria-pressed={@chosen.has(move)}
     disabled={toggled(@chosen, move) == @chosen}
     on.click={@chosen = toggled(@chosen, move)}
   >
     if move is :offer(remedy) {
       <span class="name">{remedy.label}</span>
-      <VerdictBadge ruling={verdict(talk.facts.purchase, talk.known(), remedy)}/>
+      <span id={verdict_id} class="verdict">
+        <VerdictBadge ruling={verdict(talk.facts.purchase, talk.known(), remedy)}/>
+      </span>
     } else {
       {move_label(move)}
     }
