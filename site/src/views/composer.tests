@@ -245,3 +245,33 @@ test "however another tab closes a promise, just its “Take back” leaves the 
   wait(1s)
   expect tab.texts(css(".drafted")) == left
 }
+
+fn announced(tab: BrowserTab) -> List<Text> {
+  tab.texts(css(".draft [aria-live]")).filter(it => it != "")
+}
+
+fn move_by_keys(tab: BrowserTab, move: Str, places: Int) {
+  tab.press_in("Move {move}", "space")
+  for _ in 0..places.abs() {
+    tab.press(if places < 0 { "left" } else { "right" })
+  }
+
+  tab.press("space")
+}
+
+test "a finish stays last, and neither move is announced in the other's place" {
+  tab = open_tab("/desk/wen")
+  pick(tab, ["Acknowledge/Say sorry", "Finish/Refuse kindly"])
+  move_by_keys(tab, "Refuse kindly", -1)
+  expect tab.texts(css(".drafted")) == ["Say sorry", "Refuse kindly"]
+  expect announced(tab) == ["Dropped Refuse kindly, 2 of 2 in Your turn. A finish stays last."]
+  move_by_keys(tab, "Say sorry", 1)
+  expect tab.texts(css(".drafted")) == ["Say sorry", "Refuse kindly"]
+  expect announced(tab) == ["Dropped Say sorry, 1 of 2 in Your turn. A finish stays last."]
+
+  tab.click("Remove Say sorry")
+  pick(tab, ["Acknowledge/Thank her", "Acknowledge/Say sorry"])
+  move_by_keys(tab, "Say sorry", -1)
+  expect tab.texts(css(".drafted")) == ["Say sorry", "Thank her", "Refuse kindly"]
+  expect announced(tab) == ["Dropped Say sorry, 1 of 3 in Your turn."]
+}
