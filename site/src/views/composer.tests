@@ -275,3 +275,40 @@ test "a finish stays last, and neither move is announced in the other's place" {
   expect tab.texts(css(".drafted")) == ["Say sorry", "Thank her", "Refuse kindly"]
   expect announced(tab) == ["Dropped Say sorry, 1 of 3 in Your turn."]
 }
+
+type Way = keys | taps | drag
+
+test "wherever a move is dropped, and however, it's announced where it is, and keeps the focus" {
+  set_time_limit(120s)
+
+  (way, last) = each(
+    (Way.keys, "Finish/Ring it up"),
+    (Way.keys, "Ask/What happened?"),
+    (Way.taps, "Finish/Refuse kindly"),
+    (Way.drag, "Finish/Refuse flatly"),
+  )
+  tab = open_tab("/desk/wen")
+  pick(tab, ["Acknowledge/Say sorry", "Look up/Search members' cash sales", last])
+  for from in 0..3 {
+    for to in [0, 1, 2].filter(it => it != from) {
+      before = tab.texts(css(".drafted"))
+      (move, target) = (before[from], css(".drafted", text: before[to]))
+      match way {
+        :keys => move_by_keys(tab, move, to - from)
+        :taps => {
+          tab.click("Move {move}")
+          tab.click(target)
+        }
+        :drag => tab.drag("Move {move}", target)
+      }
+
+      wait(1s)
+      after = tab.texts(css(".drafted"))
+      place = after.find(move) else panic("the move has gone")
+      expect announced(tab).size == 1
+      expect announced(tab)[0].starts_with("Dropped {move}, {place + 1} of 3 in Your turn.")
+      expect if last.starts_with("Finish") { after[2] == before[2] } else { place == to }
+      if way != :drag { expect tab.is_focused("Move {move}") }
+    }
+  }
+}
