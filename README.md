@@ -97,6 +97,7 @@ The proofs hold for any customer and any turns. These limits apply to them all:
 - **The forecast gives one figure whenever your notes settle it.** Proved. It ignores her hints, so a range can include a result that she has already ruled out.
 - **Building a turn changes nothing.** The compiler checks that the forecast can't alter the conversation or reach storage. That choosing moves saves nothing is only tested.
 - **Choosing a move adds it if there's room, or removes it.** It's proved that no other move comes or goes, except that one finish replaces another, and that no move is put after the finish. The order of the others is only tested, as is reordering them.
+- **A finish stays last, and a dropped move is announced in the place that it has.** Only tested, for every drop in a turn of three moves, by the keys, by taps and by dragging.
 - **A chosen "Take back" is dropped once its promise isn't open.** It's proved that just those moves are dropped. That this happens at once is only tested.
 
 ### The marks

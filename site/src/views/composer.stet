@@ -1,4 +1,5 @@
 // Where the trainee builds a turn from up to three moves.
+import browser
 import icons { Icon }
 import extra/sortable { Sortable }
 import widgets/tabs
@@ -99,7 +100,42 @@ view Choice(talk: Conversation, move: Move, edit chosen: Turn) {
   </button>
 }
 
+// A drop that would have put something after the finish, and the turn as it was left.
+data Overruled { label: Text, place: Size, turn: Turn }
+
+// The list announces a move where it was let go, and can't be told that it ended up elsewhere. So
+// after such a drop the list is made afresh, which silences it, and this view gives the real place.
 view Draft(edit chosen: Turn) {
+  var overruled: Overruled? = none
+  var times_overruled = 0
+
+  task forget_old_place {
+    restart on @chosen
+
+    if @overruled?.turn != @chosen { @overruled = none }
+  }
+
+  fn drop_move(dropped: sortable.Move<Text>) {
+    dropped.apply(edit @chosen, move => move_label(move))
+    turn = finish_last(@chosen)
+    if turn == @chosen { return }
+
+    @chosen = turn
+    place = turn.find_where(move => move_label(move) == dropped.id) else panic("it was just moved")
+    @overruled = Overruled { label: dropped.id, place, turn }
+    @times_overruled += 1
+    focus_handle(place)
+  }
+
+  action focus_handle(place: Size) {
+    restart if running
+
+    await next_draw()
+    if document.query_selector(".draft li:nth-child({place + 1}) button") is some(handle) {
+      handle.focus()
+    }
+  }
+
   <div class="draft">
     if @chosen.is_empty() {
       <span class="muted">
@@ -107,15 +143,13 @@ view Draft(edit chosen: Turn) {
       </span>
     } else {
       <Sortable
+        key={@times_overruled}
         items={@chosen}
         id={move => move_label(move)}
         name={move => move_label(move)}
         label="Your turn"
         flow={:across}
-        on.move={
-          value.apply(edit @chosen, move => move_label(move))
-          @chosen = finish_last(@chosen)
-        }
+        on.move={drop_move(value)}
       >
         view row(move) {
           <span class="drafted">{move_label(move)}</span>
@@ -129,5 +163,12 @@ view Draft(edit chosen: Turn) {
         }
       </Sortable>
     }
+    <div class="sr-only" aria-live="assertive">
+      if @overruled is some(drop) {
+        <span key={@times_overruled}>
+          "Dropped {drop.label}, {drop.place + 1} of {drop.turn.size} in Your turn. A finish stays last."
+        </span>
+      }
+    </div>
   </div>
 }
