@@ -30,7 +30,7 @@ Every remedy needs a sale that's on record, a fault that wasn't an accident, and
 
 While a move is chosen, a forecast by "Say it" gives her patience now and after the turn, as in "Patience 9 → 10". It counts the moves in order, the limit of 12, her wait and a promise to be quick that runs out. If the turn finishes the conversation, it gives what she leaves with. If she would walk out it says so, and "Say it" still works. It's never wrong, and building a turn changes nothing in the conversation or in what's saved.
 
-**It gives a range where one figure would give away a fact that hasn't been learned.** The ticket asks for one figure, but "The desk shows no fact that hasn't been learned" comes first. Otherwise a trainee could choose each search or offer without saying it, and read off how she paid or what she needs, even in a shift. So before Marion has said how she paid, every search reads "Patience 9 → 5 to 6", with "Depends on what you haven't learned". If only some of the range is a walkout, it warns "She might walk out". Like the policy's verdicts, it goes by your notes as they stand, and not by her hints or by what the turn itself would find out.
+**It gives a range where one figure would give away a fact that hasn't been learned.** Otherwise a trainee could choose each search or offer without saying it, and read off how she paid or what she needs, even in a shift. So before Marion has said how she paid, every search reads "Patience 9 → 5 to 6", with "Depends on what you haven't learned". If only some of the range is a walkout, it warns "She might walk out". Like the policy's verdicts, it goes by your notes as they stand, and not by her hints or by what the turn itself would find out.
 
 ## Outcome and cost
 
@@ -138,8 +138,9 @@ To check the page's tests, slow/plant_mistakes.py plants each of 88 mistakes in 
 - Agreeing on a second remedy withdraws the first. A promise to be quick allows three more turns. It's broken if they run out or she walks out, and its note says which came first.
 - **Taking a promise back** costs patience but no marks, since owning up is what we teach. A new promise to be quick has its own deadline.
 - **A chosen "Take back"** leaves the turn as soon as the page shows that its promise isn't open, as when another tab starts over. The other moves stay, in order. It goes by what was promised, so it stays if another tab closes that promise and makes it again in one turn.
-- **A courteous refusal** is one that learns a fact that leaves no remedy, then explains that rule, and then refuses kindly, with no rudeness, repeated question, offer of a remedy or broken promise on the way. A rule that's quoted before its fact is learned doesn't count as explained. You don't have to uncover her hurry.
+- **A courteous refusal** is one that learns a fact that leaves no remedy, then explains that rule, and then refuses kindly, with no rudeness, repeated question, offer of a remedy or broken promise on the way. You don't have to uncover her hurry.
 - **A reason** is praised in the transcript only if it rules out what she asked for, or something that you had already offered. She follows any other rule that her kettle fails, but its note says that it's beside the point.
+- **A rule that's quoted too soon,** before its fact is learned, isn't a reason. **One that doesn't apply** costs patience, but no marks.
 - **A question is repeated** if she has already answered it. Asking for the receipt always is, since she said that she had none. Asking again after a dodge isn't a repeated question.
 - **A fact is learned** from her answer or from a look-up. She gives her hurry only after an apology, and her need only after her hurry. The right record shows whether there was a sale, and if there was, the age and the payment. The bench shows the cause and the broken part, and the shelf shows the stock.
 - **Her reactions may hint** at what hasn't been learned, as when she fidgets or turns down an offer. None of that fills in your notes.
