@@ -349,3 +349,43 @@ views/desk.stet: a frozen tab forecasts without the turns that it missed
 views/shift_desk.stet: a frozen shift forecasts without the turns that it missed
 - run while tab.visible
 + run while tab.visible or code.size > 0
+
+words/shift_words.stet: rudeness is said to be on one receipt too few
+- Rudeness is on {receipts}
++ Rudeness is on {receipts - 1}
+
+words/replies.stet: she takes back her request before she has given her need
+- talk.lines[..at + 1], :answered(:what_needed)
++ talk.lines[..at + 1], :answered(:why_hurry)
+
+words/voices.stet: a blunt stranger doesn't say that she expects a reason
+- and leave it at that. I still want a reason.
++ and leave it at that.
+
+keeper.stet: unsaved turns are saved over another tab's
+- is some(theirs) and theirs != unsaved.base
++ is some(theirs) and theirs != unsaved.base and unsaved.turns < 2
+
+keeper.stet: a loss isn't owned up to until the next turn
+- restart on stored.value
++ restart on @is_saved
+
+keeper.stet: only the last unsaved turn is counted as lost
+- earlier.turns + turns
++ turns
+
+saving.stet: a notice that's dismissed never comes back
+- @is_dismissed = false
++ @is_dismissed = @is_dismissed and @failures > 1
+
+views/composer.stet: a screen reader isn't given an offer's verdict
+- aria-describedby={verdict_id}
++ aria-describedby="moves"
+
+views/composer.stet: the list still announces a drop that was overruled
+- @times_overruled += 1
++ @times_overruled += 0
+
+views/composer.stet: an overruled drop takes the focus away
+- li:nth-child({place + 1}) button
++ li:nth-child({place + 4}) button
