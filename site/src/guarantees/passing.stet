@@ -57,10 +57,8 @@ pub proof fn nobody_is_ready_who_was_rude_to_two(
   require is_rude(talks[one], at) and is_rude(talks[other], other_at)
   claim if report_on(talks) returns report { not report.is_ready() }
 
+  // Each of the two moves puts rudeness on her receipt.
   slips_are_marked(talks[one], at)
   slips_are_marked(talks[other], other_at)
-  prove times_made(talks[one], :rudeness) > 0 and times_made(talks[other], :rudeness) > 0
-  prove talks[..other].count(talk => times_made(talk, :rudeness) > 0) >= 1
-  prove talks[..other + 1].count(talk => times_made(talk, :rudeness) > 0) >= 2
   prove talks.count(talk => times_made(talk, :rudeness) > 0) >= 2
 }
