@@ -205,6 +205,7 @@ fn serve(edit talk: Conversation, reason: Condition?, remedy: Remedy) {
   }
 
   prove talk.lines[..at + 1][at] == talk.lines[at]
+  prove is_open(talk.lines[..at + 1], :remedy(remedy))
   prove agreed_remedy(talk.lines[..at + 1]) == remedy
   prove went(talk, at + 1, :ring_up, :left(:served(remedy)), 3)
   prove talk.lines.size == at + 2
