@@ -71,6 +71,13 @@ Every turn that can't be saved brings up a notice, even if the last was dismisse
 
 If another tab has meanwhile changed the same shift, or the same one of the nine, what it saved stands. The first tab shows that, and says how many of its own turns were lost there.
 
+## Known limits
+
+- "A kind no" can head a receipt with no marks for courtesy.
+- "Say it", clicked while a move is still picked up by the keys, says the old order.
+- A save that can't be read is passed over with no notice.
+- A very short window leaves little room for the conversation.
+
 ## The rules that it keeps
 
 The proofs hold for any customer and any turns. These limits apply to them all:
