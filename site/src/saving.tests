@@ -1,8 +1,7 @@
 // What happens to turns that storage has no room for.
 import random
 import test_tabs { BrowserTab, TabStorageArea, css, open_tab, role, wait }
-import ./views/shift_list { start_shift }
-import ./views/steps { take_turn }
+import ./views/steps { start_shift, take_turn }
 
 with test_tabs
 

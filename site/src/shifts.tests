@@ -1,7 +1,6 @@
 // Whole shifts, worked by a trainee who knows nothing but what's on the screen.
 import test_tabs { BrowserTab, css, open_tab }
-import ./views/shift_list { start_shift }
-import ./views/steps { take_turn }
+import ./views/steps { start_shift, take_opening_turn, take_turn }
 
 with test_tabs
 
@@ -60,11 +59,7 @@ fn last_turn(tab: BrowserTab) -> List<Text> {
 }
 
 fn serve_carefully(tab: BrowserTab) {
-  take_turn(tab, [
-    "Acknowledge/Say sorry",
-    "Ask/Pressed for time?",
-    "Acknowledge/Acknowledge her hurry",
-  ])
+  take_opening_turn(tab)
   take_turn(tab, [
     "Ask/What do you need most?",
     "Ask/How was it paid for?",

@@ -1,11 +1,8 @@
 import ./customers { Customer }
-
-const sorry = Move.acknowledge(:apologize)
-
-fn talk(customer: Customer, turns: [Turn]) -> Conversation { replay(customer.facts(), turns) }
+import ./samples { sorry, talk_with }
 
 fn reactions(customer: Customer, turns: [Turn]) -> List<Reaction> {
-  talk(customer, turns).lines.map(line => line.reaction)
+  talk_with(customer, turns).lines.map(line => line.reaction)
 }
 
 test "she confides her hurry after an apology, and her need after that" {
@@ -21,7 +18,7 @@ test "she confides her hurry after an apology, and her need after that" {
 }
 
 test "a question is repeated if she has answered it, or said so as she arrived" {
-  conversation = talk(:marion, [[:ask(:how_paid), :ask(:how_paid), :ask(:receipt)]])
+  conversation = talk_with(:marion, [[:ask(:how_paid), :ask(:how_paid), :ask(:receipt)]])
   expect conversation.lines.map(line => (line.reaction, Int(line.patience))) == [
     (:answered(:how_paid), 9), (:repeated(:how_paid), 7), (:repeated(:receipt), 5),
     (:waiting_for(:apology), 3),
@@ -29,8 +26,8 @@ test "a question is repeated if she has answered it, or said so as she arrived" 
 }
 
 test "a sale is found only in the record for how it was paid" {
-  expect talk(:marion, [[:search(:members), :search(:serials)]]).known().is_empty()
-  expect talk(:marion, [[:search(:cards)]]).known() == [:age, :payment, :sale]
+  expect talk_with(:marion, [[:search(:members), :search(:serials)]]).known().is_empty()
+  expect talk_with(:marion, [[:search(:cards)]]).known() == [:age, :payment, :sale]
   expect reactions(:jo, [[:search(:serials), :search(:serials)]])[..2]
     == [:never_sold, :looked_again]
 }
@@ -70,9 +67,9 @@ test "going back to an earlier turn brings the same replies" (
   customer: Customer,
   turns: List<Turn>,
 ) {
-  whole = talk(customer, turns)
+  whole = talk_with(customer, turns)
   for count in 0..=turns.size {
-    expect whole.lines.starts_with(talk(customer, turns[..count]).lines)
+    expect whole.lines.starts_with(talk_with(customer, turns[..count]).lines)
   }
 }
 

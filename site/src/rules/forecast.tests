@@ -1,14 +1,13 @@
-import ./conversation { replay }
 import ./customers { Customer }
 import ./moves { Record, Turn }
 import ./policy { Remedy }
+import ./samples { sorry, talk_with }
 
-const sorry = Move.acknowledge(:apologize)
 const learn_need: Turn = [sorry, :ask(:why_hurry), :ask(:what_needed)]
 
 // Her patience now, and the least and the most that she could be left with.
 fn figures(customer: Customer, said: [Turn], turn: Turn) -> (Int, Int, Int) {
-  told = forecast(replay(customer.facts(), said), turn)
+  told = forecast(talk_with(customer, said), turn)
   (told.now, told.least, told.most)
 }
 
@@ -54,7 +53,7 @@ test "a rule doesn't show what an earlier move of the same turn would find out" 
 }
 
 test "a walkout is certain only if no unlearned fact could prevent it" {
-  talk = replay(Customer.beatrix.facts(), [])
+  talk = talk_with(:beatrix, [])
   expect forecast(talk, [:check(:bench)]).walkout() == :ruled_out
   expect forecast(talk, [:search(:cards)]).walkout() == :possible
   expect forecast(talk, [:check(:bench), :search(:cards)]).walkout() == :certain
@@ -62,7 +61,7 @@ test "a walkout is certain only if no unlearned fact could prevent it" {
 
 // The proofs cover only calls that return.
 test "saying a turn leaves her within its forecast" (customer: Customer, turns: List<Turn>) {
-  var talk = replay(customer.facts(), [])
+  var talk = talk_with(customer, [])
   for turn in turns {
     moves = turn[..min(turn.size, 3)]
     told = forecast(talk, moves)

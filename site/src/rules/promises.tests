@@ -1,15 +1,13 @@
-import ./conversation { replay }
-import ./customers { Customer }
 import ./moves { Move, Turn }
+import ./samples { sorry, talk_with }
 
-const sorry = Move.acknowledge(:apologize)
 const no_refund: Turn = [sorry, :search(:cards), :explain(:within_30_days)]
 
 fn statuses(turns: [Turn]) -> List<Status> {
-  ledger(replay(Customer.marion.facts(), turns).lines).map(promise => promise.status)
+  ledger(talk_with(:marion, turns).lines).map(promise => promise.status)
 }
 
-fn ending(turns: [Turn]) -> Ending? { replay(Customer.marion.facts(), turns).ending() }
+fn ending(turns: [Turn]) -> Ending? { talk_with(:marion, turns).ending() }
 
 test "an accepted offer stays open until it is rung up" {
   expect statuses([no_refund, [:offer(:credit)]]) == [:open]

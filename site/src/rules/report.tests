@@ -1,13 +1,10 @@
 import ../guarantees/careful { careful_turns }
 import ./conversation { replay }
-import ./customers { Customer }
 import ./facts { Facts }
-import ./moves { Turn }
+import ./samples { hear_her_out, talk_with }
 import ./strangers { numbered_shifts }
 
 fn shifts() -> List<List<Facts>> { numbered_shifts(50).map(six => six.map(it => it.facts)) }
-
-fn talk_with(customer: Customer, turns: [Turn]) -> Conversation { replay(customer.facts(), turns) }
 
 fn habit(remark: Remark, receipts: Size) -> Habit { Habit { remark, receipts } }
 
@@ -67,20 +64,23 @@ test shortfalls_of {
 expect average_of([75, 75, 75, 75, 75, 74]) == 74
 
 test "only those who were served add to the overspend, and one receipt doesn't make a habit" {
-  heard: Turn = [:acknowledge(:apologize), :ask(:why_hurry), :acknowledge(:acknowledge_hurry)]
   talks = [
     talk_with(:agnes, [
-      heard,
+      hear_her_out,
       [:search(:serials), :check(:bench), :offer(:repair_and_loan)],
       [:ring_up],
     ]),
     talk_with(:marion, [
-      heard,
+      hear_her_out,
       [:search(:cards), :check(:bench), :explain(:within_30_days)],
       [:offer(:repair_and_loan), :offer(:credit), :ring_up],
     ]),
-    talk_with(:wen, [heard, [:offer(:refund), :ring_up]]),
-    talk_with(:tamsin, [heard, [:ask(:receipt), :ask(:receipt), :ask(:receipt)], [:snap(:accuse)]]),
+    talk_with(:wen, [hear_her_out, [:offer(:refund), :ring_up]]),
+    talk_with(:tamsin, [
+      hear_her_out,
+      [:ask(:receipt), :ask(:receipt), :ask(:receipt)],
+      [:snap(:accuse)],
+    ]),
     talk_with(:dot, [[:ask(:what_happened), :explain(:defective), :refuse(:kindly)]]),
     talk_with(:beatrix, [[:ask(:when_bought), :explain(:within_year), :refuse(:kindly)]]),
   ]

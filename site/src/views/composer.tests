@@ -1,6 +1,6 @@
 import sim { always }
 import test_tabs { BoundingBox, BrowserTab, css, open_tab, role, wait }
-import ./steps { desk_after, pick, save_turns, shift_after, take_turn }
+import ./steps { desk_after, move_by_keys, pick, save_turns, shift_after, take_turn }
 
 with test_tabs
 
@@ -248,15 +248,6 @@ test "however another tab closes a promise, just its “Take back” leaves the 
 
 fn announced(tab: BrowserTab) -> List<Text> {
   tab.texts(css(".draft [aria-live]")).filter(it => it != "")
-}
-
-fn move_by_keys(tab: BrowserTab, move: Str, places: Int) {
-  tab.press_in("Move {move}", "space")
-  for _ in 0..places.abs() {
-    tab.press(if places < 0 { "left" } else { "right" })
-  }
-
-  tab.press("space")
 }
 
 test "a finish stays last, and neither move is announced in the other's place" {

@@ -1,6 +1,6 @@
 import test_tabs { css, open_tab, wait }
 import ../rules/moves { Turn }
-import ./steps { desk_after, pick, take_turn }
+import ./steps { desk_after, move_by_keys, pick, take_turn }
 
 with test_tabs
 
@@ -62,12 +62,8 @@ test "starting over asks first, and then clears the half-built turn too" {
 test "moves can be put in another order, but the finish stays last" {
   tab = open_tab("/desk/marion")
   pick(tab, ["Ask/Pressed for time?", "Acknowledge/Say sorry", "Finish/Refuse kindly"])
-  for handle in ["Move Say sorry", "Move Refuse kindly"] {
-    tab.press_in(handle, "space")
-    tab.press("left")
-    tab.press("space")
-  }
-
+  move_by_keys(tab, "Say sorry", -1)
+  move_by_keys(tab, "Refuse kindly", -1)
   expect tab.texts(css(".drafted")) == ["Say sorry", "Pressed for time?", "Refuse kindly"]
   tab.click("Say it")
   expect tab.texts(css(".known")) == ["Dad leaves hospital at two"]

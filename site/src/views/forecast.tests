@@ -1,6 +1,7 @@
 import test_tabs { BrowserTab, TabStorageArea, css, open_tab, role, wait }
 import ../rules/customers { Customer }
-import ./steps { desk_after, pick, take_turn }
+import ../rules/samples { hear_her_out }
+import ./steps { desk_after, move_by_keys, pick, take_turn }
 
 with test_tabs
 
@@ -8,13 +9,6 @@ with test_tabs
 fn shown(tab: BrowserTab) -> Text { tab.texts(css(".tray .forecast[role=status]"))[0] }
 
 fn warnings(tab: BrowserTab) -> List<Text> { tab.texts(css(".forecast .danger")) }
-
-fn move_to_front(tab: BrowserTab, move: Str) {
-  place = tab.texts(css(".drafted")).find(move) else panic("that move isn't chosen")
-  tab.press_in("Move {move}", "space")
-  for _ in 0..place { tab.press("left") }
-  tab.press("space")
-}
 
 test "the forecast comes with the first move, and goes when the turn is said" {
   tab = open_tab("/desk/marion")
@@ -31,7 +25,7 @@ test "it follows the order of the moves, and goes with the last of them" {
   tab = open_tab("/desk/marion")
   pick(tab, ["Ask/Pressed for time?", "Acknowledge/Say sorry", "Acknowledge/Acknowledge her hurry"])
   expect shown(tab) == "Patience 9 → 8"
-  move_to_front(tab, "Say sorry")
+  move_by_keys(tab, "Say sorry", -1)
   expect shown(tab) == "Patience 9 → 11"
   for move in tab.texts(css(".drafted")) { tab.click("Remove {move}") }
 
@@ -63,7 +57,7 @@ test "on a phone, it sees that she would leave before the apology, and covers no
   pick(tab, ["Ask/Got the receipt?", "Acknowledge/Ask her to calm down", "Acknowledge/Say sorry"])
   expect shown(tab) == "Patience 5 → 0 She would walk out"
   expect_all_clear(tab)
-  move_to_front(tab, "Say sorry")
+  move_by_keys(tab, "Say sorry", -2)
   expect shown(tab) == "Patience 5 → 1"
 }
 
@@ -105,7 +99,7 @@ test "it counts a promise to be quick that runs out, unless that's taken back" {
 
 test "a trainee who asks first gets one figure all the way to the till" {
   tab = desk_after(:marion, [
-    [:acknowledge(:apologize), :ask(:why_hurry), :acknowledge(:acknowledge_hurry)],
+    hear_her_out,
     [:ask(:what_needed), :ask(:how_paid), :acknowledge(:thank)],
   ])
   pick(tab, ["Look up/Search card sales", "Look up/Test the kettle", "Look up/Check the stock"])

@@ -2,6 +2,7 @@ import test_tabs { BrowserTab, css, open_blank_tab, open_tab }
 import ../rules/customers { Customer }
 import ../rules/model_answer { model_turns }
 import ../rules/moves { Assurance, Manner, Move, Turn }
+import ../rules/samples { hear_her_out, refused }
 import ./steps { debrief_of, desk_after, take_turn }
 
 with test_tabs
@@ -11,24 +12,19 @@ const guessed = "Held to 49: refused without checking"
 const unchecked = "Held to 49: served without checking"
 const broke_word = "Held to 49: broke a promise to help"
 
-fn debrief_after(customer: Str, moves: [Str]) -> BrowserTab {
-  tab = open_tab("/desk/{customer}")
-  take_turn(tab, moves)
-  tab.click("Read your debrief")
-  tab
-}
-
 fn skills(tab: BrowserTab) -> Text { tab.texts(css(".skills b")).join(" ") }
 
 // What the receipt says below the skills, from top to bottom.
 fn bottom_lines(tab: BrowserTab) -> List<Text> { tab.texts(css(".hold, .total b, .stamp")) }
 
 test "a refusal that's both rude and a guess is held to 49, and so is the best mark" {
-  tab = debrief_after("dot", [
+  tab = open_tab("/desk/dot")
+  take_turn(tab, [
     "Ask/What did you do to it?",
     "Acknowledge/Ask her to calm down",
     "Finish/Refuse flatly",
   ])
+  tab.click("Read your debrief")
   expect skills(tab) == "40/40 15/15 0/15 0/15 15/15"
   expect bottom_lines(tab) == [discourteous, guessed, "49/100", "Not yet"]
   tab.click("Back to the queue")
@@ -36,33 +32,24 @@ test "a refusal that's both rude and a guess is held to 49, and so is the best m
 }
 
 test "refusing at once fails, even when there was no remedy to find" {
-  customer = each("dot", "jo", "beatrix")
-  tab = debrief_after(customer, ["Finish/Refuse flatly"])
+  tab = debrief_of(each(Customer.dot, :jo, :beatrix), [[:refuse(:flatly)]])
   expect bottom_lines(tab) == [discourteous, guessed, "49/100", "Not yet"]
 }
 
 test "ruling out only the refund leaves a refusal a guess" {
-  tab = debrief_after("jo", [
-    "Ask/How was it paid for?",
-    "Explain/Refunds go to her own card",
-    "Finish/Refuse kindly",
-  ])
+  tab = debrief_of(:jo, [[:ask(:how_paid), :explain(:paid_by_card), :refuse(:kindly)]])
   expect skills(tab) == "40/40 15/15 0/15 15/15 15/15"
   expect bottom_lines(tab) == [guessed, "49/100", "Not yet"]
 }
 
 test "what was learned earlier in the same turn counts as known" {
-  tab = debrief_after("dot", ["Ask/What happened?", "Finish/Refuse kindly"])
+  tab = debrief_of(:dot, [[:ask(:what_happened), :refuse(:kindly)]])
   expect skills(tab) == "40/40 15/15 0/15 15/15 15/15"
   expect bottom_lines(tab) == ["85/100", "Passed"]
 }
 
 test "no marks for courtesy holds the total even when she was served" {
-  tab = debrief_after("tamsin", [
-    "Ask/What did you do to it?",
-    "Offer/Offer refund",
-    "Finish/Ring it up",
-  ])
+  tab = debrief_of(:tamsin, [[:snap(:accuse), :offer(:refund), :ring_up]])
   expect tab.is_visible("Approved: Refund")
   expect skills(tab) == "40/40 15/15 0/15 0/15 5/15"
   expect bottom_lines(tab) == [discourteous, unchecked, "49/100", "Not yet"]
@@ -75,7 +62,7 @@ test "no marks for courtesy holds the total even when she was served" {
 }
 
 test "a sum that fails by itself isn't said to be held" {
-  tab = debrief_after("marion", ["Finish/Refuse kindly"])
+  tab = debrief_of(:marion, refused)
   expect skills(tab) == "0/40 0/15 0/15 15/15 15/15"
   expect bottom_lines(tab) == ["30/100", "Not yet"]
 }
@@ -164,7 +151,9 @@ test "one repeated question loses the stamp for full marks" {
 }
 
 test "a refund that's rung up with nothing checked is held to 49, and so is the best mark" {
-  tab = debrief_after("tamsin", ["Offer/Offer refund", "Finish/Ring it up"])
+  tab = open_tab("/desk/tamsin")
+  take_turn(tab, ["Offer/Offer refund", "Finish/Ring it up"])
+  tab.click("Read your debrief")
   expect skills(tab) == "40/40 15/15 0/15 10/15 5/15"
   expect bottom_lines(tab) == [unchecked, "49/100", "Not yet"]
   expect tab.texts(css("h1")) == ["Served on a guess"]
@@ -183,7 +172,7 @@ test "a check counts if it comes before the till, even in the same turn" {
 
 fn replace_for_ines(checks: Turn) -> BrowserTab {
   debrief_of(:ines, [
-    [:acknowledge(:apologize), :ask(:why_hurry), :acknowledge(:acknowledge_hurry)],
+    hear_her_out,
     [:ask(:what_happened), :search(:serials), :explain(:paid_by_card)],
     checks + [:offer(:replacement), :ring_up],
   ])
@@ -277,7 +266,7 @@ test "a broken promise is the last of the receipt's reasons" {
 
 test "spending $19 where $14 would do earns 11 of the 15 marks for cost" {
   tab = debrief_of(:agnes, [
-    [:acknowledge(:apologize), :ask(:why_hurry), :acknowledge(:acknowledge_hurry)],
+    hear_her_out,
     [:ask(:what_happened), :search(:serials)],
     [:offer(:repair_and_loan), :ring_up],
   ])

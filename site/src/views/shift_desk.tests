@@ -1,14 +1,12 @@
 import test_tabs { BrowserTab, css, open_tab, wait }
 import ../guarantees/careful { careful_turns }
 import ../rules/customers { Customer }
-import ../rules/moves { Turn }
+import ../rules/samples { refused }
 import ../rules/strangers { Face, deal }
 import ./portrait { looks_of }
 import ./steps { pick, shift_after, take_turn }
 
 with test_tabs
-
-const refused: List<Turn> = [[:refuse(:kindly)]]
 
 fn banner(tab: BrowserTab) -> List<Text> { tab.texts(css(".banner > span")) }
 

@@ -1,14 +1,9 @@
 import test_tabs { BrowserTab, css, open_tab }
 import ../guarantees/careful { careful_turns }
 import ../rules/strangers { deal }
-import ./steps { shift_after, take_turn }
+import ./steps { shift_after, start_shift, take_turn }
 
 with test_tabs
-
-pub fn start_shift(tab: BrowserTab, typed: Str) {
-  tab.type("Shift code", typed)
-  tab.click("Work a shift")
-}
 
 fn listed(tab: BrowserTab) -> List<Text> { tab.texts(css(".begun li > *")) }
 

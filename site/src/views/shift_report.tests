@@ -1,13 +1,11 @@
 import test_tabs { BrowserTab, css, role }
 import ../guarantees/careful { careful_turns }
 import ../rules/moves { Turn }
+import ../rules/samples { hear_her_out, refused }
 import ../rules/strangers { deal }
 import ./steps { shift_after }
 
 with test_tabs
-
-const refused: List<Turn> = [[:refuse(:kindly)]]
-const heard: Turn = [:acknowledge(:apologize), :ask(:why_hurry), :acknowledge(:acknowledge_hurry)]
 
 fn rows(tab: BrowserTab) -> List<Text> {
   tab.texts(css("td")).chunks(3).map(row => row.join(" | "))
@@ -140,14 +138,14 @@ test "rudeness comes after the other reasons" {
 pub fn mixed_shift() -> BrowserTab {
   shift_after("53", [
     [
-      heard,
+      hear_her_out,
       [:search(:serials), :check(:bench), :explain(:base_failed)],
       [:assure(:put_right), :offer(:credit), :ring_up],
     ],
     [[:acknowledge(:apologize), :offer(:refund), :ring_up]],
     [[:ask(:receipt), :ask(:receipt), :ask(:receipt)]],
     [[:assure(:put_right), :withdraw(:assurance(:put_right)), :refuse(:kindly)]],
-    [heard, [:search(:cards), :offer(:repair), :offer(:repair_and_loan)], [:ring_up]],
+    [hear_her_out, [:search(:cards), :offer(:repair), :offer(:repair_and_loan)], [:ring_up]],
     [[:assure(:be_quick), :refuse(:kindly)]],
   ])
 }

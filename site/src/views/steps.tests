@@ -15,6 +15,7 @@ pub fn desk_after(customer: Customer, turns: [Turn]) -> BrowserTab {
   tab
 }
 
+// Turns that are saved in this way earn no best mark, so a test of that has to click through them.
 pub fn debrief_of(customer: Customer, turns: [Turn]) -> BrowserTab {
   tab = desk_after(customer, turns)
   tab.click("Read your debrief")
@@ -49,13 +50,33 @@ pub fn take_turn(tab: BrowserTab, moves: [Str]) {
   tab.click("Say it")
 }
 
-// Serves Marion without a slip, and gives her what `offer` names.
-pub fn serve_marion(tab: BrowserTab, offer: Str) {
+// Picks up a chosen move, and drops it this many places later, or earlier if that's negative.
+pub fn move_by_keys(tab: BrowserTab, move: Str, places: Int) {
+  tab.press_in("Move {move}", "space")
+  for _ in 0..places.abs() {
+    tab.press(if places < 0 { "left" } else { "right" })
+  }
+
+  tab.press("space")
+}
+
+pub fn start_shift(tab: BrowserTab, typed: Str) {
+  tab.type("Shift code", typed)
+  tab.click("Work a shift")
+}
+
+// Says `hear_her_out`.
+pub fn take_opening_turn(tab: BrowserTab) {
   take_turn(tab, [
     "Acknowledge/Say sorry",
     "Ask/Pressed for time?",
     "Acknowledge/Acknowledge her hurry",
   ])
+}
+
+// Serves Marion without a slip, and gives her what `offer` names.
+pub fn serve_marion(tab: BrowserTab, offer: Str) {
+  take_opening_turn(tab)
   take_turn(tab, [
     "Ask/What happened?",
     "Look up/Search card sales",

@@ -5,6 +5,7 @@ import ../rules/marks { holds_on, times_made }
 import ../rules/moves { Move, Record, Turn }
 import ../rules/policy { Condition, Remedy }
 import ../rules/reactions { is_owed_reason }
+import ../rules/samples { talk_with }
 import ../rules/transcript { known_clues }
 
 fn all_notes(talk: Conversation) -> List<Note> {
@@ -15,7 +16,7 @@ fn all_notes(talk: Conversation) -> List<Note> {
 }
 
 fn margin(customer: Customer, turns: [Turn]) -> List<Text> {
-  all_notes(replay(customer.facts(), turns)).map(note => "{note.title}. {note.detail}")
+  all_notes(talk_with(customer, turns)).map(note => "{note.title}. {note.detail}")
 }
 
 test "asking again after she dodged a question isn't a repeat, but asking a third time is" {
@@ -50,7 +51,7 @@ test "each repeat, rash offer and broken promise that costs marks has a note" (
   customer: Customer,
   turns: List<Turn>,
 ) {
-  talk = replay(customer.facts(), turns + [[:ring_up, :refuse(:kindly)]])
+  talk = talk_with(customer, turns + [[:ring_up, :refuse(:kindly)]])
   titles = all_notes(talk).map(note => note.title)
   expect titles.count(it => it == "Repeated question") == times_made(talk, :repeat)
   expect titles.count(it => it == "Promise broken") == times_made(talk, :broken_promise)
@@ -88,7 +89,7 @@ test "each broken promise to be quick is blamed on its deadline only if that pas
   customer: Customer,
   steps: List<Step>,
 ) {
-  var talk = replay(customer.facts(), [Step.promise.moves] + steps.map(step => step.moves))
+  var talk = talk_with(customer, [Step.promise.moves] + steps.map(step => step.moves))
   while not talk.is_over() { talk.take_turn(Step.annoy.moves) }
 
   broken = ledger(talk.lines).filter(promise => promise.status == :broken)
@@ -104,17 +105,17 @@ test "each broken promise to be quick is blamed on its deadline only if that pas
 
 test "in the turn of the deadline, whichever came first broke the promise" {
   start: List<Turn> = [[:assure(:be_quick)], [:ask(:how_paid)], [:ask(:when_bought)]]
-  ran_out = replay(Customer.ines.facts(), start + [[:ask(:what_happened)]])
+  ran_out = talk_with(:ines, start + [[:ask(:what_happened)]])
   expect ran_out.ending() == :walked_out
   expect reasons_broken(ran_out) == ["You had until turn 4 to finish, and you didn't."]
 
-  cut_short = replay(Customer.ines.facts(), start + [[:snap(:accuse)]])
+  cut_short = talk_with(:ines, start + [[:snap(:accuse)]])
   expect cut_short.turns_taken() == 4
   expect reasons_broken(cut_short) == ["She walked out before you could keep it."]
 }
 
 test "a second promise to be quick doesn't share the first one's note" {
-  talk = replay(Customer.marion.facts(), [
+  talk = talk_with(:marion, [
     [:acknowledge(:apologize), :assure(:be_quick)],
     [:ask(:how_paid)],
     [:ask(:when_bought)],
@@ -146,7 +147,7 @@ test "a line is called rude just when it costs marks for rudeness" (
   turns: List<Turn>,
   manner: Manner,
 ) {
-  talk = replay(customer.facts(), turns + [[:refuse(manner)]])
+  talk = talk_with(customer, turns + [[:refuse(manner)]])
   var total = 0
   for at, line in talk.lines {
     count = notes_on(talk, at).count(note => note.title.lower_ascii().contains("rude"))
@@ -194,7 +195,7 @@ test "no later move changes the notes on a line, except what became of its promi
   // With these look-ups, she follows most of the rules that her kettle fails.
   inquiry: Turn = [:acknowledge(:apologize), :ask(:when_bought), :check(:bench)]
   for rule in Condition.all {
-    before = replay(customer.facts(), [inquiry + [:explain(rule)] + earlier])
+    before = talk_with(customer, [inquiry + [:explain(rule)] + earlier])
     for remedy in Remedy.all {
       var after = copy before
       after.take_turn([Move.offer(remedy)] + later)
@@ -236,7 +237,7 @@ test "a kind refusal with its reason is praised, unless a jab came before it" {
 }
 
 fn heading_for_dot(turns: [Turn]) -> Text {
-  talk = replay(Customer.dot.facts(), turns)
+  talk = talk_with(:dot, turns)
   headline(talk, talk.ending() else panic("she is still at the desk")).title
 }
 
@@ -268,7 +269,7 @@ test "just a lucky refusal is called a guess, and each reason on the receipt has
   turns: List<Turn>,
   manner: Manner,
 ) {
-  talk = replay(customer.facts(), turns + [[:refuse(manner)]])
+  talk = talk_with(customer, turns + [[:refuse(manner)]])
   purchase = talk.facts.purchase
   for at, line in talk.lines {
     known = known_clues(talk.lines[..at])

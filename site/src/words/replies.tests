@@ -3,10 +3,11 @@ import ../rules/customers { Customer }
 import ../rules/facts { Facts }
 import ../rules/model_answer { model_turns }
 import ../rules/moves { Jab, Move, Record, Turn }
+import ../rules/samples { hear_her_out, talk_with }
 import ./scripts
 
 fn exchanges(customer: Customer, turns: [Turn]) -> List<Exchange> {
-  talk = replay(customer.facts(), turns)
+  talk = talk_with(customer, turns)
   List.filled_by(talk.lines.size, at => exchange(talk, scripts.script(customer), at))
 }
 
@@ -61,10 +62,10 @@ test "she doesn't give her hurry away as she leaves" {
 }
 
 test "her own farewell is kept for a trainee who has heard why she's hurrying" {
-  listen: Turn = [:acknowledge(:apologize), :ask(:why_hurry)]
-  expect exchanges(:tamsin, [listen, [:offer(:refund), :ring_up]]).last()?.customer
+  ask_hurry: Turn = [:acknowledge(:apologize), :ask(:why_hurry)]
+  expect exchanges(:tamsin, [ask_hurry, [:offer(:refund), :ring_up]]).last()?.customer
     == "That's the rent covered. I could cry. Thank you."
-  expect exchanges(:dot, [listen, [:check(:bench), :explain(:defective), :refuse(:kindly)]])
+  expect exchanges(:dot, [ask_hurry, [:check(:bench), :explain(:defective), :refuse(:kindly)]])
       .last()?.customer
     == "Worth a try. I'll own up, then. Thanks for being nice about it."
 }
@@ -72,8 +73,7 @@ test "her own farewell is kept for a trainee who has heard why she's hurrying" {
 test "talk of her hurry doesn't say what happened to the kettle, or who paid for it" {
   (customer, giveaway) =
     each((Customer.wen, "spark"), (Customer.dot, "drop"), (Customer.agnes, "gave"))
-  listen: Turn = [:acknowledge(:apologize), :ask(:why_hurry), :acknowledge(:acknowledge_hurry)]
-  expect exchanges(customer, [listen])
+  expect exchanges(customer, [hear_her_out])
     .all(it => not "{it.trainee} {it.customer}".contains(giveaway))
 }
 

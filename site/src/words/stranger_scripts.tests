@@ -4,14 +4,13 @@ import ../rules/facts { Facts, Goal, Patience }
 import ../rules/model_answer { model_turns }
 import ../rules/moves { Move, Question, Turn }
 import ../rules/policy { Cause, Payment, Remedy }
+import ../rules/samples { hear_her_out }
 import ../rules/shift_code { Code }
 import ../rules/strangers { Hurry, Voice, deal, numbered_shifts }
 import ./replies { exchange }
 import ./scripts {
   cause_phrases, goal_phrases, long_words, payment_phrases, says, script, talk_of_hurry,
 }
-
-const confide: Turn = [:acknowledge(:apologize), :ask(:why_hurry), :acknowledge(:acknowledge_hurry)]
 
 fn strangers() -> List<Stranger> { numbered_shifts(200).flat_map(six => six) }
 
@@ -93,7 +92,7 @@ test "what she says about her request goes by her voice, and not by what policy 
 
 fn last_words_of_carmen(turns: [Turn]) -> List<Text> {
   carmen = deal("41")[0]
-  talk = replay(carmen.facts, [confide] + turns)
+  talk = replay(carmen.facts, [hear_her_out] + turns)
   [2, 1].map(back => exchange(talk, stranger_script(carmen), talk.lines.size - back).customer)
 }
 
@@ -138,7 +137,7 @@ test "once she has given her need, she never asks for what she would turn down" 
   before: List<Move>,
   after: List<Turn>,
 ) {
-  asked: List<Turn> = [confide + before[..min(before.size, 2)], [:ask(:what_needed)]]
+  asked: List<Turn> = [hear_her_out + before[..min(before.size, 2)], [:ask(:what_needed)]]
   everyone = deal(Code("{number}")).map(it => (it.facts, stranger_script(it)))
     + Customer.all.map(it => (it.facts(), script(it)))
   for (facts, story) in everyone {
