@@ -1,7 +1,6 @@
+import ./reading { numbers_in }
 import ./scripts { script }
 import ./trainee { spoken }
-
-fn numbers_in(text: Str) -> List<Int> { text.split(' ').list().filter_map(word => word.to_int()) }
 
 test "wherever a time limit is put into words, it's the one that the policy applies" {
   (condition, limit) = each(

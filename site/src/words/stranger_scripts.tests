@@ -1,27 +1,17 @@
 import ../rules/conversation { replay }
 import ../rules/customers { Customer }
-import ../rules/facts { Facts, Goal, Patience }
+import ../rules/facts { Facts }
 import ../rules/model_answer { model_turns }
-import ../rules/moves { Move, Question, Turn }
-import ../rules/policy { Cause, Payment, Remedy }
+import ../rules/moves { Move, Turn }
+import ../rules/policy { Remedy }
 import ../rules/samples { hear_her_out }
 import ../rules/shift_code { Code }
 import ../rules/strangers { Hurry, Voice, deal, numbered_shifts }
+import ./reading { answer_to, borrowed_words, expect_no_stray_facts, expect_true_answers, says }
 import ./replies { exchange }
-import ./scripts {
-  cause_phrases, goal_phrases, long_words, payment_phrases, says, script, talk_of_hurry,
-}
+import ./scripts { script }
 
 fn strangers() -> List<Stranger> { numbered_shifts(200).flat_map(six => six) }
-
-// Her words at the desk, if she arrived with this much patience and is ready for the question.
-fn reply(stranger: Stranger, patience: Patience, question: Question) -> Text {
-  var turn: Turn = [:acknowledge(:apologize)]
-  if question == :what_needed { turn.push(:ask(:why_hurry)) }
-  turn.push(:ask(question))
-  talk = replay(Facts { ..stranger.facts, patience }, [turn])
-  exchange(talk, stranger_script(stranger), turn.size - 1).customer
-}
 
 test "these strangers have every voice with every hurry, cause and payment" {
   everyone = strangers()
@@ -46,26 +36,12 @@ test "she opens with no receipt, and asks for her own remedy" {
 test "calm or fuming, her answers give her own facts and no others" {
   patience = each(1, 7)
   for stranger in strangers() {
-    purchase = stranger.facts.purchase
-
-    cause = reply(stranger, patience, :what_happened)
-    expect Cause.all.filter(it => says(cause, cause_phrases(it))) == [purchase.cause]
-    payment = reply(stranger, patience, :how_paid)
-    expect Payment.all.filter(it => says(payment, payment_phrases(it))) == [purchase.payment]
-    need = reply(stranger, patience, :what_needed)
-    expect Goal.all.filter(it => says(need, goal_phrases(it))) == [stranger.facts.goal]
-    age = reply(stranger, patience, :when_bought)
-    expect age.split(' ').list().filter_map(word => word.to_int()) == [Int(purchase.days_old)]
+    expect_true_answers(stranger.facts, stranger_script(stranger), patience)
   }
 }
 
 test "no line names the cause or the payment, except the answer that's noted as such" {
-  for lines in strangers().map(stranger_script) {
-    elsewhere = "{lines.opening} {lines.when_bought} {lines.need} {talk_of_hurry(lines)}"
-    expect Cause.all.filter(it => says("{elsewhere} {lines.how_paid}", cause_phrases(it))) == []
-    expect Payment.all.filter(it => says("{elsewhere} {lines.what_happened}", payment_phrases(it)))
-      == []
-  }
+  for stranger in strangers() { expect_no_stray_facts(stranger_script(stranger)) }
 }
 
 test "her need disowns her request just when that wouldn't meet it" {
@@ -81,7 +57,8 @@ test "what she says about her request goes by her voice, and not by what policy 
   var said = Map<(Voice, Remedy), Text>(), rulings = Set<(Voice, Bool)>()
   for stranger in strangers().filter(it => not satisfies(it.facts.asks_for, it.facts.goal)) {
     (voice, request) = (stranger.voice, stranger.facts.asks_for)
-    words = reply(stranger, 7, :what_needed).replace(predicament(stranger.hurry).need, "…")
+    need = answer_to(:what_needed, stranger.facts, stranger_script(stranger), 7)
+    words = need.replace(predicament(stranger.hurry).need, "…")
     expect said.get_or_insert((voice, request), words) == words
     expect words.split_text("…").list().map(part => part.contains(request.phrase)) == [true, true]
     rulings.add((voice, stranger.facts.purchase.allows(request)))
@@ -156,9 +133,7 @@ test "whoever can't come back says that credit won't do" {
 
 test "the trainee's sympathy borrows nothing from a need that may not have been given" {
   for plight in Hurry.all.map(predicament) {
-    (heard, unheard) = (long_words("{plight.hurry} kettle"), long_words(plight.need))
-    expect long_words(plight.sympathy).filter(word => unheard.has(word) and not heard.has(word))
-      == []
+    expect borrowed_words(plight.sympathy, "{plight.hurry} kettle", plight.need) == []
   }
 }
 
