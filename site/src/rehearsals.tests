@@ -1,5 +1,6 @@
+// How the nine fare across reloads and tabs. Full storage is in saving.tests.
 import test_tabs { css, open_tab, wait }
-import ./views/steps { pick, serve_marion, take_turn }
+import ./views/steps { pick, take_turn }
 
 with test_tabs
 
@@ -10,18 +11,6 @@ test "a reload brings back the same conversation, word for word" {
   tab.reload()
   expect tab.count(css(".line")) == 3
   expect tab.texts(css(".chat p, .promise, .clues dd, .reading")) == before
-}
-
-test "the queue shows who has been served, and who is still waiting" {
-  tab = open_tab("/")
-  expect tab.texts(css(".badge")) == ["Start here"]
-  tab.click("Marion")
-  serve_marion(tab, "Offer/Offer store credit")
-  tab.visit("/desk/dot")
-  take_turn(tab, ["Ask/What happened?"])
-  tab.visit("/")
-  expect tab.texts(css(".badge")) == ["Best: 90/100", "Still waiting"]
-  expect tab.count(css(".badge.success")) == 0
 }
 
 test "two tabs add to one conversation, and only one of them can take back a promise" {
@@ -45,14 +34,6 @@ test "the desk still works if what was saved can't be read" {
   tab.reload()
   take_turn(tab, ["Ask/What happened?"])
   expect tab.texts(css(".divider")) == ["Turn 1"]
-}
-
-test "the desk still works if nothing can be saved" {
-  tab = open_tab("/desk/marion")
-  tab.set_storage_full(true)
-  take_turn(tab, ["Ask/What happened?"])
-  take_turn(tab, ["Ask/When was it bought?"])
-  expect tab.texts(css(".divider")) == ["Turn 1", "Turn 2"]
 }
 
 test "a chosen “Take back” leaves the turn when another tab starts over" {

@@ -1,7 +1,7 @@
 // What happens to turns that storage has no room for.
 import random
 import test_tabs { BrowserTab, TabStorageArea, css, open_tab, role, wait }
-import ./views/steps { start_shift, take_turn }
+import ./views/steps { banner, refuse_and_move_on, start_shift, take_turn }
 
 with test_tabs
 
@@ -25,6 +25,34 @@ fn tab_with_unsaved_turn(address: Str) -> BrowserTab {
   tab.click("Dismiss")
   expect notices(tab) == []
   tab
+}
+
+test "the desk still works if nothing can be saved" {
+  tab = open_tab("/desk/marion")
+  tab.set_storage_full(true)
+  take_turn(tab, ["Ask/What happened?"])
+  take_turn(tab, ["Ask/When was it bought?"])
+  expect tab.texts(css(".divider")) == ["Turn 1", "Turn 2"]
+}
+
+test "if nothing can be saved, leaving the desk still unsays nothing" {
+  tab = open_tab("/")
+  tab.visit("/shift/MONDAY1")
+  tab.set_storage_full(true)
+  refuse_and_move_on(tab)
+  tab.click("The queue")
+  tab.back()
+  expect banner(tab)[1] == "Customer 2 of 6"
+}
+
+test "catching up unsays no turn that couldn't be saved" {
+  tab = open_tab(each("/desk/marion", "/shift/MONDAY1"))
+  take_turn(tab, ["Acknowledge/Say sorry"])
+  tab.set_storage_full(true)
+  take_turn(tab, ["Acknowledge/Thank her"])
+  tab.hide()
+  tab.show()
+  expect tab.texts(css(".divider")) == ["Turn 1", "Turn 2"]
 }
 
 test "every turn that can't be saved brings the notice back" {

@@ -1,102 +1,77 @@
-// Whole shifts, worked by a trainee who knows nothing but what's on the screen.
-import test_tabs { BrowserTab, css, open_tab }
-import ./views/steps { start_shift, take_opening_turn, take_turn }
+// How a shift fares across reloads and tabs. Full storage is in saving.tests.
+import test_tabs { BrowserTab, css, open_tab, wait }
+import ./rules/strangers { deal }
+import ./views/steps { banner, pick, refuse_and_move_on, take_turn }
+import ./words/stranger_scripts { stranger_script }
 
 with test_tabs
 
-fn noted(tab: BrowserTab, heading: Str) -> Text {
-  notes = tab.texts(css(".clues > *"))
-  notes[(notes.find(heading) else panic("no such note")) + 1]
+test "a reload resumes the shift, and Back doesn't return to anyone" {
+  tab = open_tab("/")
+  tab.visit("/shift/MONDAY1")
+  refuse_and_move_on(tab)
+  refuse_and_move_on(tab)
+  take_turn(tab, ["Ask/When was it bought?"])
+  before = tab.texts(css(".chat p"))
+  expect before.has("{deal("MONDAY1")[2].name}: {stranger_script(deal("MONDAY1")[2]).when_bought}")
+
+  tab.reload()
+  expect banner(tab)[1] == "Customer 3 of 6" and tab.texts(css(".chat p")) == before
+  tab.back()
+  expect tab.address() == "/"
+  tab.forward()
+  expect banner(tab)[1] == "Customer 3 of 6" and tab.texts(css(".chat p")) == before
 }
 
-table search_for(payment: Str) -> Str {
-  "Her card"          => "Look up/Search card sales"
-  "Cash, as a member" => "Look up/Search members' cash sales"
-  else                => "Look up/Search gift sales"
+test "a turn that's half built is dropped when another tab moves on" {
+  (first, second) = (open_tab("/shift/MONDAY1"), open_tab("/shift/MONDAY1"))
+  pick(first, ["Acknowledge/Say sorry"])
+  refuse_and_move_on(second)
+  wait(1s)
+  expect banner(first)[1] == "Customer 2 of 6"
+  expect first.texts(css(".drafted, .count, .line")) == ["0 of 3"] and first.is_disabled("Say it")
 }
 
-table would_suit(need: Str) -> List<Text> {
-  "A kettle that boils today"   => [
-    "Spare base", "Repair and loan", "Replacement", "Store credit", "Refund",
-  ]
-  "No second trip to the store" => ["Spare base", "Replacement", "Refund"]
-  "This very kettle, working"   => ["Spare base", "Repair", "Repair and loan"]
-  "Any model but this one"      => ["Store credit", "Refund"]
-  else                          => ["Refund"]
+// What's saved once these turns have been said, in a browser of its own.
+fn saved_after(steps: fn(BrowserTab)) -> Text? {
+  tab = open_tab("/shift/MONDAY1", browser: "other")
+  steps(tab)
+  tab.stored(:unsent, "shifts")
 }
 
-fn explanation_of(cross: Str) -> Text {
-  match cross.cut('(').0.trim() {
-    "Sale on record" => "Explain/We need a record of the sale"
-    "Not an accident" => "Explain/Accidents aren't covered"
-    "Within 365 days" => "Explain/Cover ends after a year"
-    "Within 90 days" => "Explain/Swaps and credit end at 90 days"
-    "Within 30 days" => "Explain/Refunds end at 30 days"
-    "Paid by her card" => "Explain/Refunds go to her own card"
-    "In stock" => "Explain/We have none in stock"
-    else => "Explain/A new base won't fix it"
-  }
+test "a half-built turn is dropped if its tab hears of the next customer late, or not at all" {
+  is_heard = each(true, false)
+  theirs = saved_after(other => refuse_and_move_on(other))
+  tab = open_tab("/shift/MONDAY1")
+  pick(tab, ["Acknowledge/Say sorry"])
+  tab.store(:unsent, "shifts", theirs, is_heard: is_heard)
+  if not is_heard { tab.click("Say it") }
+
+  expect banner(tab)[1] == "Customer 2 of 6"
+  expect tab.texts(css(".drafted, .count, .line")) == ["0 of 3"]
+  expect tab.stored(:unsent, "shifts") == theirs
 }
 
-fn last_turn(tab: BrowserTab) -> List<Text> {
-  if tab.texts(css("div.entry li.danger")).first() is some(cross) {
-    return [explanation_of(cross), "Finish/Refuse kindly"]
-  }
+test "“Next customer” in a tab that's behind skips nobody's last words" {
+  theirs = saved_after(other => {
+    refuse_and_move_on(other)
+    take_turn(other, ["Finish/Refuse kindly"])
+  })
 
-  var moves = List<Text>(), offers = List<(Int, Text)>()
-  for at, row in tab.texts(css(".remedy > :is(b, small, .badge)")).chunks(3) {
-    if row[0] == noted(tab, "Asks for") and row[2] == "Not allowed" {
-      moves.push(explanation_of(tab.texts(css(".remedy:nth-child({at + 1}) li.danger"))[0]))
-    }
-
-    if row[2] == "Allowed" and would_suit(noted(tab, "Real need")).has(row[0]) {
-      offers.push((row[1].cut('$').1?.to_int() else panic("no cost"), row[0]))
-    }
-  }
-
-  (_, cheapest) = offers.min() else panic("nothing suits her")
-  moves + ["Offer/Offer {cheapest.lower_ascii()}", "Finish/Ring it up"]
-}
-
-fn serve_carefully(tab: BrowserTab) {
-  take_opening_turn(tab)
-  take_turn(tab, [
-    "Ask/What do you need most?",
-    "Ask/How was it paid for?",
-    "Acknowledge/Thank her",
-  ])
-  take_turn(tab, [
-    search_for(noted(tab, "Payment")),
-    "Look up/Test the kettle",
-    "Look up/Check the stock",
-  ])
-  take_turn(tab, last_turn(tab).map(move => move[..]))
-}
-
-test "the careful way is ready for the desk, and leaves the nine as they were" {
-  set_time_limit(120s)
-
-  tab = open_tab("/desk/marion")
-  take_turn(tab, ["Ask/What happened?"])
-  tab.visit("/desk/dot")
+  tab = open_tab("/shift/MONDAY1")
   take_turn(tab, ["Finish/Refuse kindly"])
-  before = tab.stored(:local, "rehearsals")
+  tab.store(:unsent, "shifts", theirs, is_heard: false)
+  tab.click("Next customer")
+  expect banner(tab)[1] == "Customer 2 of 6" and tab.is_visible("Next customer")
+}
 
-  // Between them, these codes have each remedy as somebody's cheapest.
-  (code, served) = each(("3", 4), ("6", 5))
-  tab.click("The queue")
-  start_shift(tab, code)
-  for number in 1..=6 {
-    serve_carefully(tab)
-    expect not tab.screen().contains("/100")
-    tab.click(if number < 6 { "Next customer" } else { "Read your report" })
-  }
-
-  expect tab.texts(css("h1, .figures dd"))
-    == ["Ready for the desk", "100/100", "$0", "{served}", "0", "0"]
-  expect tab.count(css(".habits li")) == 0
-
-  tab.click("Back to the queue")
-  expect tab.texts(css(".ticket .badge")) == ["Still waiting", "Best: 49/100"]
-  expect tab.stored(:local, "rehearsals") == before
+test "a tab that's behind adds its turn to the other's, and unsays nothing" {
+  theirs = saved_after(other => take_turn(other, ["Acknowledge/Say sorry"]))
+  tab = open_tab("/shift/MONDAY1")
+  tab.store(:unsent, "shifts", theirs, is_heard: false)
+  take_turn(tab, ["Acknowledge/Thank her"])
+  expect tab.texts(css(".trainee")) == [
+    "You: I'm sorry. A broken kettle is a real nuisance.",
+    "You: Thank you for bearing with me.",
+  ]
 }

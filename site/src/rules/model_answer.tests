@@ -3,7 +3,7 @@ import ./customers { Customer }
 import ./marks { total_marks }
 import ./strangers { numbered_shifts }
 
-test "every customer can be served for full marks, three moves at a time" {
+test "each of the nine can be served for full marks, three moves at a time" {
   for customer in Customer.all {
     turns = model_turns(customer.facts())
     talk = replay(customer.facts(), turns)
@@ -13,7 +13,7 @@ test "every customer can be served for full marks, three moves at a time" {
   }
 }
 
-test "so can every stranger, with no rule quoted unchecked and no move wasted" {
+test "every stranger can be served for full marks, with no unchecked rule or wasted move" {
   for stranger in numbered_shifts(1000).flat_map(six => six) {
     turns = model_turns(stranger.facts)
     talk = replay(stranger.facts, turns)

@@ -23,7 +23,7 @@ test "the careful way is ready for the desk, with one promise kept for each cust
   }
 }
 
-test "refusing all six kindly fails for both reasons, and shows its habits" {
+test "refusing all six kindly fails on the average and on the totals, and shows its habits" {
   for six in shifts() {
     report = report_on(six.map(facts => replay(facts, [[:refuse(:kindly)]])))
     expect report.totals == six.map(facts => if facts.purchase.allows_nothing() { 49 } else { 30 })

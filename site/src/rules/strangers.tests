@@ -36,7 +36,7 @@ test "the codes 1 to 1000 each follow the rules, and no two are the same" {
   expect count_different(shifts.map(six => six.map(it => it.facts))) == 1000
 }
 
-test "so does any other code" (first: u8, rest: List<u8>) {
+test "a code of any length and spelling follows the rules" (first: u8, rest: List<u8>) {
   characters = ([first] + rest[..min(rest.size, 11)]).map(
     it => "ABCDEFGHIJKLMNOPQRSTUVWXYZ0123456789"[it % 36]
   )

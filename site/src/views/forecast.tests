@@ -154,16 +154,6 @@ test "a tab that missed a turn while it was frozen catches up before it's seen a
   expect shown(tab) == later
 }
 
-test "catching up unsays no turn that couldn't be saved" {
-  tab = open_tab(each("/desk/marion", "/shift/MONDAY1"))
-  take_turn(tab, ["Acknowledge/Say sorry"])
-  tab.set_storage_full(true)
-  take_turn(tab, ["Acknowledge/Thank her"])
-  tab.hide()
-  tab.show()
-  expect tab.texts(css(".divider")) == ["Turn 1", "Turn 2"]
-}
-
 test "building a turn changes nothing in the conversation, or in what's saved" {
   tab = desk_after(:beatrix, [[:offer(:replacement)]])
   desk = css(".chat p, .promise, .clues dd, .reading, .remedy .badge")

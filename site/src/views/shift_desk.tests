@@ -1,19 +1,10 @@
 import test_tabs { BrowserTab, css, open_tab, wait }
 import ../guarantees/careful { careful_turns }
-import ../rules/customers { Customer }
 import ../rules/samples { refused }
-import ../rules/strangers { Face, deal }
-import ./portrait { looks_of }
-import ./steps { pick, shift_after, take_turn }
+import ../rules/strangers { deal }
+import ./steps { banner, pick, shift_after, take_turn }
 
 with test_tabs
-
-fn banner(tab: BrowserTab) -> List<Text> { tab.texts(css(".banner > span")) }
-
-fn refuse_and_move_on(tab: BrowserTab) {
-  take_turn(tab, ["Finish/Refuse kindly"])
-  tab.click("Next customer")
-}
 
 test "an address brings its code's six in order, in any browser" {
   (typed, code): (Text, Code) = each(
@@ -56,139 +47,6 @@ test "her last words stay in sight, even after a reload, with no way to try agai
   name = deal("MONDAY1")[done].name
   expect tab.texts(css(".customer")).last() == "{name}: Charming. I'll be writing to your manager."
   expect tab.texts(css("main a, main button")) == [button, "The queue"]
-}
-
-test "a reload resumes the shift, and Back doesn't return to anyone" {
-  tab = open_tab("/")
-  tab.visit("/shift/MONDAY1")
-  refuse_and_move_on(tab)
-  refuse_and_move_on(tab)
-  take_turn(tab, ["Ask/When was it bought?"])
-  before = tab.texts(css(".chat p"))
-  expect before.has("{deal("MONDAY1")[2].name}: {stranger_script(deal("MONDAY1")[2]).when_bought}")
-
-  tab.reload()
-  expect banner(tab)[1] == "Customer 3 of 6" and tab.texts(css(".chat p")) == before
-  tab.back()
-  expect tab.address() == "/"
-  tab.forward()
-  expect banner(tab)[1] == "Customer 3 of 6" and tab.texts(css(".chat p")) == before
-}
-
-test "a turn that's half built is dropped when another tab moves on" {
-  (first, second) = (open_tab("/shift/MONDAY1"), open_tab("/shift/MONDAY1"))
-  pick(first, ["Acknowledge/Say sorry"])
-  refuse_and_move_on(second)
-  wait(1s)
-  expect banner(first)[1] == "Customer 2 of 6"
-  expect first.texts(css(".drafted, .count, .line")) == ["0 of 3"] and first.is_disabled("Say it")
-}
-
-// What's saved once these turns have been said, in a browser of its own.
-fn saved_after(steps: fn(BrowserTab)) -> Text? {
-  tab = open_tab("/shift/MONDAY1", browser: "other")
-  steps(tab)
-  tab.stored(:unsent, "shifts")
-}
-
-test "so it is if this tab hears of the refusal and the next customer all at once, or not at all" {
-  is_heard = each(true, false)
-  saved = saved_after(other => refuse_and_move_on(other))
-  tab = open_tab("/shift/MONDAY1")
-  pick(tab, ["Acknowledge/Say sorry"])
-  tab.store(:unsent, "shifts", saved, is_heard: is_heard)
-  if not is_heard { tab.click("Say it") }
-
-  expect banner(tab)[1] == "Customer 2 of 6"
-  expect tab.texts(css(".drafted, .count, .line")) == ["0 of 3"]
-  expect tab.stored(:unsent, "shifts") == saved
-}
-
-test "“Next customer” in a tab that's behind skips nobody's last words" {
-  saved = saved_after(other => {
-    refuse_and_move_on(other)
-    take_turn(other, ["Finish/Refuse kindly"])
-  })
-
-  tab = open_tab("/shift/MONDAY1")
-  take_turn(tab, ["Finish/Refuse kindly"])
-  tab.store(:unsent, "shifts", saved, is_heard: false)
-  tab.click("Next customer")
-  expect banner(tab)[1] == "Customer 2 of 6" and tab.is_visible("Next customer")
-}
-
-test "a tab that's behind adds its turn to the other's, and unsays nothing" {
-  saved = saved_after(other => take_turn(other, ["Acknowledge/Say sorry"]))
-  tab = open_tab("/shift/MONDAY1")
-  tab.store(:unsent, "shifts", saved, is_heard: false)
-  take_turn(tab, ["Acknowledge/Thank her"])
-  expect tab.texts(css(".trainee")) == [
-    "You: I'm sorry. A broken kettle is a real nuisance.",
-    "You: Thank you for bearing with me.",
-  ]
-}
-
-test "if nothing can be saved, leaving the desk still unsays nothing" {
-  tab = open_tab("/")
-  tab.visit("/shift/MONDAY1")
-  tab.set_storage_full(true)
-  refuse_and_move_on(tab)
-  tab.click("The queue")
-  tab.back()
-  expect banner(tab)[1] == "Customer 2 of 6"
-}
-
-const ask_her_need = [
-  "Acknowledge/Say sorry",
-  "Ask/Pressed for time?",
-  "Ask/What do you need most?",
-]
-
-fn her_words(tab: BrowserTab) -> List<Text> { tab.texts(css(".line .customer")) }
-
-test "Carmen says that she still expects a reason, and then asks for just that" {
-  tab = open_tab("/shift/41")
-  take_turn(tab, ask_her_need)
-  expect her_words(tab)[2]
-    == "Carmen: Not a replacement, though it's what I asked for. That wouldn't help, and I wasn't thinking. The money. It's all that stands between me and my car. But if I can't have a replacement, I still want a reason."
-
-  take_turn(tab, [
-    "Ask/What happened?",
-    "Ask/How was it paid for?",
-    "Acknowledge/Acknowledge her hurry",
-  ])
-  expect her_words(tab).last()
-    == "Carmen: I'd still like a reason, if I can't have what I asked for."
-  take_turn(tab, ["Look up/Search card sales", "Offer/Offer refund", "Finish/Ring it up"])
-  expect her_words(tab)[9..] == [
-    "Carmen: That might do. But first I want the reason why I can't have a replacement.",
-    "Carmen: Sorry, what? You've lost me.",
-    "Carmen: If I can't have what I asked for, I want the reason.",
-  ]
-  expect tab.is_visible("Patience 3 of 12")
-
-  take_turn(tab, ["Look up/Check the stock", "Explain/We have none in stock", "Offer/Offer refund"])
-  take_turn(tab, ["Finish/Ring it up"])
-  expect tab.texts(css(".screen")).last() == "Approved: Refund"
-    and tab.is_visible("Patience 2 of 12")
-}
-
-test "Vera says the same of her request, though policy allows it" {
-  tab = open_tab("/shift/58")
-  take_turn(tab, ask_her_need)
-  expect her_words(tab)[2].starts_with(
-    "Vera: Not a replacement, though it's what I asked for. That wouldn't help, and I wasn't thinking. "
-  )
-  expect her_words(tab)[2].ends_with(". But if I can't have a replacement, I still want a reason.")
-
-  take_turn(tab, ["Offer/Offer replacement", "Offer/Offer repair"])
-  expect her_words(tab)[4..6]
-    == ["Vera: After what I've told you? No, that doesn't help me.", "Vera: Fine. That'll do."]
-}
-
-test "every stranger's portrait has its own colors, and none is one of the nine's" {
-  everyone = Face.all.map(stranger_looks) + Customer.all.map(looks_of)
-  expect Set.of(everyone.map(it => "{it.colors}")).size == everyone.size
 }
 
 fn expect_last_words_in_sight(tab: BrowserTab, height: Int) {

@@ -44,7 +44,7 @@ test "a careful shift is ready for the desk, and each debrief is hers, with no w
   }
 }
 
-test "refusing all six is “Not yet” for both reasons, and the copy has every figure" {
+test "refusing all six is “Not yet” on the average and the totals, and the copy has every figure" {
   tab = shift_after("MONDAY1", List.filled(6, refused))
   expect tab.texts(css("h1.danger, .reason"))
     == ["Not yet", "The average is under 75.", "6 totals are under 50."]

@@ -1,6 +1,6 @@
 // Steps that the page tests share.
 import json
-import test_tabs { BrowserTab, open_blank_tab, open_tab, role }
+import test_tabs { BrowserTab, css, open_blank_tab, open_tab, role }
 import ../rules/customers { Customer }
 import ../rules/moves { Turn }
 import ../rules/progress { Progress }
@@ -84,3 +84,11 @@ pub fn serve_marion(tab: BrowserTab, offer: Str) {
   ])
   take_turn(tab, [offer, "Finish/Ring it up"])
 }
+
+pub fn refuse_and_move_on(tab: BrowserTab) {
+  take_turn(tab, ["Finish/Refuse kindly"])
+  tab.click("Next customer")
+}
+
+// The shift's code, and how far along it is.
+pub fn banner(tab: BrowserTab) -> List<Text> { tab.texts(css(".banner > span")) }
