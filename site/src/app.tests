@@ -3,6 +3,19 @@ import ./views/steps { serve_marion, shift_after, take_turn }
 
 with test_tabs
 
+test "each address has its own title" {
+  (address, title) = each(
+    ("/", "Returns Desk Rehearsal"),
+    ("/desk/ines", "Inês at the returns desk"),
+    ("/debrief/ines", "Debrief: Inês"),
+    ("/shift/monday1", "Shift MONDAY1"),
+    ("/shift/MONDAY1/debrief/1", "No debrief yet"),
+    ("/shift/A-1", "That isn't a shift code"),
+    ("/desk/nobody", "Not found"),
+  )
+  expect open_tab(address).title() == title
+}
+
 test "an unknown address leads back to the queue" {
   tab = open_tab("/desk/nobody")
   tab.click("Back to the queue")

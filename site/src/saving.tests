@@ -130,6 +130,25 @@ test "a turn with one of the nine saves a shift's unsaved turns too, and the oth
   expect said(tab).size == 2
 }
 
+test "a loss with one of the nine leaves a shift's unsaved turn to be saved" {
+  first = tab_with_unsaved_turn("/desk/marion")
+  take_turn(first, ["Ask/What happened?"])
+  go_to(first, :monday)
+  take_turn(first, ["Acknowledge/Say sorry"])
+  first.set_storage_full(false)
+  take_turn(open_tab("/desk/marion"), ["Ask/When was it bought?"])
+  lost = "Another tab changed your talk with Marion, so this tab lost 2 unsaved turns there."
+  expect notices(first) == [not_saved, lost]
+  take_turn(first, ["Acknowledge/Thank her"])
+  expect notices(first) == [lost]
+
+  first.reload()
+  expect said(first) == [sorry, "You: Thank you for bearing with me."]
+  expect first.is_visible("Zofia") and first.is_visible("Patience 7 of 12")
+  go_to(first, :marion)
+  expect said(first) == [sorry, "You: When was it bought?"] and first.is_visible("Patience 9 of 12")
+}
+
 test "a tab that missed the other's save owns up when it's shown, or else at its next turn" {
   (address, area, key): (Text, TabStorageArea, Text) =
     each(("/shift/MONDAY1", :unsent, "shifts"), ("/desk/marion", :local, "rehearsals"))

@@ -1,8 +1,8 @@
 import test_tabs { css }
-import ../rules/conversation { replay }
 import ../rules/customers { Customer }
 import ../rules/moves { Move }
 import ../rules/promises { ledger }
+import ../rules/samples { sorry, talk_with }
 import ./steps { debrief_of }
 
 with test_tabs
@@ -30,6 +30,45 @@ test "each note stands beside its own line, under its own turn" {
   ]
 }
 
+test "each wasted look-up and misplaced rule has its note, in order" {
+  tab = debrief_of(:marion, [
+    [sorry, :explain(:within_30_days), :search(:serials)],
+    [:acknowledge(:thank), :search(:serials), :ask(:when_bought)],
+    [:explain(:within_year), :refuse(:kindly)],
+  ])
+  expect tab.texts(css(".customer")).last()
+    == "Marion: Nothing at all? You say it nicely, but I still don't see why."
+  expect tab.texts(css(".note b"))
+    == ["Unchecked rule", "Wrong record", "Looked twice", "Wrong rule", "Wrongly refused"]
+  expect tab.is_visible("Left with 4") and tab.texts(css(".total b")) == ["30/100"]
+}
+
+test "an offer that she doesn't take is noted with why, and is no promise to ring up" {
+  tab = debrief_of(:marion, [
+    [sorry, :offer(:repair), :offer(:credit)],
+    [:ring_up],
+    [:refuse(:kindly)],
+  ])
+  expect tab.texts(css(".customer"))[2] == "Marion: No… no, that won't do. I have my reasons."
+  expect tab.texts(css(".note b")) == [
+    "Unchecked offer", "Not what she needed", "Unchecked offer", "She wanted a reason",
+    "Nothing to ring up", "Wrongly refused",
+  ]
+  expect tab.is_visible("No promises.") and tab.texts(css(".total b")) == ["15/100"]
+}
+
+test "an allowed offer that's accepted and then refused is just a broken promise" {
+  tab = debrief_of(:tamsin, [
+    [sorry, :ask(:what_happened), :search(:cards)],
+    [:offer(:refund), :refuse(:kindly)],
+  ])
+  expect tab.texts(css(".note")) == [
+    "Promise broken You could have kept it, but she left without it.",
+    "Wrongly refused You sent her away, though policy let you help.",
+  ]
+  expect tab.texts(css(".total b")) == ["15/100"]
+}
+
 type Moves = List<Move> where it.size <= 18
 
 test "whatever was said, the debrief draws every note, and every promise as settled" (
@@ -42,7 +81,7 @@ test "whatever was said, the debrief draws every note, and every promise as sett
   said: List<Move> =
     [Move.assure(:be_quick)] + moves.filter(move => move is not :refuse(_)) + [:refuse(:kindly)]
   turns: List<List<Move>> = said.chunks(3).map(turn => copy turn)
-  talk = replay(customer.facts(), turns)
+  talk = talk_with(customer, turns)
   tab = debrief_of(customer, turns)
   for at, line in talk.lines {
     // Her opening comes first, and each turn has a heading.

@@ -91,6 +91,25 @@ test "one flat refusal is “Not yet” for just that reason" {
   expect tab.copied()?.ends_with("No habits: no slip or hold is on two or more receipts.") == true
 }
 
+test "two lucky guesses are “Not yet” despite the average, and their habits are in order" {
+  var turns = careful("MONDAY1")
+  turns[2] = [[:offer(:credit), :ring_up]]
+  turns[5] = [[:offer(:refund), :ring_up]]
+  tab = shift_after("MONDAY1", turns)
+  expect rows(tab).filter(it => not it.ends_with("100/100"))
+    == ["Yasmin | Served on a guess | 49/100", "Abena | Served on a guess | 49/100"]
+  expect tab.texts(css("h1, .reason")) == ["Not yet", "2 totals are under 50."]
+  expect tab.texts(css(".figures dd"))[0] == "83/100"
+  expect habits(tab) == [
+    "Never learned why she was hurrying", "2 receipts",
+    "Never said sorry", "2 receipts",
+    "Offered what policy hadn't cleared", "2 receipts",
+    "served without checking", "2 receipts",
+  ]
+  tab.click("Yasmin")
+  expect tab.title() == "Debrief: Yasmin, shift MONDAY1"
+}
+
 // The careful way, except that the first `count` are refused flatly or told to calm down.
 fn rude_to(count: Int) -> List<List<Turn>> {
   var shift = careful("MONDAY1")
