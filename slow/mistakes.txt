@@ -343,12 +343,12 @@ views/forecast.stet: a screen reader isn't told of the forecast
 + role="note"
 
 views/desk.stet: a frozen tab forecasts without the turns that it missed
-- run while tab.visible
-+ run while tab.visible or customer == :marion
+- <CatchUp slot={:rehearsals}/>
++ <CatchUp slot={:shifts}/>
 
 views/shift_desk.stet: a frozen shift forecasts without the turns that it missed
-- run while tab.visible
-+ run while tab.visible or code.size > 0
+- <CatchUp slot={:shifts}/>
++ <CatchUp slot={:rehearsals}/>
 
 words/shift_words.stet: rudeness is said to be on one receipt too few
 - Rudeness is on {receipts}
@@ -371,8 +371,8 @@ keeper.stet: a loss isn't owned up to until the next turn
 + restart on @is_saved
 
 keeper.stet: only the last unsaved turn is counted as lost
-- earlier.turns + turns
-+ turns
+- earlier.turns + kind.turns
++ kind.turns
 
 saving.stet: a notice that's dismissed never comes back
 - @is_dismissed = false

@@ -2,20 +2,27 @@
 // entry is all that's saved about one shift, or about one of the nine.
 import json { Json }
 import storage
-import ./saving
+
+// What can be done to an entry, and how many turns are lost with it if it's never saved.
+pub table Change | turns: Size {
+  turn           | 1
+  rewind         | 0
+  move_on        | 0
+}
 
 // `base` is what was saved when this tab began to change the entry, and `turns` counts those since.
 data Unsaved<E> { base: E?, entry: E, turns: Size }
 
 // `stored` and `writer` are two slots with one key. A slot whose save has failed stops hearing
 // other tabs, so `stored` never saves, and the value of `writer` is never read. `find` and
-// `with_entry` reach one entry, and `name` is what a notice calls it.
+// `with_entry` reach one entry. `on.loss` is given an entry's key, and the number of its unsaved
+// turns that another tab's save has overtaken.
 pub helper keeper<T: Json + Equal + Copy + Owned, K: Key + Copy + Owned, E: Equal + Copy + Owned>(
   stored: storage.slot<T>,
   writer: storage.slot<T>,
   find: fn(T, K) -> E?,
   with_entry: fn(T, K, E) -> T,
-  name: fn(K) -> Text,
+  on.loss: (K, Size),
 ) {
   var backlog = Map<K, Unsaved<E>>()
 
@@ -42,7 +49,7 @@ pub helper keeper<T: Json + Equal + Copy + Owned, K: Key + Copy + Owned, E: Equa
       if not is_overtaken(key, unsaved) {
         kept[key] = unsaved
       } else if unsaved.turns > 0 {
-        saving.report_loss(name(key), unsaved.turns)
+        on.loss((key, unsaved.turns))
       }
     }
 
@@ -61,17 +68,15 @@ pub helper keeper<T: Json + Equal + Copy + Owned, K: Key + Copy + Owned, E: Equa
     give_way()
   }
 
-  // `make_change` alters just the entry under `key`, and says this many turns in doing so.
-  pub fn change(key: K, turns: Size, make_change: fn(edit T)) {
+  // `make_change` alters just the entry under `key`. The change then waits for `save`.
+  pub fn change(key: K, kind: Change, make_change: fn(edit T)) {
     catch_up()
     var changed = copy @value
     make_change(edit changed)
     if find(changed, key) is some(entry) and entry != find(@value, key) {
       earlier = @backlog.get(key) else Unsaved { base: find(stored.value, key), entry, turns: 0 }
-      @backlog[key] = Unsaved { base: earlier.base, entry, turns: earlier.turns + turns }
+      @backlog[key] = Unsaved { base: earlier.base, entry, turns: earlier.turns + kind.turns }
     }
-
-    saving.save_all()
   }
 
   pub fn save() {

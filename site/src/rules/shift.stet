@@ -95,9 +95,10 @@ spec fn keeps_all_said(before: Logbook, after: Logbook) -> Bool {
 
 pub fn Logbook.new() -> Logbook { Logbook {} }
 
-pub fn Logbook.shift(self, code: Code) -> Shift {
-  @shifts.first_where(it => it.code == code) else Shift(code)
-}
+pub fn Logbook.find(self, code: Code) -> Shift? { @shifts.first_where(it => it.code == code) }
+
+// A shift that hasn't been begun is one with no turns.
+pub fn Logbook.shift(self, code: Code) -> Shift { @find(code) else Shift(code) }
 
 pub fn Logbook.say(edit self, code: Code, place: Place, turn: Turn) {
   // The customer whom it was built for hears it, if she is still at the desk. Nobody else does.

@@ -1,8 +1,8 @@
 // The screen on which a conversation is held.
 import icons { Icon }
-import tab
 import widgets/dialog
 import ../rehearsals
+import ../saving { CatchUp }
 import ../rules/conversation { Conversation }
 import ../rules/customers { Customer }
 import ../rules/moves { Turn }
@@ -20,13 +20,6 @@ pub view Desk(customer: Customer) {
   live talk = rehearsals.conversation_with(customer)
   live story = script(customer)
 
-  // A tab that was frozen has missed the others' turns, and would forecast without them.
-  task catch_up {
-    run while tab.visible
-
-    rehearsals.catch_up()
-  }
-
   action start_over() {
     skip if running
 
@@ -38,6 +31,7 @@ pub view Desk(customer: Customer) {
     }
   }
 
+  <CatchUp slot={:rehearsals}/>
   <Counter
     talk={@talk}
     story={@story}

@@ -1,7 +1,7 @@
 // The screen at a shift's address: whoever is at the desk, or the report once all have left. Every
 // customer has this one address, so Back can't return to any of them.
-import tab
 import ../shifts
+import ../saving { CatchUp }
 import ../rules/shift { Place, Visit }
 import ../rules/shift_code { Code }
 import ../rules/strangers { shift_size }
@@ -14,14 +14,8 @@ import ./shift_report { ShiftReport }
 pub view ShiftStage(code: Code) {
   live stage = shifts.stage_of(code)
 
-  // A tab that was frozen has missed the others' turns, and would forecast without them.
-  task catch_up {
-    run while tab.visible
-
-    shifts.catch_up()
-  }
-
   <title>"Shift {code}"</title>
+  <CatchUp slot={:shifts}/>
   match @stage {
     // The key drops a half-built turn when another tab moves on.
     :serving(place, visit) => <ShiftDesk key={place} code={code} place={place} visit={visit}/>
