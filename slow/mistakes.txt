@@ -199,16 +199,16 @@ words/handbook.stet: a reason has the wrong limit
 + the limit is 30
 
 words/replies.stet: her answer about her need is the one about her hurry
-- _ => script.need
-+ _ => script.hurry
+- request.give_need(talk, script, at)
++ script.hurry
 
 words/replies.stet: when she is fuming, she gives the wrong cause
-- :what_happened => if purchase.cause == :accident
-+ :what_happened => if purchase.cause != :accident
+- is_fuming and purchase.cause == :accident
++ is_fuming and purchase.cause != :accident
 
-words/replies.stet: she holds out for a refund, whatever she asked for
-- I asked for {request.phrase}
-+ I asked for a refund
+words/request.stet: she holds out for a refund, whatever she asked for
+- But I asked for {request}
++ But I asked for a refund
 
 words/replies.stet: a failed search gives away the payment
 - among {record.lists.name} sales
@@ -354,13 +354,13 @@ words/shift_words.stet: rudeness is said to be on one receipt too few
 - Rudeness is on {receipts}
 + Rudeness is on {receipts - 1}
 
-words/replies.stet: she takes back her request before she has given her need
+words/request.stet: she takes back her request before she has given her need
 - talk.lines[..at + 1], :answered(:what_needed)
 + talk.lines[..at + 1], :answered(:why_hurry)
 
-words/voices.stet: a blunt stranger doesn't say that she expects a reason
-- and leave it at that. I still want a reason.
-+ and leave it at that.
+words/request.stet: a blunt stranger doesn't say that she expects a reason
+- expectation = "{lead_up_to_reason(voice, request)} a reason{stop}"
++ expectation = if voice == :blunt { "But don't tell me I can't have {request} and leave it at that." } else { "{lead_up_to_reason(voice, request)} a reason{stop}" }
 
 keeper.stet: unsaved turns are saved over another tab's
 - is some(theirs) and theirs != unsaved.base

@@ -123,7 +123,7 @@ spec fn scripts_agree(one: Script, other: Script, clue: Clue) -> Bool {
       and one.sympathy == other.sympathy
       and one.relief == other.relief
       and one.farewell == other.farewell
-    :goal => one.need == other.need
+    :goal => one.need == other.need and one.voice == other.voice
   }
 }
 

@@ -68,9 +68,10 @@ pub fn expect_true_answers(facts: Facts, lines: Script, patience: Patience) {
 }
 
 // A trainee can hear all the rest without having asked about the cause or the payment.
-pub fn expect_no_stray_facts(lines: Script) {
+pub fn expect_no_stray_facts(facts: Facts, lines: Script) {
+  need = answer_to(:what_needed, facts, lines, 7)
   talk_of_hurry = "{lines.hurry} {lines.sympathy} {lines.relief} {lines.farewell}"
-  elsewhere = "{lines.opening} {lines.when_bought} {lines.need} {talk_of_hurry}"
+  elsewhere = "{lines.opening} {lines.when_bought} {need} {talk_of_hurry}"
   expect Cause.all.filter(it => says("{elsewhere} {lines.how_paid}", cause_phrases(it))) == []
   expect Payment.all.filter(it => says("{elsewhere} {lines.what_happened}", payment_phrases(it)))
     == []

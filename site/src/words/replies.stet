@@ -1,11 +1,11 @@
 // Puts a line of the transcript into words. She is curter when her patience is low.
 import ../rules/conversation { Conversation }
-import ../rules/facts { Patience, satisfies }
+import ../rules/facts { Patience }
 import ../rules/marks { gave_real_reason }
 import ../rules/moves { Question }
 import ../rules/policy { Purchase }
-import ../rules/reactions { was_told_why_not }
 import ../rules/transcript { Ending, Line, Reaction, has_reaction, was_offended }
+import ./request
 import ./scripts { Script }
 import ./trainee { spoken }
 
@@ -39,65 +39,95 @@ pub data Exchange { trainee: Text = "", screen: Text = "", aside: Text = "", cus
 // It reads nothing that comes after the line, so a line's words never change.
 pub fn exchange(talk: Conversation, script: Script, at: Size) -> Exchange uses nothing {
   line = talk.lines[at]
-  has_confided = has_reaction(talk.lines[..at], :answered(:why_hurry))
-  is_curt = mood(line.patience).is_curt
 
-  // She stands by her request until she gives a need that it wouldn't meet.
-  request = talk.facts.asks_for
-  has_disowned = has_reaction(talk.lines[..at + 1], :answered(:what_needed))
-    and not satisfies(request, talk.facts.goal)
+  // Until she has confided her hurry, she shows it and doesn't say it.
+  if line.reaction == :waiting_for(:hurry_noticed) and not has_confided(talk.lines[..at]) {
+    return Exchange { aside: "{script.name} {script.tell}." }
+  }
 
-  trainee = match line.move {
+  Exchange {
+    trainee: trainee_words(line, script),
+    screen: screen(line.reaction, talk.facts.purchase),
+    customer: reply(talk, script, at),
+  }
+}
+
+fn has_confided(lines: [Line]) -> Bool { has_reaction(lines, :answered(:why_hurry)) }
+
+fn trainee_words(line: Line, script: Script) -> Text {
+  match line.move {
     _ if line.reaction == :presumed => "I know just how much of a rush you're in."
     some(move) => spoken(move, script)
     none => ""
   }
+}
 
-  customer = match line.reaction {
-    :waiting_for(:hurry_noticed) if not has_confided => return Exchange {
-      aside: "{script.name} {script.tell}.",
-    }
-    :waiting_for(:reason) if has_disowned => if is_curt {
-      "If I can't have what I asked for, I want the reason."
-    } else {
-      "I'd still like a reason, if I can't have what I asked for."
-    }
-    :answered(:what_needed) if has_disowned and was_told_why_not(request, talk.lines[..at]) =>
-      "{script.need} And you have given me one."
-    :answered(question) if mood(line.patience) == :fuming =>
-      clipped_answer(question, talk.facts.purchase, script)
-    :answered(question) => answer(question, script)
+fn reply(talk: Conversation, script: Script, at: Size) -> Text {
+  (line, earlier) = (talk.lines[at], talk.lines[..at])
+  is_curt = mood(line.patience).is_curt
+  match line.reaction {
+    :answered(question) => answer(talk, script, at, question)
+    :repeated(:receipt) => "No. I told you that when I walked in."
+    :repeated(_) if is_curt => "I've told you that already. Are you listening at all?"
+    :repeated(_) => "I did just tell you that."
+    :deflected(:why_hurry) => "That's my business. You haven't so much as said sorry."
+    :deflected(_) => request.dodge
+    :soothed(:apologize) if is_curt => "Yes. It is."
+    :soothed(:apologize) => "It is. Thank you for saying so."
+    :soothed(:thank) if is_curt => "Hm. Well."
+    :soothed(:thank) => "That's all right."
     :soothed(:acknowledge_hurry) => script.relief
-    :declined(_) if has_confided => "After what I've told you? No, that doesn't help me."
-    :held_out if has_disowned =>
-      "That might do. But first I want the reason why I can't have {request.phrase}."
-    :held_out => "That might do. But I asked for {request.phrase}, and you haven't told me why I can't have that."
-    :left(ending) => parting(ending, gave_real_reason(talk), footing(talk.lines[..at]), script)
-    else => stock_reply(line.reaction, is_curt)
+    :presumed => "Do you? I don't remember telling you."
+    :sale_found => "There, you see?"
+    :never_sold => "You're joking."
+    :wrong_record(_) => "Well, it wouldn't be in there."
+    :checked(_) if is_curt => "Is this going to take much longer?"
+    :checked(_) => "And what does that mean for me?"
+    :looked_again => "Didn't you just do that?"
+    :understood(_) if is_curt => "I don't like it, but I follow."
+    :understood(_) => "Oh. I see. At least that's a reason."
+    :unfounded(_) => "You're quoting rules at me, and you haven't even checked."
+    :irrelevant(_) => "But that isn't a problem here, is it?"
+    :promised(:remedy(_)) if is_curt => "Fine. That'll do."
+    :promised(:remedy(_)) => "Yes, that would do it. Yes, please."
+    :promised(:assurance(_)) => "Good. I'll hold you to that."
+    :declined(_) if has_confided(earlier) => "After what I've told you? No, that doesn't help me."
+    :declined(_) => "No… no, that won't do. I have my reasons."
+    :held_out => request.hold_out(talk, at)
+    :let_down(_) if is_curt => "Then you shouldn't have said it."
+    :let_down(_) => "Oh. Well, better to hear it now."
+    :overdue => "You promised this would be quick."
+    :puzzled => "Sorry, what? You've lost me."
+    :heard_before => "Yes, you said."
+    :offended(:accuse) => "I beg your pardon? What a way to ask."
+    :offended(:calm_down) => "I was calm."
+    :offended(:blame_receipt) => "I didn't come here for a lecture."
+    :waiting_for(:apology) if is_curt => "A “sorry” wouldn't hurt."
+    :waiting_for(:apology) => "It's been a real bother, you know."
+    :waiting_for(:hurry_noticed) => "You did hear why I'm in a rush?"
+    :waiting_for(:reason) => request.wait_for_reason(talk, at, is_curt)
+    :waiting_for(:answer) if is_curt => "I need an answer."
+    :waiting_for(:answer) => "So where does that leave me?"
+    :waiting_for(:till) => "Will you ring it up, then?"
+    :left(ending) => parting(ending, gave_real_reason(talk), footing(earlier), script)
   }
-
-  Exchange { trainee, screen: screen(line.reaction, talk.facts.purchase), customer }
 }
 
-table answer(question: Question, script: Script) -> Text {
-  :what_happened | _ => script.what_happened
-  :when_bought   | _ => script.when_bought
-  :how_paid      | _ => script.how_paid
-  :receipt       | _ => "No."
-  :why_hurry     | _ => script.hurry
-  :what_needed   | _ => script.need
-}
-
-fn clipped_answer(question: Question, purchase: Purchase, script: Script) -> Text {
+// The facts are the same when she is fuming, but some of them come clipped.
+fn answer(talk: Conversation, script: Script, at: Size, question: Question) -> Text {
+  purchase = talk.facts.purchase
+  is_fuming = mood(talk.lines[at].patience) == :fuming
   match question {
-    :what_happened => if purchase.cause == :accident {
-      "I dropped it. Happy?"
-    } else {
-      "It broke. By itself."
-    }
-    :when_bought => "{purchase.days_old} days ago. Next question."
-    :why_hurry => "If you must know: {script.hurry}"
-    else => answer(question, script)
+    :what_happened if is_fuming and purchase.cause == :accident => "I dropped it. Happy?"
+    :what_happened if is_fuming => "It broke. By itself."
+    :what_happened => script.what_happened
+    :when_bought if is_fuming => "{purchase.days_old} days ago. Next question."
+    :when_bought => script.when_bought
+    :how_paid => script.how_paid
+    :receipt => "No."
+    :why_hurry if is_fuming => "If you must know: {script.hurry}"
+    :why_hurry => script.hurry
+    :what_needed => request.give_need(talk, script, at)
   }
 }
 
@@ -106,7 +136,7 @@ type Footing = offended | distant | confiding
 
 fn footing(lines: [Line]) -> Footing {
   if was_offended(lines) { return :offended }
-  if has_reaction(lines, :answered(:why_hurry)) { :confiding } else { :distant }
+  if has_confided(lines) { :confiding } else { :distant }
 }
 
 table parting(ending: Ending, knows_why: Bool, standing: Footing, script: Script) -> Text {
@@ -136,49 +166,4 @@ fn screen(reaction: Reaction, purchase: Purchase) -> Text {
     :left(:blocked(remedy)) => "Against policy: {remedy.label}"
     else => ""
   }
-}
-
-// The replies that every customer shares.
-table stock_reply(reaction: Reaction, is_curt: Bool) -> Str {
-  :repeated(:receipt)                   | _     => "No. I told you that when I walked in."
-  :repeated(_)                          | false => "I did just tell you that."
-  :repeated(_)                          | true  => "I've told you that already. Are you listening at all?"
-  :deflected(:why_hurry)                | _     => "That's my business. You haven't so much as said sorry."
-  :deflected(_)                         | _     => "What I asked for, and quickly. You don't know the day I'm having."
-  :soothed(:apologize)                  | false => "It is. Thank you for saying so."
-  :soothed(:apologize)                  | true  => "Yes. It is."
-  :soothed(_)                           | false => "That's all right."
-  :soothed(_)                           | true  => "Hm. Well."
-  :presumed                             | _     => "Do you? I don't remember telling you."
-  :sale_found                           | _     => "There, you see?"
-  :never_sold                           | _     => "You're joking."
-  :wrong_record(_)                      | _     => "Well, it wouldn't be in there."
-  :checked(_)                           | false => "And what does that mean for me?"
-  :checked(_)                           | true  => "Is this going to take much longer?"
-  :looked_again                         | _     => "Didn't you just do that?"
-  :understood(_)                        | false => "Oh. I see. At least that's a reason."
-  :understood(_)                        | true  => "I don't like it, but I follow."
-  :unfounded(_)                         | _     => "You're quoting rules at me, and you haven't even checked."
-  :irrelevant(_)                        | _     => "But that isn't a problem here, is it?"
-  :promised(:remedy(_))                 | false => "Yes, that would do it. Yes, please."
-  :promised(:remedy(_))                 | true  => "Fine. That'll do."
-  :promised(:assurance(_))              | _     => "Good. I'll hold you to that."
-  :declined(_)                          | _     => "No… no, that won't do. I have my reasons."
-  :let_down(_)                          | false => "Oh. Well, better to hear it now."
-  :let_down(_)                          | true  => "Then you shouldn't have said it."
-  :overdue                              | _     => "You promised this would be quick."
-  :puzzled                              | _     => "Sorry, what? You've lost me."
-  :heard_before                         | _     => "Yes, you said."
-  :offended(:accuse)                    | _     => "I beg your pardon? What a way to ask."
-  :offended(:calm_down)                 | _     => "I was calm."
-  :offended(:blame_receipt)             | _     => "I didn't come here for a lecture."
-  :waiting_for(:apology)                | false => "It's been a real bother, you know."
-  :waiting_for(:apology)                | true  => "A “sorry” wouldn't hurt."
-  :waiting_for(:hurry_noticed)          | _     => "You did hear why I'm in a rush?"
-  :waiting_for(:reason)                 | false => "So can I have what I asked for?"
-  :waiting_for(:reason)                 | true  => "Do I get what I asked for, or not?"
-  :waiting_for(:answer)                 | false => "So where does that leave me?"
-  :waiting_for(:answer)                 | true  => "I need an answer."
-  :waiting_for(:till)                   | _     => "Will you ring it up, then?"
-  :answered(_) or :held_out or :left(_) | _     => ""
 }

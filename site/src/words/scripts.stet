@@ -1,5 +1,6 @@
 // The lines that are each customer's own. They have to agree with her facts in ../rules/customers.
 import ../rules/customers { Customer }
+import ../rules/strangers { Voice }
 
 pub data Script {
   name: Text,
@@ -18,6 +19,8 @@ pub data Script {
   sympathy: Text,
   relief: Text,
   need: Text,
+  // Only a stranger has one. She goes back on her request in it, if that wouldn't meet her need.
+  voice: Voice? = none,
   // What she says on leaving if the conversation ends as it should, and she has confided her hurry.
   farewell: Text,
 }

@@ -27,7 +27,7 @@ test "in every mood, her answers give her own facts and no others" {
 }
 
 test "no line names the cause or the payment, except the answer that's noted as such" {
-  for customer in Customer.all { expect_no_stray_facts(script(customer)) }
+  for customer in Customer.all { expect_no_stray_facts(customer.facts(), script(customer)) }
 }
 
 test "the trainee's sympathy borrows nothing from an answer that may not have been given" {

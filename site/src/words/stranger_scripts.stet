@@ -1,5 +1,4 @@
 // Puts a stranger's script together from her voice, her hurry and her facts.
-import ../rules/facts { satisfies }
 import ../rules/strangers { Stranger }
 import ./hurries { predicament }
 import ./scripts { Script }
@@ -7,12 +6,12 @@ import ./voices
 
 pub fn stranger_script(stranger: Stranger) -> Script uses nothing {
   (facts, voice, plight) = (stranger.facts, stranger.voice, predicament(stranger.hurry))
-  (purchase, request) = (facts.purchase, facts.asks_for.phrase)
+  purchase = facts.purchase
 
   Script {
     name: stranger.name,
     kettle: stranger.kettle.label,
-    opening: voices.opening(voice, request),
+    opening: voices.opening(voice, facts.asks_for.phrase),
     what_happened: voices.what_happened(voice, purchase.cause),
     when_bought: voices.when_bought(voice, purchase.days_old),
     how_paid: voices.how_paid(voice, purchase.payment),
@@ -21,11 +20,8 @@ pub fn stranger_script(stranger: Stranger) -> Script uses nothing {
     hurry_note: plight.note,
     sympathy: plight.sympathy,
     relief: plight.relief,
-    need: if satisfies(facts.asks_for, facts.goal) {
-      plight.need
-    } else {
-      "{voices.second_thought(voice, request)} {plight.need} {voices.still_expects_reason(voice, request)}"
-    },
+    need: plight.need,
+    voice,
     farewell: if purchase.allows_nothing() { plight.if_refused } else { plight.if_served },
   }
 }

@@ -1,5 +1,6 @@
 // How a stranger talks. The lines on the cause don't say which part broke, and those on the payment
-// don't say where it was bought, so each is true whatever the bench and the records show.
+// don't say where it was bought, so each is true whatever the bench and the records show. How she
+// goes back on her request is in request.stet.
 import ../rules/policy { Cause, Payment }
 import ../rules/strangers { Voice }
 
@@ -69,30 +70,6 @@ pub table how_paid(voice: Voice, payment: Payment) -> Str {
   :blunt  | :card => "Debit card. I don't borrow."
   :blunt  | :cash => "Cash. And I'm a member, for all the good it does."
   :blunt  | :gift => "It was a gift. I'd not have chosen it."
-}
-
-// How she leads up to her need, if what she asked for wouldn't meet it.
-pub table second_thought(voice: Voice, request: Str) -> Text {
-  :brisk  | _ => "Correction. I asked for {request}, and that won't do."
-  :timid  | _ => "I asked for {request}, I know, but it wouldn't help. Sorry."
-  :chatty | _ => "Do you know, I asked for {request}, and now I've said it all out loud, that's no use to me at all."
-  :formal | _ => "I asked for {request}, but on reflection that would not serve."
-  :wry    | _ => "I asked for {request}, which turns out to be no use to me whatever."
-  :weary  | _ => "Not {request}, though it's what I asked for. That wouldn't help, and I wasn't thinking."
-  :breezy | _ => "Ooh, I asked for {request}, didn't I? That's no good to me!"
-  :blunt  | _ => "I asked for {request}, and I was wrong. It's no use to me."
-}
-
-// And how she goes on after her need, since she will hold out for a reason all the same.
-pub table still_expects_reason(voice: Voice, request: Str) -> Text {
-  :brisk  | _ => "If I can't have {request}, though, I still expect a reason."
-  :timid  | _ => "Only, if I can't have {request}, I'm afraid I do still need a reason."
-  :chatty | _ => "Mind you, I do like to know these things, so if I can't have {request}, I'll still want a reason."
-  :formal | _ => "Nevertheless, if I may not have {request}, I shall still expect a reason."
-  :wry    | _ => "Call me sentimental, but if I can't have {request}, I still expect a reason."
-  :weary  | _ => "But if I can't have {request}, I still want a reason."
-  :breezy | _ => "Fair's fair, though. If I can't have {request}, you still owe me a reason!"
-  :blunt  | _ => "But don't tell me I can't have {request} and leave it at that. I still want a reason."
 }
 
 pub table tell(voice: Voice) -> Str {
