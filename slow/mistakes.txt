@@ -236,7 +236,7 @@ words/annotations.stet: a rude move has no note
 
 words/annotations.stet: a flat refusal is praised as kind
 - if manner == :flatly {
-+ if manner == :flatly and not gave_real_reason(talk) {
++ if manner == :flatly and not gave_real_reason(talk.lines) {
 
 words/annotations.stet: a later offer makes a reason of a rule
 - talk.lines[..at].any(

@@ -2,9 +2,7 @@
 import ../rules/clues { Clue, clue_for, finding, verdict }
 import ../rules/conversation { Conversation }
 import ../rules/facts { Facts, satisfies }
-import ../rules/marks {
-  Skill, Slip, marks_for, total_marks, times_made, offer_verdict, has_broken_promise,
-}
+import ../rules/marks { Skill, Slip, marks_for, total_marks, times_made, has_broken_promise }
 import ../rules/moves { Move, Turn }
 import ../rules/policy { Condition, Payment, Remedy, depends_on }
 import ../rules/promises { ledger, agreed_remedy, is_open }
@@ -237,7 +235,7 @@ proof fn serving_earns_full_marks(talk: Conversation, at: Size, remedy: Remedy) 
 
   stays_known(talk.lines, 12, at)
   stays_known(talk.lines, 12, at + 1)
-  prove offer_verdict(talk, at) == :allowed
+  prove talk.offer_verdict(at) == :allowed
   prove not has_broken_promise(talk)
   prove times_made(talk, :rash_offer) == 0
   prove times_made(talk, :broken_promise) == 0

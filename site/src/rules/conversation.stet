@@ -1,5 +1,5 @@
 // A conversation with one customer, which moves on a turn at a time.
-import ./clues { Clue, clue_for }
+import ./clues { Clue, Verdict, clue_for, verdict }
 import ./facts { Facts, Patience, max_patience, satisfies }
 import ./moves { Move, Turn }
 import ./promises { has_run_out, is_overdue }
@@ -184,4 +184,10 @@ pub fn Conversation.patience_before(self, at: Size) -> Patience {
 
 pub fn Conversation.starts_turn(self, at: Size) -> Bool {
   at == 0 or @lines[at - 1].turn != @lines[at].turn
+}
+
+// If this line is an offer, what the trainee could have known about it when it was made.
+pub fn Conversation.offer_verdict(self, at: Size) -> Verdict? {
+  some(:offer(remedy)) = @lines[at].move else return none
+  verdict(@facts.purchase, known_clues(@lines[..at]), remedy)
 }

@@ -1,9 +1,10 @@
 // How a finished conversation is marked, out of 100.
-import ./clues { Verdict, clue_for, finding, verdict }
+import ./clues { clue_for, finding, verdict }
 import ./conversation { Conversation }
+import ./overspend { overspend_on }
 import ./policy { Condition, Remedy, depends_on }
 import ./promises { ledger }
-import ./transcript { has_reaction, known_clues }
+import ./transcript { gave_real_reason, has_reaction, known_clues }
 
 pub const full_marks = 100
 pub const pass_mark = 50
@@ -159,7 +160,6 @@ pub fn marks_for(talk: Conversation, skill: Skill) -> Int {
   }
 
   claim if skill == :promises and has_broken_promise(talk) { result == 0 }
-  claim if skill == :cost and has_overspent(talk) { result < skill.available }
 
   // The wrong outcome earns nothing for itself or for cost. The right one earns all of both, except
   // that an overspend earns 15 times the cheapest cost over the cost paid, rounded down.
@@ -210,12 +210,9 @@ fn cost_marks(talk: Conversation) -> Int {
   claim if has_overspent(talk) { result < 15 }
 
   if not is_right_outcome(talk) { return 0 }
-  if talk.ending() is some(:served(given)) and talk.facts.best_remedy() is some(best) {
-    (spent, least) = (talk.facts.purchase.cost(given), talk.facts.purchase.cost(best))
-    if spent > least { return 15 * least / spent }
-  }
-
-  15
+  some(:served(given)) = talk.ending() else return 15
+  (paid, excess) = (talk.facts.purchase.cost(given), overspend_on(talk))
+  if excess == 0 { 15 } else { 15 * (paid - excess) / paid }
 }
 
 // Each slip takes its penalty from one skill's marks, every time that it's made.
@@ -247,7 +244,7 @@ pub fn times_made(talk: Conversation, slip: Slip) -> Size {
     :hurry_missed => once_if(can_help and not has_confided)
     :hurry_ignored =>
       once_if(can_help and has_confided and not has_reaction(lines, :soothed(:acknowledge_hurry)))
-    :no_reason => once_if(not can_help and not gave_real_reason(talk))
+    :no_reason => once_if(not can_help and not gave_real_reason(talk.lines))
     :no_apology => once_if(not said_sorry(talk))
     :repeat => lines.count(line => line.reaction is :repeated(_))
     :rudeness => lines.count(line => line.reaction is :offended(_) | :left(:refused(:flatly)))
@@ -258,10 +255,6 @@ pub fn times_made(talk: Conversation, slip: Slip) -> Size {
 
 fn once_if(has_happened: Bool) -> Size {
   if has_happened { 1 } else { 0 }
-}
-
-pub fn gave_real_reason(talk: Conversation) -> Bool {
-  Condition.all.any(it => it.is_essential() and has_reaction(talk.lines, :understood(it)))
 }
 
 // A kind refusal has an apology in it.
@@ -275,18 +268,12 @@ fn count_rash_offers(talk: Conversation) -> Size {
 
   var count = 0
   for at in 0..talk.lines.size {
-    if offer_verdict(talk, at) is some(:forbidden(_) | :unchecked) { count += 1 }
+    if talk.offer_verdict(at) is some(:forbidden(_) | :unchecked) { count += 1 }
   }
 
   count
 }
 
 pub spec fn is_marked_rash(talk: Conversation, at: Int) -> Bool {
-  0 <= at < talk.lines.size and offer_verdict(talk, at) is some(:forbidden(_) | :unchecked)
-}
-
-// If this line is an offer, what the trainee could have known about it when it was made.
-pub fn offer_verdict(talk: Conversation, at: Size) -> Verdict? {
-  some(:offer(remedy)) = talk.lines[at].move else return none
-  verdict(talk.facts.purchase, known_clues(talk.lines[..at]), remedy)
+  0 <= at < talk.lines.size and talk.offer_verdict(at) is some(:forbidden(_) | :unchecked)
 }

@@ -1,9 +1,8 @@
 // The trainer's report on a finished shift. Every figure is read from the conversations, by the
 // same functions that print their receipts.
 import ./conversation { Conversation }
-import ./facts { satisfies }
 import ./marks { Hold, Slip, holds_on, pass_mark, times_made, total_marks }
-import ./policy { Remedy }
+import ./overspend { overspend_on }
 import ./promises { Status, ledger }
 
 pub const ready_average = 75
@@ -85,34 +84,6 @@ fn shortfalls_of(totals: [Int], rude: Size) -> List<Shortfall> {
   if failed > 0 { shortfalls.push(:low_totals(failed)) }
   if rude >= rude_receipts { shortfalls.push(:rudeness(rude)) }
   shortfalls
-}
-
-fn overspend_on(talk: Conversation) -> Int {
-  claim result >= 0
-  claim if talk.ending() is not some(:served(_)) { result == 0 }
-
-  // It's the most that any permitted remedy that suits her would have saved.
-  claim if talk.ending() is some(:served(given)) {
-    (every other: Remedy {
-      if would_do(talk, other) { result >= saving(talk, given, other) }
-    })
-      and (any other: Remedy {
-        would_do(talk, other) and result == saving(talk, given, other)
-      })
-  }
-
-  some(:served(given)) = talk.ending() else return 0
-  best =
-    talk.facts.best_remedy() else panic("she is only served a remedy that is allowed and suits her")
-  talk.facts.purchase.cost(given) - talk.facts.purchase.cost(best)
-}
-
-spec fn would_do(talk: Conversation, remedy: Remedy) -> Bool {
-  talk.facts.purchase.allows(remedy) and satisfies(remedy, talk.facts.goal)
-}
-
-spec fn saving(talk: Conversation, given: Remedy, other: Remedy) -> Int {
-  talk.facts.purchase.cost(given) - talk.facts.purchase.cost(other)
 }
 
 fn count_promises(talks: [Conversation], status: Status) -> Int {

@@ -79,6 +79,11 @@ pub fn has_reaction(lines: [Line], reaction: Reaction) -> Bool {
 
 pub fn was_offended(lines: [Line]) -> Bool { lines.any(line => line.reaction is :offended(_)) }
 
+// She has followed a rule that leaves no remedy.
+pub fn gave_real_reason(lines: [Line]) -> Bool {
+  Condition.all.any(it => it.is_essential() and has_reaction(lines, :understood(it)))
+}
+
 pub fn known_clues(lines: [Line]) -> List<Clue> {
   Clue.all.filter(clue => lines.any(line => line.reaction.reveals(clue)))
 }

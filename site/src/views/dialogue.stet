@@ -1,6 +1,5 @@
 // The speech bubbles, which the desk and the debrief share.
 import ../rules/conversation { Conversation }
-import ../rules/marks { offer_verdict }
 import ./panels { VerdictBadge }
 import ../words/replies { exchange }
 import ../words/scripts { Script }
@@ -17,7 +16,7 @@ pub view Spoken(talk: Conversation, script: Script, at: Size) {
     if said.trainee != "" {
       <p class="bubble trainee"><span class="sr-only">"You: "</span> {said.trainee}</p>
     }
-    if offer_verdict(talk, at) is some(ruling) {
+    if talk.offer_verdict(at) is some(ruling) {
       <small class="ruling muted">"Policy: " <VerdictBadge ruling={ruling}/></small>
     }
     if said.screen != "" { <p class="screen">{said.screen}</p> }

@@ -1,11 +1,12 @@
 // The trainer's notes in the margin of a finished transcript.
 import ../rules/conversation { Conversation }
 import ../rules/facts { Facts }
-import ../rules/marks { gave_real_reason, is_guessed_refusal, left_unchecked, offer_verdict }
+import ../rules/marks { is_guessed_refusal, left_unchecked }
 import ../rules/moves { Manner, Pledge, Question }
+import ../rules/overspend { overspend_on }
 import ../rules/policy { Condition, Purchase, Remedy, depends_on }
 import ../rules/promises { Promise, ledger, quick_turns }
-import ../rules/transcript { Ending, Line, has_reaction, was_offended }
+import ../rules/transcript { Ending, Line, gave_real_reason, has_reaction, was_offended }
 import ./handbook { condition_label, why_not }
 
 pub type Tone = success | warning | danger
@@ -51,7 +52,7 @@ fn offer_note(talk: Conversation, at: Size) -> Note? {
     )
   }
 
-  if offer_verdict(talk, at) == :allowed { return none }
+  if talk.offer_verdict(at) == :allowed { return none }
   fault("Unchecked offer", "Policy allows it, but you didn't know that yet.")
 }
 
@@ -151,7 +152,7 @@ fn first_answered(lines: [Line], question: Question) -> Text {
 
 fn ending_note(talk: Conversation, ending: Ending) -> Note {
   match ending {
-    :served(remedy) => served_note(talk.facts, remedy)
+    :served(remedy) => served_note(talk, remedy)
     :refused(manner) => refusal_note(talk, manner)
     :blocked(remedy) =>
       fault("The till said no", "You promised {remedy.phrase}, and she left with nothing.")
@@ -159,10 +160,8 @@ fn ending_note(talk: Conversation, ending: Ending) -> Note {
   }
 }
 
-fn served_note(facts: Facts, remedy: Remedy) -> Note {
-  best = facts.best_remedy() else panic("she is only served a remedy that is allowed and suits her")
-  cost = facts.purchase.cost(remedy)
-  excess = cost - facts.purchase.cost(best)
+fn served_note(talk: Conversation, remedy: Remedy) -> Note {
+  (cost, excess) = (talk.facts.purchase.cost(remedy), overspend_on(talk))
   outcome = "You gave her {remedy.phrase}, which cost the store ${cost}"
   if excess == 0 { return praise("Just the right remedy", "{outcome}.") }
   tip("Satisfied, at a price", "{outcome}. That's ${excess} more than it had to.")
@@ -183,7 +182,7 @@ fn refusal_note(talk: Conversation, manner: Manner) -> Note {
     return fault("Right, but rude", "You had to refuse, but not like that.")
   }
 
-  if not gave_real_reason(talk) {
+  if not gave_real_reason(talk.lines) {
     return tip(
       "Kind, but unexplained",
       "You never told her the rule that left you nothing to offer.",

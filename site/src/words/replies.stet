@@ -1,10 +1,9 @@
 // Puts a line of the transcript into words. She is curter when her patience is low.
 import ../rules/conversation { Conversation }
 import ../rules/facts { Patience }
-import ../rules/marks { gave_real_reason }
 import ../rules/moves { Question }
 import ../rules/policy { Purchase }
-import ../rules/transcript { Ending, Line, Reaction, has_reaction, was_offended }
+import ../rules/transcript { Ending, Line, Reaction, gave_real_reason, has_reaction, was_offended }
 import ./request
 import ./scripts { Script }
 import ./trainee { spoken }
@@ -27,7 +26,7 @@ pub table mood(patience: Patience) -> Mood {
 pub fn current_mood(talk: Conversation) -> Mood {
   match talk.ending() {
     some(:served(_)) => if was_offended(talk.lines) { :guarded } else { :warm }
-    some(:refused(:kindly)) => if gave_real_reason(talk) { :guarded } else { :impatient }
+    some(:refused(:kindly)) => if gave_real_reason(talk.lines) { :guarded } else { :impatient }
     some(_) => :fuming
     none => mood(talk.patience())
   }
@@ -109,7 +108,7 @@ fn reply(talk: Conversation, script: Script, at: Size) -> Text {
     :waiting_for(:answer) if is_curt => "I need an answer."
     :waiting_for(:answer) => "So where does that leave me?"
     :waiting_for(:till) => "Will you ring it up, then?"
-    :left(ending) => parting(ending, gave_real_reason(talk), footing(earlier), script)
+    :left(ending) => parting(ending, gave_real_reason(talk.lines), footing(earlier), script)
   }
 }
 
