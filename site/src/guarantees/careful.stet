@@ -2,7 +2,11 @@
 import ../rules/clues { Clue, clue_for, finding, verdict }
 import ../rules/conversation { Conversation }
 import ../rules/facts { Facts, satisfies }
-import ../rules/marks { Skill, Slip, marks_for, total_marks, times_made, has_broken_promise }
+import ../rules/marks/scheme { Skill, Slip }
+import ../rules/marks/skills { marks_for }
+import ../rules/marks/slips { times_made }
+import ../rules/marks/terms { has_broken_promise }
+import ../rules/marks/total { total_marks }
 import ../rules/moves { Move, Turn }
 import ../rules/policy { Condition, Payment, Remedy, depends_on }
 import ../rules/promises { ledger, agreed_remedy, is_open }

@@ -1,13 +1,14 @@
 // What a trainee who passes can't have done, whatever the marks and the limits on the total are.
 import ../rules/clues { clue_for, verdict }
 import ../rules/conversation { Conversation }
-import ../rules/marks { times_made, total_marks }
+import ../rules/marks/slips { times_made }
+import ../rules/marks/total { total_marks }
 import ../rules/moves { Pledge }
 import ../rules/policy { Condition, Remedy, depends_on }
 import ../rules/report { report_on }
 import ../rules/transcript { known_clues }
 import ./learning { learned_when_shown, was_shown }
-import ./slips { is_rude, slips_are_marked }
+import ./slipping { is_rude, slips_are_marked }
 
 // Before the till approved it or turned it down, a move had shown each fact that the remedy needs.
 pub proof fn nobody_passes_on_a_lucky_guess(

@@ -1,11 +1,11 @@
 // What the debrief praises, and what it doesn't however politely the conversation ends.
 import ../rules/conversation { Conversation }
-import ../rules/marks { has_broken_promise }
+import ../rules/marks/terms { has_broken_promise }
 import ../rules/policy { Condition, Remedy, depends_on }
 import ../words/annotations { headline, notes_on }
 import ../words/replies { current_mood }
 import ./learning { was_made }
-import ./slips { is_rude, slips_are_marked }
+import ./slipping { is_rude, slips_are_marked }
 
 pub proof fn rudeness_is_not_forgotten(talk: Conversation, at: Size) {
   require at < talk.lines.size and is_rude(talk, at)

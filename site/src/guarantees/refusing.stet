@@ -2,12 +2,13 @@
 import ../rules/clues { clue_for }
 import ../rules/conversation { Conversation }
 import ../rules/facts { Facts }
-import ../rules/marks { has_broken_promise, total_marks }
+import ../rules/marks/terms { has_broken_promise }
+import ../rules/marks/total { total_marks }
 import ../rules/moves { Move }
 import ../rules/policy { Condition, Payment }
 import ../rules/transcript { has_reaction, known_clues }
 import ./learning { learned_when_shown, was_made, was_shown }
-import ./slips { is_repeat, is_rude, slips_are_marked }
+import ./slipping { is_repeat, is_rude, slips_are_marked }
 
 // She accepts a rule just when it's explained after a move has shown that it stands in her way.
 pub proof fn accepts_a_known_obstacle(talk: Conversation, condition: Condition, end: Size) {

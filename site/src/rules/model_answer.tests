@@ -1,6 +1,6 @@
 import ./conversation { replay }
 import ./customers { Customer }
-import ./marks { total_marks }
+import ./marks/total { total_marks }
 import ./strangers { numbered_shifts }
 
 test "each of the nine can be served for full marks, three moves at a time" {

@@ -3,7 +3,7 @@
 import json { Json }
 import ./conversation { replay }
 import ./facts { Facts }
-import ./marks { total_marks }
+import ./marks/total { total_marks }
 import ./moves { Turn }
 
 pub data Progress is Json { turns: List<Turn> = [], best_marks: Int? = none }

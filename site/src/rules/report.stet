@@ -1,8 +1,11 @@
 // The trainer's report on a finished shift. Every figure is read from the conversations, by the
 // same functions that print their receipts.
 import ./conversation { Conversation }
-import ./marks { Hold, Slip, holds_on, pass_mark, times_made, total_marks }
-import ./overspend { overspend_on }
+import ./marks/holds { holds_on }
+import ./marks/overspend { overspend_on }
+import ./marks/scheme { Hold, Slip, pass_mark }
+import ./marks/slips { times_made }
+import ./marks/total { total_marks }
 import ./promises { Status, ledger }
 
 pub const ready_average = 75

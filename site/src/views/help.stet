@@ -1,7 +1,7 @@
 // Tells the trainee how patience and marks work, so that neither comes as a surprise.
 import widgets/dialog
 import ../rules/draft { moves_per_turn }
-import ../rules/marks { Skill, Slip, held_total, pass_mark }
+import ../rules/marks/scheme { Skill, Slip, held_total, pass_mark }
 import ../rules/report { ready_average, rude_receipts }
 
 pub view Help() {

@@ -1,7 +1,7 @@
 // The first screen, where the trainee picks a customer.
 import ../rehearsals
 import ../rules/customers { Customer }
-import ../rules/marks { full_marks }
+import ../rules/marks/scheme { full_marks }
 import ../words/replies { current_mood }
 import ../words/scripts { script }
 import ./portrait { Portrait, looks_of }

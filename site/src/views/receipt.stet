@@ -1,8 +1,10 @@
 // The marks, printed as the only receipt in the building.
 import ../rules/conversation { Conversation }
-import ../rules/marks {
-  Skill, Slip, full_marks, held_total, holds_on, marks_for, pass_mark, times_made, total_marks,
-}
+import ../rules/marks/holds { holds_on }
+import ../rules/marks/scheme { Skill, Slip, full_marks, held_total, pass_mark }
+import ../rules/marks/skills { marks_for }
+import ../rules/marks/slips { times_made }
+import ../rules/marks/total { total_marks }
 
 pub view Receipt(talk: Conversation) {
   total = total_marks(talk)

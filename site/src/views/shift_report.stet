@@ -3,7 +3,7 @@ import fields
 import icons { Icon }
 import extra/data_table
 import ../shifts
-import ../rules/marks { full_marks, pass_mark }
+import ../rules/marks/scheme { full_marks, pass_mark }
 import ../rules/report { Report, report_on }
 import ../rules/shift { Place, Visit }
 import ../rules/shift_code { Code }

@@ -1,9 +1,9 @@
 // The trainer's notes in the margin of a finished transcript.
 import ../rules/conversation { Conversation }
 import ../rules/facts { Facts }
-import ../rules/marks { is_guessed_refusal, left_unchecked }
+import ../rules/marks/holds { is_guessed_refusal, left_unchecked }
+import ../rules/marks/overspend { overspend_on }
 import ../rules/moves { Manner, Pledge, Question }
-import ../rules/overspend { overspend_on }
 import ../rules/policy { Condition, Purchase, Remedy, depends_on }
 import ../rules/promises { Promise, ledger, quick_turns }
 import ../rules/transcript { Ending, Line, gave_real_reason, has_reaction, was_offended }

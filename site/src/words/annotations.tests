@@ -1,7 +1,8 @@
 import ../rules/clues { verdict }
 import ../rules/conversation { replay }
 import ../rules/customers { Customer }
-import ../rules/marks { holds_on, times_made }
+import ../rules/marks/holds { holds_on }
+import ../rules/marks/slips { times_made }
 import ../rules/moves { Move, Record, Turn }
 import ../rules/policy { Condition, Remedy }
 import ../rules/reactions { is_owed_reason }

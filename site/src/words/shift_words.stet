@@ -1,5 +1,5 @@
 // How the page words a shift.
-import ../rules/marks { full_marks, pass_mark }
+import ../rules/marks/scheme { full_marks, pass_mark }
 import ../rules/report { Remark, Report, Shortfall, ready_average }
 import ../rules/shift { Place, Visit }
 import ../rules/shift_code { Code, max_code_size }

@@ -1,8 +1,8 @@
 // What the store paid beyond the cheapest permitted remedy that would have satisfied her. The marks
 // for cost, the debrief and the report all take it from here.
-import ./conversation { Conversation }
-import ./facts { satisfies }
-import ./policy { Remedy }
+import ../conversation { Conversation }
+import ../facts { satisfies }
+import ../policy { Remedy }
 
 pub fn overspend_on(talk: Conversation) -> Int {
   claim result >= 0

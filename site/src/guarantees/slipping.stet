@@ -2,7 +2,10 @@
 // other move is mistaken for one.
 import ../rules/clues { Clue, clue_for }
 import ../rules/conversation { Conversation }
-import ../rules/marks { has_broken_promise, is_marked_rash, marks_for, times_made, total_marks }
+import ../rules/marks/skills { marks_for }
+import ../rules/marks/slips { times_made }
+import ../rules/marks/terms { has_broken_promise, is_marked_rash }
+import ../rules/marks/total { total_marks }
 import ../rules/policy { Condition, depends_on }
 import ../rules/transcript { known_clues }
 import ./learning {

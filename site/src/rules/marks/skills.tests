@@ -1,6 +1,7 @@
-import ./customers { Customer }
-import ./moves { Move, Turn }
-import ./samples { hear_her_out, talk_with }
+import ../customers { Customer }
+import ../moves { Move, Turn }
+import ../policy { Remedy }
+import ../samples { hear_her_out, talk_with }
 
 const look_into_it: Turn = [:ask(:what_happened), :search(:cards), :explain(:within_30_days)]
 const dropped: Turn = [:ask(:what_happened), :explain(:defective)]
