@@ -66,11 +66,11 @@ views/dialogue.stet: she opens with her secret
 - words={script.opening}
 + words={script.hurry}
 
-views/desk.stet: the nameplate gives the kettle's age as its price
+views/counter.stet: the nameplate gives the kettle's age as its price
 - purchase.price
 + purchase.days_old
 
-views/desk.stet: the nameplate gives away what she needs
+views/counter.stet: the nameplate gives away what she needs
 - <PatienceMeter talk={talk}/>
 + <PatienceMeter talk={talk}/> <i>{talk.facts.goal.label}</i>
 
@@ -138,11 +138,11 @@ views/debrief.stet: the next customer is always Priya
 - Customer.all.get(Int(customer) + 1)
 + Customer.all.get(1)
 
-views/debrief.stet: everyone's hurry is Marion's
+views/review.stet: everyone's hurry is Marion's
 - story.hurry_note
 + script(:marion).hurry_note
 
-views/debrief.stet: the old hand's turns can be retried
+views/review.stet: the old hand's turns can be retried
 - can_retry and @version == :own
 + can_retry
 
@@ -266,7 +266,7 @@ views/composer.stet: a "Take back" goes stale only by starting over
 - restart on talk.lines
 + restart on talk.lines.is_empty()
 
-views/desk.stet: the focus goes nowhere after a turn or a fresh start
+views/counter.stet: the focus goes nowhere after a turn or a fresh start
 - Window.focus("next-step")
 + Window.focus("next")
 
@@ -306,7 +306,7 @@ views/shift_report.stet: withdrawn promises are counted as broken
 - "{report.broken}"
 + "{report.withdrawn}"
 
-views/shift_report.stet: a shift's debrief can be retried
+views/shift_debrief.stet: a shift's debrief can be retried
 - can_retry={false}
 + can_retry={true}
 

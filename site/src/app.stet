@@ -5,12 +5,12 @@ import ./rules/shift_code { read_code }
 import ./rules/strangers { shift_size }
 import ./views/debrief { Debrief }
 import ./views/desk { Desk }
-import ./words/scripts { script }
 import ./views/help { Help }
 import ./views/queue { Queue }
 import ./views/save_notices { SaveNotices }
+import ./views/shift_debrief { ShiftDebrief }
 import ./views/shift_desk { BadCode, ShiftStage }
-import ./views/shift_report { ShiftDebrief }
+import ./words/scripts { script }
 
 view Layout(children: view()) {
   <header class="masthead">

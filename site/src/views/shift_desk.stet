@@ -7,7 +7,7 @@ import ../rules/shift_code { Code }
 import ../rules/strangers { shift_size }
 import ../words/shift_words { code_rule, progress }
 import ../words/stranger_scripts { stranger_script }
-import ./desk { Counter }
+import ./counter { Counter }
 import ./portrait { stranger_looks }
 import ./shift_report { ShiftReport }
 
@@ -29,6 +29,8 @@ view ShiftDesk(code: Code, place: Place, visit: Visit) {
     Window.focus("shift-top")
   }
 
+  // Her last words are all that a trainee learns of how it went until the shift is over, so they
+  // have to stay in sight. One of the nine has her debrief a click away, and it repeats them.
   <Counter
     talk={visit.talk}
     story={stranger_script(visit.stranger)}

@@ -1,18 +1,14 @@
-// The report on a finished shift, and the debriefs that it links to.
+// The report on a finished shift.
 import fields
 import icons { Icon }
 import extra/data_table
-import ../shifts
 import ../rules/marks/scheme { full_marks, pass_mark }
 import ../rules/report { Report, report_on }
-import ../rules/shift { Place, Visit }
+import ../rules/shift { Visit }
 import ../rules/shift_code { Code }
 import ../words/shift_words {
   headline_of, no_habits, plain_report, reason, remark_label, verdict_label,
 }
-import ../words/stranger_scripts { stranger_script }
-import ./debrief { Review }
-import ./portrait { stranger_looks }
 
 pub view ShiftReport(code: Code, visits: List<Visit>) {
   var was_copied: Bool? = none
@@ -113,30 +109,4 @@ view Habits(report: Report) {
       }
     </ul>
   </section>
-}
-
-// Until the shift is finished, this doesn't even name her.
-pub view ShiftDebrief(code: Code, place: Place) {
-  live stage = shifts.stage_of(code)
-
-  if @stage is :finished(visits) and visits[place].talk.ending() is some(ending) {
-    stranger = visits[place].stranger
-
-    <title>"Debrief: {stranger.name}, shift {code}"</title>
-    <Review
-      talk={visits[place].talk}
-      ending={ending}
-      story={stranger_script(stranger)}
-      looks={stranger_looks(stranger.face)}
-      can_retry={false}
-    >
-      <a class="button primary" href="/shift/{code}">"Back to the report"</a>
-    </Review>
-  } else {
-    <title>"No debrief yet"</title>
-    <main class="stack">
-      <h1>"No debrief yet"</h1>
-      <a href="/shift/{code}">"Finish shift {code} first"</a>
-    </main>
-  }
 }

@@ -3,6 +3,7 @@ import ../guarantees/careful { careful_turns }
 import ../rules/moves { Turn }
 import ../rules/samples { hear_her_out, refused }
 import ../rules/strangers { deal }
+import ../words/stranger_scripts { stranger_script }
 import ./steps { shift_after }
 
 with test_tabs
