@@ -107,8 +107,8 @@ views/queue.stet: any best mark is green
 + best <= full_marks
 
 views/queue.stet: a ticket gives away her hurry
-- story.first_impression
-+ story.hurry_note
+- script.first_impression
++ script.hurry_note
 
 views/queue.stet: someone who has left is still waiting
 - talk.turns_taken() > 0 and not talk.is_over()
@@ -139,8 +139,8 @@ views/debrief.stet: the next customer is always Priya
 + Customer.all.get(1)
 
 views/review.stet: everyone's hurry is Marion's
-- story.hurry_note
-+ script(:marion).hurry_note
+- script.hurry_note
++ script_of(:marion).hurry_note
 
 views/review.stet: the old hand's turns can be retried
 - can_retry and @version == :own

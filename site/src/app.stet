@@ -10,7 +10,7 @@ import ./views/queue { Queue }
 import ./views/save_notices { SaveNotices }
 import ./views/shift_debrief { ShiftDebrief }
 import ./views/shift_desk { BadCode, ShiftStage }
-import ./words/scripts { script }
+import ./words/scripts { script_of }
 
 view Layout(children: view()) {
   <header class="masthead">
@@ -29,12 +29,12 @@ view Home() at "/" in Layout {
 }
 
 view DeskScreen(customer: Customer) at "/desk/{customer}" in Layout {
-  <title>"{script(customer).name} at the returns desk"</title>
+  <title>"{script_of(customer).name} at the returns desk"</title>
   <Desk customer={customer}/>
 }
 
 view DebriefScreen(customer: Customer) at "/debrief/{customer}" in Layout {
-  <title>"Debrief: {script(customer).name}"</title>
+  <title>"Debrief: {script_of(customer).name}"</title>
   <Debrief customer={customer}/>
 }
 

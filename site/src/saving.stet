@@ -8,7 +8,7 @@ import ./rules/customers { Customer }
 import ./rules/progress { Progress }
 import ./rules/shift { Logbook, Shift }
 import ./rules/shift_code { Code }
-import ./words/scripts { script }
+import ./words/scripts { script_of }
 
 pub type Rehearsals = Map<Customer, Progress>
 
@@ -31,7 +31,7 @@ live rehearsal_keeper = keeper(
   @rehearsal_writer,
   (all, customer) => all.get(customer),
   with_progress,
-  on.loss: report_loss("your talk with {script(value.0).name}", value.1),
+  on.loss: report_loss("your talk with {script_of(value.0).name}", value.1),
 )
 
 live shift_keeper = keeper(

@@ -5,9 +5,9 @@ import ../words/annotations { best_remedy_sentence, notes_on }
 import ../words/scripts { Script }
 import ./dialogue { Opening, Spoken }
 
-pub view Annotated(talk: Conversation, story: Script, can_retry: Bool, on.retry: Int) {
+pub view Annotated(talk: Conversation, script: Script, can_retry: Bool, on.retry: Int) {
   <div class="transcript">
-    <div class="line"><Opening script={story}/></div>
+    <div class="line"><Opening script={script}/></div>
     for at, line in talk.lines key at {
       if talk.starts_turn(at) {
         <div class="divider">
@@ -21,7 +21,7 @@ pub view Annotated(talk: Conversation, story: Script, can_retry: Bool, on.retry:
         </div>
       }
       <div class="line">
-        <Spoken talk={talk} script={story} at={at}/>
+        <Spoken talk={talk} script={script} at={at}/>
         <div class="margin">
           for note in notes_on(talk, at) key note.title {
             <p class="note {note.tone.name}"><b>{note.title}</b> <span>{note.detail}</span></p>

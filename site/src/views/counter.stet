@@ -17,7 +17,7 @@ pub fn focus_next_step() { Window.focus("next-step") }
 // to her parting line, even if that hides the start of the turn.
 pub view Counter(
   talk: Conversation,
-  story: Script,
+  script: Script,
   looks: Looks,
   way_on: view(),
   banner: view() = view() {},
@@ -36,15 +36,15 @@ pub view Counter(
       banner()
       <Portrait looks={looks} mood={current_mood(talk)}/>
       <div class="nameplate">
-        <h1>{story.name}</h1>
-        <p class="muted">"{story.kettle} kettle, ${talk.facts.purchase.price}"</p>
+        <h1>{script.name}</h1>
+        <p class="muted">"{script.kettle} kettle, ${talk.facts.purchase.price}"</p>
         <PatienceMeter talk={talk}/>
       </div>
     </section>
     <div class="talk panel">
-      <Chat talk={talk} story={story} shows_last_words={shows_last_words}/>
+      <Chat talk={talk} script={script} shows_last_words={shows_last_words}/>
       if talk.is_over() {
-        <div class="over"><p>"{story.name} has left the desk."</p> way_on()</div>
+        <div class="over"><p>"{script.name} has left the desk."</p> way_on()</div>
       } else {
         <div id="next-step" tabindex="-1">
           <Composer key={restarts} talk={talk} on.say={say_turn(value)}/>
@@ -52,7 +52,7 @@ pub view Counter(
       }
     </div>
     <div class="notes sidebar">
-      <Learned talk={talk} story={story}/>
+      <Learned talk={talk} script={script}/>
       <div class="row">
         <a class="button ghost small" href="/"><Icon name={icons.arrow_left}/> "The queue"</a>
         tools()
@@ -62,7 +62,7 @@ pub view Counter(
   </main>
 }
 
-view Chat(talk: Conversation, story: Script, shows_last_words: Bool) {
+view Chat(talk: Conversation, script: Script, shows_last_words: Bool) {
   // A turn's replies may not all fit, so show them from their start and not from their end.
   task show_latest_turn {
     restart on talk.turns_taken()
@@ -72,7 +72,7 @@ view Chat(talk: Conversation, story: Script, shows_last_words: Bool) {
   }
 
   <div class="chat" role="log" aria-label="Conversation" tabindex="0">
-    <Opening script={story}/>
+    <Opening script={script}/>
     if talk.lines.is_empty() {
       <p class="prompt muted">
         "Over to you. Hear her out, get the facts, and see what policy lets you offer."
@@ -82,7 +82,7 @@ view Chat(talk: Conversation, story: Script, shows_last_words: Bool) {
       if talk.starts_turn(at) {
         <p id="turn-{line.turn}" class="divider caption">"Turn {line.turn}"</p>
       }
-      <div id="line-{at}" class="line"><Spoken talk={talk} script={story} at={at}/></div>
+      <div id="line-{at}" class="line"><Spoken talk={talk} script={script} at={at}/></div>
     }
   </div>
 }

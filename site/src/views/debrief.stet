@@ -2,7 +2,7 @@
 import router
 import ../rehearsals
 import ../rules/customers { Customer }
-import ../words/scripts { script }
+import ../words/scripts { script_of }
 import ./portrait { looks_of }
 import ./review { Review }
 
@@ -18,7 +18,7 @@ pub view Debrief(customer: Customer) {
     <Review
       talk={@talk}
       ending={ending}
-      story={script(customer)}
+      script={script_of(customer)}
       looks={looks_of(customer)}
       can_retry={true}
       on.retry={retry(customer, value)}
@@ -32,7 +32,7 @@ pub view Debrief(customer: Customer) {
   } else {
     <main class="stack">
       <h1>"No debrief yet"</h1>
-      <a href="/desk/{customer.name}">"Finish serving {script(customer).name} first"</a>
+      <a href="/desk/{customer.name}">"Finish serving {script_of(customer).name} first"</a>
     </main>
   }
 }

@@ -4,7 +4,7 @@ import widgets/dialog
 import ../rehearsals
 import ../saving { CatchUp }
 import ../rules/customers { Customer }
-import ../words/scripts { script }
+import ../words/scripts { script_of }
 import ./counter { Counter, focus_next_step }
 import ./portrait { looks_of }
 
@@ -12,12 +12,12 @@ pub view Desk(customer: Customer) {
   // The composer is keyed by this, so that starting over clears a half-built turn.
   var restarts = 0
   live talk = rehearsals.conversation_with(customer)
-  live story = script(customer)
+  live script = script_of(customer)
 
   action start_over() {
     skip if running
 
-    detail = "{@story.name} will forget everything you've said. Your best marks are kept."
+    detail = "{@script.name} will forget everything you've said. Your best marks are kept."
     if await dialog.confirm("Start over?", detail: detail, accept: "Yes, start over") {
       rehearsals.rewind(customer, 0)
       @restarts += 1
@@ -28,7 +28,7 @@ pub view Desk(customer: Customer) {
   <CatchUp slot={:rehearsals}/>
   <Counter
     talk={@talk}
-    story={@story}
+    script={@script}
     looks={looks_of(customer)}
     restarts={@restarts}
     on.say={rehearsals.add_turn(customer, value)}

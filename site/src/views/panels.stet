@@ -8,7 +8,7 @@ import ../words/handbook { condition_label, how_to_keep, noted, remedy_summary }
 import ../words/scripts { Script }
 import ../words/trainee { pledge_label }
 
-pub view Learned(talk: Conversation, story: Script) {
+pub view Learned(talk: Conversation, script: Script) {
   <section class="panel">
     <h2 class="caption">"What you learned"</h2>
     <dl class="clues">
@@ -16,7 +16,7 @@ pub view Learned(talk: Conversation, story: Script) {
       <dd>{talk.facts.asks_for.label}</dd>
       for clue in Clue.all {
         <dt>{clue.label}</dt>
-        if noted(talk, story, clue) is some(note) {
+        if noted(talk, script, clue) is some(note) {
           <dd class="known">{note}</dd>
         } else {
           <dd class="muted">"?"</dd>

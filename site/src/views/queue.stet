@@ -3,7 +3,7 @@ import ../rehearsals
 import ../rules/customers { Customer }
 import ../rules/marks/scheme { full_marks }
 import ../words/replies { current_mood }
-import ../words/scripts { script }
+import ../words/scripts { script_of }
 import ./portrait { Portrait, looks_of }
 import ./shift_list { ShiftList }
 
@@ -37,14 +37,14 @@ pub view Queue() {
 }
 
 view Ticket(customer: Customer) {
-  story = script(customer)
+  script = script_of(customer)
   talk = rehearsals.conversation_with(customer)
 
   <li class="ticket panel">
     <Portrait looks={looks_of(customer)} mood={current_mood(talk)}/>
     <span class="place">"No. {Int(customer) + 1}"</span>
     <div class="about">
-      <h2><a href="/desk/{customer.name}">{story.name}</a></h2>
+      <h2><a href="/desk/{customer.name}">{script.name}</a></h2>
       if talk.turns_taken() > 0 and not talk.is_over() {
         <span class="badge warning">"Still waiting"</span>
       } else if rehearsals.progress_with(customer).best_marks is some(best) {
@@ -52,7 +52,7 @@ view Ticket(customer: Customer) {
       } else if Int(customer) == 0 {
         <span class="badge primary">"Start here"</span>
       }
-      <p class="muted">{story.first_impression}</p>
+      <p class="muted">{script.first_impression}</p>
     </div>
   </li>
 }

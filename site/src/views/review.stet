@@ -23,7 +23,7 @@ table Version | label: Str {
 pub view Review(
   talk: Conversation,
   ending: Ending,
-  story: Script,
+  script: Script,
   looks: Looks,
   can_retry: Bool,
   children: view(),
@@ -35,7 +35,7 @@ pub view Review(
     <header class="headline panel">
       <Portrait looks={looks} mood={current_mood(talk)}/>
       <div class="summary">
-        <p class="caption">"Debrief: {story.name}"</p>
+        <p class="caption">"Debrief: {script.name}"</p>
         <h1>{summary.title}</h1>
         <p class="outcome">{summary.detail}</p>
         <div class="row">children()</div>
@@ -47,18 +47,18 @@ pub view Review(
       <PatienceChart talk={talk}/>
     </div>
     <div class="column">
-      <Truth facts={talk.facts} story={story}/>
-      <Transcripts talk={talk} story={story} can_retry={can_retry} on.retry={on.retry(value)}/>
+      <Truth facts={talk.facts} script={script}/>
+      <Transcripts talk={talk} script={script} can_retry={can_retry} on.retry={on.retry(value)}/>
     </div>
   </main>
 }
 
-view Truth(facts: Facts, story: Script) {
+view Truth(facts: Facts, script: Script) {
   <section class="panel">
     <h2 class="caption">"What was really going on"</h2>
     <dl class="secrets">
       <div><dt>"She asked for"</dt> <dd>{facts.asks_for.label}</dd></div>
-      <div><dt>"Her hurry"</dt> <dd>{story.hurry_note}</dd></div>
+      <div><dt>"Her hurry"</dt> <dd>{script.hurry_note}</dd></div>
       <div><dt>"She needed"</dt> <dd>{facts.goal.label}</dd></div>
     </dl>
     <p class="answer">{best_remedy_sentence(facts)}</p>
@@ -66,7 +66,7 @@ view Truth(facts: Facts, story: Script) {
   </section>
 }
 
-view Transcripts(talk: Conversation, story: Script, can_retry: Bool, on.retry: Int) {
+view Transcripts(talk: Conversation, script: Script, can_retry: Bool, on.retry: Int) {
   var version = Version.own
   live shown = if @version == :own { talk } else { replay(talk.facts, model_turns(talk.facts)) }
 
@@ -85,7 +85,7 @@ view Transcripts(talk: Conversation, story: Script, can_retry: Bool, on.retry: I
       <Annotated
         key={@version}
         talk={@shown}
-        story={story}
+        script={script}
         can_retry={can_retry and @version == :own}
         on.retry={on.retry(value)}
       />

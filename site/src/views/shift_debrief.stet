@@ -17,7 +17,7 @@ pub view ShiftDebrief(code: Code, place: Place) {
     <Review
       talk={visits[place].talk}
       ending={ending}
-      story={stranger_script(stranger)}
+      script={stranger_script(stranger)}
       looks={stranger_looks(stranger.face)}
       can_retry={false}
     >

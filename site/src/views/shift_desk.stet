@@ -5,7 +5,7 @@ import ../saving { CatchUp }
 import ../rules/shift { Place, Visit }
 import ../rules/shift_code { Code }
 import ../rules/strangers { shift_size }
-import ../words/shift_words { code_rule, progress }
+import ../words/shift_words { code_rule, place_label }
 import ../words/stranger_scripts { stranger_script }
 import ./counter { Counter }
 import ./portrait { stranger_looks }
@@ -33,14 +33,14 @@ view ShiftDesk(code: Code, place: Place, visit: Visit) {
   // have to stay in sight. One of the nine has her debrief a click away, and it repeats them.
   <Counter
     talk={visit.talk}
-    story={stranger_script(visit.stranger)}
+    script={stranger_script(visit.stranger)}
     looks={stranger_looks(visit.stranger.face)}
     shows_last_words={true}
     on.say={shifts.say(code, place, value)}
   >
     view banner() {
       <p id="shift-top" class="banner" tabindex="-1">
-        <span>"Shift " <b>{code}</b></span> <span>{progress(place)}</span>
+        <span>"Shift " <b>{code}</b></span> <span>{place_label(place)}</span>
       </p>
     }
     view way_on() {

@@ -15,12 +15,12 @@ test "an address brings its code's six in order, in any browser" {
   )
   tab = open_tab("/shift/{typed}", browser: "fresh")
   for place, stranger in deal(code) {
-    story = stranger_script(stranger)
+    script = stranger_script(stranger)
     expect banner(tab) == ["Shift {code}", "Customer {place + 1} of 6"]
     expect tab.texts(css(".nameplate h1, .nameplate p, .bubble")) == [
       stranger.name,
-      "{story.kettle} kettle, ${stranger.facts.purchase.price}",
-      "{stranger.name}: {story.opening}",
+      "{script.kettle} kettle, ${stranger.facts.purchase.price}",
+      "{stranger.name}: {script.opening}",
     ]
     expect tab.count(css(".portrait.{stranger.face.name}")) == 1
     expect tab.is_visible("Patience {stranger.facts.patience} of 12")

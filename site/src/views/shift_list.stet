@@ -4,7 +4,7 @@ import ../shifts
 import ../rules/report { report_on }
 import ../rules/shift { Shift }
 import ../rules/shift_code { read_code }
-import ../words/shift_words { code_rule, progress, verdict_label }
+import ../words/shift_words { code_rule, place_label, verdict_label }
 
 pub view ShiftList() {
   var typed = ""
@@ -58,7 +58,7 @@ view Entry(shift: Shift) {
   <li>
     <a href="/shift/{shift.code}">{shift.code}</a>
     match shift.stage() {
-      :serving(place, _) => <span class="badge warning">{progress(place)}</span>
+      :serving(place, _) => <span class="badge warning">{place_label(place)}</span>
       :finished(visits) => {
         report = report_on(visits.map(it => it.talk))
         <span class="badge" class.success={report.is_ready()}>{verdict_label(report)}</span>

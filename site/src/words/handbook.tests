@@ -1,5 +1,5 @@
 import ./reading { numbers_in }
-import ./scripts { script }
+import ./scripts { script_of }
 import ./trainee { spoken }
 
 test "wherever a time limit is put into words, it's the one that the policy applies" {
@@ -13,5 +13,5 @@ test "wherever a time limit is put into words, it's the one that the policy appl
   expect on_time.meets(condition) and not late.meets(condition)
   expect numbers_in(condition_label(condition)) == [limit]
   expect numbers_in(why_not(condition, late)) == [limit + 1, limit]
-  expect numbers_in(spoken(:explain(condition), script(:marion))) == [limit]
+  expect numbers_in(spoken(:explain(condition), script_of(:marion))) == [limit]
 }

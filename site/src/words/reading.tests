@@ -48,32 +48,32 @@ pub fn numbers_in(text: Str) -> List<Int> {
 }
 
 // Her words at the desk, if she arrived with this much patience and is ready for the question.
-pub fn answer_to(question: Question, facts: Facts, lines: Script, patience: Patience) -> Text {
+pub fn answer_to(question: Question, facts: Facts, script: Script, patience: Patience) -> Text {
   var turn: Turn = [:acknowledge(:apologize)]
   if question == :what_needed { turn.push(:ask(:why_hurry)) }
   turn.push(:ask(question))
-  exchange(replay(Facts { ..facts, patience }, [turn]), lines, turn.size - 1).customer
+  exchange(replay(Facts { ..facts, patience }, [turn]), script, turn.size - 1).customer
 }
 
-pub fn expect_true_answers(facts: Facts, lines: Script, patience: Patience) {
-  cause = answer_to(:what_happened, facts, lines, patience)
+pub fn expect_true_answers(facts: Facts, script: Script, patience: Patience) {
+  cause = answer_to(:what_happened, facts, script, patience)
   expect Cause.all.filter(it => says(cause, cause_phrases(it))) == [facts.purchase.cause]
-  payment = answer_to(:how_paid, facts, lines, patience)
+  payment = answer_to(:how_paid, facts, script, patience)
   expect Payment.all.filter(it => says(payment, payment_phrases(it))) == [facts.purchase.payment]
-  need = answer_to(:what_needed, facts, lines, patience)
+  need = answer_to(:what_needed, facts, script, patience)
   expect Goal.all.filter(it => says(need, goal_phrases(it))) == [facts.goal]
-  age = answer_to(:when_bought, facts, lines, patience)
+  age = answer_to(:when_bought, facts, script, patience)
   expect numbers_in(age) == [Int(facts.purchase.days_old)]
-  expect answer_to(:why_hurry, facts, lines, patience).ends_with(lines.hurry)
+  expect answer_to(:why_hurry, facts, script, patience).ends_with(script.hurry)
 }
 
 // A trainee can hear all the rest without having asked about the cause or the payment.
-pub fn expect_no_stray_facts(facts: Facts, lines: Script) {
-  need = answer_to(:what_needed, facts, lines, 7)
-  talk_of_hurry = "{lines.hurry} {lines.sympathy} {lines.relief} {lines.farewell}"
-  elsewhere = "{lines.opening} {lines.when_bought} {need} {talk_of_hurry}"
-  expect Cause.all.filter(it => says("{elsewhere} {lines.how_paid}", cause_phrases(it))) == []
-  expect Payment.all.filter(it => says("{elsewhere} {lines.what_happened}", payment_phrases(it)))
+pub fn expect_no_stray_facts(facts: Facts, script: Script) {
+  need = answer_to(:what_needed, facts, script, 7)
+  talk_of_hurry = "{script.hurry} {script.sympathy} {script.relief} {script.farewell}"
+  elsewhere = "{script.opening} {script.when_bought} {need} {talk_of_hurry}"
+  expect Cause.all.filter(it => says("{elsewhere} {script.how_paid}", cause_phrases(it))) == []
+  expect Payment.all.filter(it => says("{elsewhere} {script.what_happened}", payment_phrases(it)))
     == []
 }
 

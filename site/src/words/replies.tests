@@ -8,7 +8,7 @@ import ./scripts
 
 fn exchanges(customer: Customer, turns: [Turn]) -> List<Exchange> {
   talk = talk_with(customer, turns)
-  List.filled_by(talk.lines.size, at => exchange(talk, scripts.script(customer), at))
+  List.filled_by(talk.lines.size, at => exchange(talk, scripts.script_of(customer), at))
 }
 
 test "the same fact is given more curtly when she is fuming" {
@@ -97,7 +97,7 @@ test "wherever a jab comes in the old hand's turns, she leaves without thanks or
   talk = replay(facts, [moves])
   expect talk.ending() is some(:served(_) | :refused(:kindly))
 
-  story = scripts.script(customer)
-  last_words = exchange(talk, story, talk.lines.size - 1).customer
-  expect last_words != story.farewell and not last_words.lower_ascii().contains("thank")
+  script = scripts.script_of(customer)
+  last_words = exchange(talk, script, talk.lines.size - 1).customer
+  expect last_words != script.farewell and not last_words.lower_ascii().contains("thank")
 }

@@ -9,7 +9,7 @@ import ../rules/strangers { deal }
 import ./hurries { predicament }
 import ./reading { answer_to, says }
 import ./replies { exchange }
-import ./scripts { script }
+import ./scripts { script_of }
 import ./stranger_scripts { many_strangers, stranger_script }
 
 test "her need disowns her request just when that wouldn't meet it" {
@@ -61,15 +61,15 @@ fn speaks_of_request(words: Str, facts: Facts) -> Bool {
 fn wants_reason(words: Str) -> Bool { says(words, ["reason"]) }
 
 // Reads all that she says once she has given her need, and compares it with what she would accept.
-fn expect_no_contradiction(facts: Facts, story: Script, turns: [Turn]) {
+fn expect_no_contradiction(facts: Facts, script: Script, turns: [Turn]) {
   talk = replay(facts, turns)
   given = talk.lines.find_where(it => it.reaction == :answered(:what_needed)) else return
   if replay(facts, [[:offer(facts.asks_for)]]).lines[0].reaction is not :declined(_) { return }
 
   // She would turn down her own request, so she may bring it up only to ask for the reason.
-  need = exchange(talk, story, given).customer
+  need = exchange(talk, script, given).customer
   for at in given + 1..talk.lines.size {
-    words = exchange(talk, story, at).customer
+    words = exchange(talk, script, at).customer
     is_waiting = talk.lines[at].reaction is :held_out | :waiting_for(:reason)
     expect speaks_of_request(words, facts) == is_waiting
     if is_waiting { expect wants_reason(need) and wants_reason(words) }
@@ -84,10 +84,10 @@ test "once she has given her need, she never asks for what she would turn down" 
 ) {
   asked: List<Turn> = [hear_her_out + before[..min(before.size, 2)], [:ask(:what_needed)]]
   everyone = deal(Code("{number}")).map(it => (it.facts, stranger_script(it)))
-    + Customer.all.map(it => (it.facts(), script(it)))
-  for (facts, story) in everyone {
+    + Customer.all.map(it => (it.facts(), script_of(it)))
+  for (facts, script) in everyone {
     for remedy in Remedy.all {
-      expect_no_contradiction(facts, story, asked + [[:offer(remedy)]] + after)
+      expect_no_contradiction(facts, script, asked + [[:offer(remedy)]] + after)
     }
   }
 }

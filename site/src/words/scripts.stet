@@ -25,7 +25,7 @@ pub data Script {
   farewell: Text,
 }
 
-pub table script(customer: Customer) -> Script {
+pub table script_of(customer: Customer) -> Script {
   :marion  => marion
   :priya   => priya
   :dot     => dot

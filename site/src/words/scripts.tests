@@ -8,36 +8,36 @@ import ./replies { exchange }
 
 test "what each customer says agrees with her facts" {
   for customer in Customer.all {
-    (lines, purchase) = (script(customer), customer.facts().purchase)
-    expect lines.when_bought.contains(" {purchase.days_old} days")
-    expect lines.how_paid.lower_ascii().contains(purchase.payment.name)
-    expect lines.opening.contains("receipt")
+    (script, purchase) = (script_of(customer), customer.facts().purchase)
+    expect script.when_bought.contains(" {purchase.days_old} days")
+    expect script.how_paid.lower_ascii().contains(purchase.payment.name)
+    expect script.opening.contains("receipt")
   }
 }
 
 test "she opens by asking for her own remedy, and no other" {
   customer = Customer.all[each(0..Customer.all.size)]
-  expect Remedy.all.filter(it => says(script(customer).opening, request_phrases(it)))
+  expect Remedy.all.filter(it => says(script_of(customer).opening, request_phrases(it)))
     == [customer.facts().asks_for]
 }
 
 test "in every mood, her answers give her own facts and no others" {
   customer = Customer.all[each(0..Customer.all.size)]
-  expect_true_answers(customer.facts(), script(customer), each(1, 4, 7, 10))
+  expect_true_answers(customer.facts(), script_of(customer), each(1, 4, 7, 10))
 }
 
 test "no line names the cause or the payment, except the answer that's noted as such" {
-  for customer in Customer.all { expect_no_stray_facts(customer.facts(), script(customer)) }
+  for customer in Customer.all { expect_no_stray_facts(customer.facts(), script_of(customer)) }
 }
 
 test "the trainee's sympathy borrows nothing from an answer that may not have been given" {
   for customer in Customer.all {
-    lines = script(customer)
+    script = script_of(customer)
 
     // Jo's "nobody touched it" has nothing to do with "concrete waits for nobody".
-    heard = "{lines.opening} {lines.hurry} nobody"
-    unheard = "{lines.what_happened} {lines.when_bought} {lines.how_paid} {lines.need}"
-    expect borrowed_words(lines.sympathy, heard, unheard) == []
+    heard = "{script.opening} {script.hurry} nobody"
+    unheard = "{script.what_happened} {script.when_bought} {script.how_paid} {script.need}"
+    expect borrowed_words(script.sympathy, heard, unheard) == []
   }
 }
 
@@ -50,8 +50,8 @@ test "the notes name each need as a reader would" {
 test "the note on her hurry is about what she said" {
   topics = ["hospital", "bottle", "at six", "island", "grave", "rent", "concrete", "ward", "bridge"]
   for customer in Customer.all {
-    lines = script(customer)
-    for line in [lines.hurry.replace("cemetery", "grave"), lines.hurry_note] {
+    script = script_of(customer)
+    for line in [script.hurry.replace("cemetery", "grave"), script.hurry_note] {
       expect topics.filter(topic => says(line, [topic])) == [topics[Int(customer)]]
     }
   }
@@ -60,6 +60,6 @@ test "the note on her hurry is about what she said" {
 test "when she holds out, it's for what she opened with" {
   customer = each(Customer.marion, :priya, :jo)
   talk = talk_with(customer, [[:offer(:repair_and_loan)]])
-  complaint = exchange(talk, script(customer), 0).customer
+  complaint = exchange(talk, script_of(customer), 0).customer
   expect Remedy.all.filter(it => says(complaint, request_phrases(it))) == [talk.facts.asks_for]
 }

@@ -9,7 +9,7 @@ import ./annotations { headline }
 pub const code_rule =
   "A code is 1 to {max_code_size} letters (A to Z) or digits, with no spaces between them."
 
-pub fn progress(place: Place) -> Text { "Customer {place + 1} of {shift_size}" }
+pub fn place_label(place: Place) -> Text { "Customer {place + 1} of {shift_size}" }
 
 pub fn verdict_label(report: Report) -> Str {
   if report.is_ready() { "Ready for the desk" } else { "Not yet" }

@@ -5,7 +5,7 @@ import ../rules/policy { Remedy }
 import ../rules/strangers { Hurry, Voice, numbered_shifts }
 import ./reading { borrowed_words, expect_no_stray_facts, expect_true_answers }
 import ./replies { exchange }
-import ./scripts { script }
+import ./scripts { script_of }
 
 pub fn many_strangers() -> List<Stranger> { numbered_shifts(200).flat_map(six => six) }
 
@@ -66,7 +66,7 @@ test "her farewell is glad just when she is served" {
 }
 
 test "no stranger has the name or the hurry of one of the nine, and no two hurries are alike" {
-  nine = Customer.all.map(script)
+  nine = Customer.all.map(script_of)
   expect many_strangers().all(stranger => nine.all(it => it.name != stranger.name))
   notes = Hurry.all.map(it => predicament(it).note) + nine.map(it => it.hurry_note)
   expect Set.of(notes).size == Hurry.all.size + 9
