@@ -1,7 +1,4 @@
 // A fact counts as learned just when the trainee has made a move that shows it.
-//
-// The lemmas in this folder state the rules by the trainee's moves, for any conversation. A
-// parameter named `end` limits the transcript to the lines before that position.
 import ../rules/clues { Clue }
 import ../rules/conversation { Conversation }
 import ../rules/moves { Move, Question }

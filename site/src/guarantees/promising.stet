@@ -35,6 +35,14 @@ pub proof fn ledger_follows_moves(talk: Conversation) {
   }
 }
 
+// Nothing that's said later can mend a broken promise, or spoil a kept one.
+pub proof fn settled_for_good(pledge: Pledge, later: [Line], count: Size) {
+  require count <= later.size
+  claim if status_after(pledge, later[..count]) != :open {
+    status_after(pledge, later) == status_after(pledge, later[..count])
+  }
+}
+
 // A promise is an offer that she accepts or an assurance that she takes, unless it's already open.
 spec fn pledge_made(talk: Conversation, at: Int) -> Pledge? {
   move = try talk.lines.get(at)?.move

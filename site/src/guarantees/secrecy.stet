@@ -1,15 +1,29 @@
 // What the desk says doesn't depend on a fact that hasn't been learned. Each lemma compares two
 // customers who are alike in what has been learned, and who may differ in all the rest.
-import ../rules/clues { Clue, finding, verdict }
+import ../rules/clues { Clue, clue_for, finding, verdict }
 import ../rules/conversation { Conversation }
 import ../rules/facts { Facts }
 import ../rules/forecast { forecast }
 import ../rules/moves { Move }
-import ../rules/policy { Condition, Remedy }
+import ../rules/policy { Condition, Purchase, Remedy }
 import ../rules/transcript { has_reaction, known_clues }
 import ../words/handbook { noted }
 import ../words/replies { exchange }
 import ../words/scripts { Script }
+
+// Two purchases that agree on all that is known get the same verdict.
+pub proof fn verdict_gives_nothing_away(
+  one: Purchase,
+  other: Purchase,
+  known: [Clue],
+  remedy: Remedy,
+) {
+  require every condition: Condition {
+    if known.has(clue_for(condition)) { one.meets(condition) == other.meets(condition) }
+  }
+
+  claim verdict(one, known, remedy) == verdict(other, known, remedy)
+}
 
 pub proof fn policy_gives_nothing_away(one: Facts, other: Facts, known: [Clue]) {
   require every clue in known { facts_agree(one, other, clue) }

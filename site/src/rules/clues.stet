@@ -50,17 +50,3 @@ pub fn verdict(purchase: Purchase, known: [Clue], remedy: Remedy) -> Verdict {
   has_gap = Condition.all.any(it => depends_on(remedy, it) and finding(purchase, known, it) is none)
   if has_gap { :unchecked } else { :allowed }
 }
-
-// Two purchases that agree on all that is known get the same verdict.
-pub proof fn verdict_gives_nothing_away(
-  one: Purchase,
-  other: Purchase,
-  known: [Clue],
-  remedy: Remedy,
-) {
-  require every condition: Condition {
-    if known.has(clue_for(condition)) { one.meets(condition) == other.meets(condition) }
-  }
-
-  claim verdict(one, known, remedy) == verdict(other, known, remedy)
-}

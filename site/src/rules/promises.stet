@@ -124,11 +124,3 @@ pub spec fn has_run_out(lines: [Line], turn: Int) -> Bool {
       and turn >= line.turn + 3
   }
 }
-
-// Nothing that's said later can mend a broken promise, or spoil a kept one.
-pub proof fn settled_for_good(pledge: Pledge, later: [Line], count: Size) {
-  require count <= later.size
-  claim if status_after(pledge, later[..count]) != :open {
-    status_after(pledge, later) == status_after(pledge, later[..count])
-  }
-}
