@@ -1,7 +1,39 @@
 import test_tabs { css, open_tab }
-import ./views/steps { serve_marion, shift_after, take_turn }
+import ./views/steps { serve_marion, shift_after, take_opening_turn, take_turn }
 
 with test_tabs
+
+test "the README's first customer goes as it says" {
+  tab = open_tab("/")
+  tab.click("Marion")
+  expect tab.texts(css(".customer, .reading")) == [
+    "Patience 9 of 12",
+    "Marion: This kettle is dead and I want a refund. And no, I haven't got the receipt.",
+  ]
+  take_opening_turn(tab)
+  expect tab.is_visible("Patience 11 of 12") and tab.is_visible("Dad leaves hospital at two")
+  take_turn(tab, ["Ask/What do you need most?", "Ask/How was it paid for?"])
+  expect tab.is_visible("Patience 10 of 12")
+  expect tab.is_visible("A kettle that boils today") and tab.is_visible("Her card")
+  take_turn(tab, ["Look up/Search card sales", "Look up/Test the kettle"])
+  expect tab.texts(css(".screen"))
+    == ["Sale found: $60, card, 47 days ago", "Bench test: factory fault in the jug"]
+  expect tab.is_visible("Patience 7 of 12")
+  expect tab.texts(css(".remedy .badge")).last() == "Not allowed"
+
+  for (offer, headline, total) in [
+    ("Offer/Offer repair and loan", "Just the right remedy", "100/100"),
+    ("Offer/Offer store credit", "Satisfied, at a price", "90/100"),
+  ] {
+    take_turn(tab, ["Explain/Refunds end at 30 days", offer, "Finish/Ring it up"])
+    expect tab.texts(css(".customer")).last()
+      == "Marion: He'll have his tea by three. Thank you, really."
+    expect tab.is_visible("Patience 7 of 12")
+    tab.click("Read your debrief")
+    expect tab.texts(css("h1, .total b")) == [headline, total]
+    tab.click("Retry from turn 4")
+  }
+}
 
 test "each address has its own title" {
   (address, title) = each(
