@@ -78,6 +78,8 @@ pub proof fn wording_gives_nothing_away(
     facts_agree(one.facts, other.facts, clue) and scripts_agree(script, other_script, clue)
   }
 
+  // A stranger goes back on her request in her own voice.
+  require if known_clues(one.lines[..at + 1]).has(:goal) { script.voice == other_script.voice }
   claim if exchange(one, script, at) returns said
       and exchange(other, other_script, at) returns other_said {
     said == other_said
@@ -137,7 +139,7 @@ spec fn scripts_agree(one: Script, other: Script, clue: Clue) -> Bool {
       and one.sympathy == other.sympathy
       and one.relief == other.relief
       and one.farewell == other.farewell
-    :goal => one.need == other.need and one.voice == other.voice
+    :goal => one.need == other.need
   }
 }
 
