@@ -202,7 +202,7 @@ Host site/dist at the top of a site that answers unknown paths with index.html. 
 
 In windows from 360 pixels wide, tests check that each offer's name and verdict stay inside its button, and that the chosen moves, the forecast and "Say it" are clear of each other.
 
-To check the page's tests, slow/plant_mistakes.py plants each of 98 mistakes in a copy of the views, the wording or the saving, and fails unless a test catches it. They're listed in slow/mistakes.txt, and none is in a style sheet or the portraits' artwork. It needs Python 3 and takes about an hour, so the gate doesn't run it. After you change a view or its tests, run just its mistakes, as in `slow/plant_mistakes.py views/receipt`.
+To check the page's tests, slow/plant_mistakes.py plants each of 98 mistakes in a copy of the views, the wording or the saving, and fails unless a test catches it. They're listed in slow/mistakes.txt, and none is in a style sheet or the portraits' artwork. It needs Python 3 and takes over an hour, so the gate doesn't run it. After you change a view or its tests, run just its mistakes, as in `slow/plant_mistakes.py views/receipt`.
 
 The page uses Stet's look, icons, tabs, dialog, extra/sortable and extra/data_table. It leaves out these:
 

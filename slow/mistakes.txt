@@ -140,7 +140,7 @@ views/debrief.stet: the next customer is always Priya
 
 views/review.stet: everyone's hurry is Marion's
 - script.hurry_note
-+ script_of(:marion).hurry_note
++ "Dad leaves hospital at two"
 
 views/review.stet: the old hand's turns can be retried
 - can_retry and @version == :own

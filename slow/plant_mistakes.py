@@ -53,9 +53,10 @@ def main():
             if source.count(right) != 1:
                 sys.exit(f"{heading}\nBring this mistake up to date. Its code must appear just once.")
 
-            # To save time, the file's own tests go first, and the slowest go last.
+            # To save time, the file's own tests go first, then its neighbors', the slowest last.
             def order(tests):
-                return (tests.stem in ("app", "composer", "receipt"), tests.stem != file.stem)
+                is_slow = tests.stem in ("app", "composer", "receipt", "saving")
+                return (tests.parent != file.parent, tests.stem != file.stem, is_slow)
 
             file.write_text(source.replace(right, wrong), "utf-8")
             failure = first_failure(copy, sorted(test_files, key=order))
